@@ -1,0 +1,112 @@
+// The shared configuration file, which has a line such as `interface eth0 mtu = 9000` for each
+// setting. People edit it too, and a mistake of theirs mustn't stop a trial from being undone. So
+// reading it never fails, and a line that isn't a setting is left as it is.
+import printf
+
+// Each setting's value by its name. A name is one or more words, with one space between each two.
+pub type Settings = Map<Text, Text>
+
+// A setting that's removed on trial stays behind this mark, so that it can return to its place.
+const removed_mark = "# removed on trial: "
+
+// What an engineer asks for. A value of none removes the setting.
+pub data Request { name: Text, value: Text? }
+
+// Reads `NAME = VALUE` or `no NAME`.
+pub fn parse_request(text: Str) -> Request? {
+  spaced = text.replace("\t", " ")
+  if printf.replace_control_chars(spaced) != spaced { return none }
+  if not text.contains("=") {
+    return Request { name: try parse_name(try spaced.trim().strip_prefix("no ")), value: none }
+  }
+
+  (name, value) = try parse_setting(text)
+
+  // An empty value is most likely a shell variable that wasn't set.
+  if value.is_empty() { none } else { Request { name, value } }
+}
+
+fn parse_name(text: Str) -> Text? {
+  name = text.words().list().join(" ")
+  if name.is_empty() or name.starts_with("#") { none } else { name }
+}
+
+fn parse_setting(text: Str) -> (Text, Text)? {
+  (name, value) = text.cut('=')
+  (try parse_name(name), copy (try value).trim())
+}
+
+// A line that has a setting. `text` is all of it but the mark.
+type SettingLine { text: Str, name: Text, value: Text, is_removed: Bool }
+
+fn parse_line(line: [u8]) -> SettingLine? {
+  whole = try line.utf8()
+  text = whole.trim_prefix(removed_mark)
+  (name, value) = try parse_setting(text)
+  SettingLine { text, name, value, is_removed: text.size < whole.size }
+}
+
+// Returns the line with another value, and the same spacing.
+fn SettingLine.with_value(self, value: Str) -> Text {
+  end = @text.trim_end().size
+  "{@text[..end - @value.size]}{value}{@text[end..]}"
+}
+
+// If a name has several lines, the last one counts.
+pub fn parse(contents: [u8]) -> Settings {
+  var settings = Map<Text, Text>()
+  for line in contents.split('\n') {
+    if parse_line(line) is some(found) and not found.is_removed {
+      settings[found.name] = found.value
+    }
+  }
+
+  settings
+}
+
+// Returns the file with as little changed as gives it the `wanted` settings. The names in
+// `unsettled` may yet return, so their places are kept.
+pub fn rewrite(contents: [u8], wanted: Settings, unsettled: Set<Text>) -> List<u8> {
+  lines = contents.split('\n').list()
+  homes = home_lines(lines)
+  var kept = List<List<u8>>()
+  for at, line in lines {
+    found = parse_line(line) else {
+      kept.push(copy line)
+      continue
+    }
+
+    home = homes[found.name]
+    if wanted.get(found.name) is some(value) and found.is_removed == home.is_removed {
+      kept.push(concat([found.with_value(if at == home.at { value } else { found.value })]))
+    } else if unsettled.has(found.name) {
+      kept.push(concat([removed_mark, found.text]))
+    }
+  }
+
+  // What follows a final line break isn't a line, so new lines go before it.
+  ends_in_break = kept.last()?.size == 0
+  if ends_in_break { _ = kept.pop() }
+  for name, value in wanted {
+    if not homes.has(name) { kept.push(concat(["{name} = {value}"])) }
+  }
+
+  if ends_in_break { kept.push([]) }
+  kept.join("\n".bytes)
+}
+
+// The line that a setting's value belongs on.
+type Home { at: Int, is_removed: Bool }
+
+// A name's home is its last line, or if they've all been removed, the last of those.
+fn home_lines(lines: [[u8]]) -> Map<Text, Home> {
+  var homes = Map<Text, Home>()
+  for at, line in lines {
+    found = parse_line(line) else continue
+    if not found.is_removed or (homes.get(found.name)?.is_removed else true) {
+      homes[found.name] = Home { at, is_removed: found.is_removed }
+    }
+  }
+
+  homes
+}
