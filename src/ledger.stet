@@ -1,0 +1,146 @@
+// The record of every change, and the rules for when one is kept and when it's undone.
+import json { Json }
+import ./config { Settings }
+import ./deadline { Deadline, Instant }
+
+// A change's position in the ledger. Change 0 stands for the configuration as it was first found.
+pub type Id = Size
+
+pub type Status =
+  | on_trial(Deadline)
+  | held  // It needs no more confirming, but it relies on a change that isn't permanent yet.
+  | permanent
+  | undone(Cause)
+
+pub type Cause = expired | canceled | relied_on(Id)
+
+// Why a change relies on an earlier one.
+pub type Reason =
+  | same_setting(Text)
+  | uses(Text)     // It uses a name or a value that the other introduced.
+  | reuses(Text)   // It uses one that the other gave up, and would take back if it were undone.
+  | removes(Text)  // It removes a name that the other would go back to using if it were undone.
+  | declared
+
+// A setting's value is none while it doesn't exist.
+pub data Edit { before: Text?, after: Text? }
+
+pub data Change {
+  author: Text,
+  made_at: Moment,
+  edits: Map<Text, Edit>,
+  needs: Map<Id, Reason>,
+  status: Status,
+}
+
+pub fn Change.is_pending(self) -> Bool { @status is :on_trial(_) | :held }
+
+pub fn Change.is_permanent(self) -> Bool { @status is :permanent }
+
+pub fn Change.is_undone(self) -> Bool { @status is :undone(_) }
+
+pub fn Change.is_overdue(self, now: Instant) -> Bool {
+  @status is :on_trial(deadline) and deadline.has_passed(now)
+}
+
+pub type Ledger {
+  pub readonly settings: Settings,  // What the configuration has now, trials included.
+  pub readonly changes: List<Change>,
+}
+  // A change only relies on earlier ones, so reliance never goes in a circle.
+  claim every id, change in @changes {
+    every need, _ in change.needs { need < id }
+  }
+
+  // Nothing is permanent unless all that it relies on is.
+  claim every change in @changes {
+    if change.is_permanent() {
+      every need, _ in change.needs { @changes[need].is_permanent() }
+    }
+  }
+
+  // Nothing survives a change that it relies on.
+  claim every change in @changes {
+    if not change.is_undone() {
+      every need, _ in change.needs { not @changes[need].is_undone() }
+    }
+  }
+
+pub Ledger is Json { is_saved = true }
+
+pub fn Ledger.new(take settings: Settings, now: Moment) -> Ledger {
+  original = Change { author: "", made_at: now, edits: Map(), needs: Map(), status: :permanent }
+  Ledger { settings, changes: [original] }
+}
+
+pub fn Ledger.is_pending(self, id: Int) -> Bool {
+  0 <= id < @changes.size and @changes[id].is_pending()
+}
+
+// A change that hasn't been made yet.
+pub data Proposal {
+  author: Text,
+  made_at: Moment,
+  values: Map<Text, Text?>,
+  needs: Map<Id, Reason> = Map(),
+  deadline: Deadline?,  // Without one, it needs no confirming.
+}
+
+// Makes the change. Besides what it's known to need, it relies on each pending change to any of the
+// same settings.
+pub fn Ledger.add(edit self, proposal: Proposal) -> Id {
+  require every need, _ in proposal.needs { @is_pending(need) }
+
+  var edits = Map<Text, Edit>()
+  for name, value in proposal.values {
+    edits[name] = Edit { before: @settings.get(name), after: value }
+    set(edit @settings, name, value)
+  }
+
+  var needs = copy proposal.needs
+  for id, earlier in @changes {
+    if earlier.is_pending() and shared_setting(earlier.edits, edits) is some(name) {
+      needs[id] = :same_setting(name)
+    }
+  }
+
+  status: Status = if proposal.deadline is some(deadline) {
+    :on_trial(deadline)
+  } else if needs.is_empty() {
+    :permanent
+  } else {
+    :held
+  }
+
+  @changes.push(Change { author: proposal.author, made_at: proposal.made_at, edits, needs, status })
+  @changes.size - 1
+}
+
+fn shared_setting(first: Map<Text, Edit>, second: Map<Text, Edit>) -> Text? {
+  for name, _ in first {
+    if second.has(name) { return name }
+  }
+
+  none
+}
+
+fn set(edit settings: Settings, name: Str, value: Text?) {
+  if value is some(text) { settings[name] = text } else { _ = settings.swap_remove(name) }
+}
+
+// Confirms a trial if there's still time, and makes permanent whatever was only waiting for that.
+pub fn Ledger.confirm(edit self, id: Id, now: Instant) {
+  require id < @changes.size
+
+  if @changes[id].status is not :on_trial(_) or @changes[id].is_overdue(now) { return }
+  @changes[id].status = :held
+  for later in id..@changes.size {
+    if @changes[later].status is :held and is_free(@changes, @changes[later]) {
+      @changes[later].status = :permanent
+    }
+  }
+}
+
+fn is_free(changes: [Change], change: Change) -> Bool {
+  change.needs.all((need, _) => changes[need].is_permanent())
+}
