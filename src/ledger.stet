@@ -43,9 +43,14 @@ pub fn Change.is_overdue(self, now: Instant) -> Bool {
   @status is :on_trial(deadline) and deadline.has_passed(now)
 }
 
+// One occasion on which changes were undone. The survivors are the other changes that were pending
+// then, and those that were made after one of the undone.
+pub data Rollback { at: Moment, undone: List<Id>, survivors: List<Id> }
+
 pub type Ledger {
   pub readonly settings: Settings,  // What the configuration has now, trials included.
   pub readonly changes: List<Change>,
+  pub readonly rollbacks: List<Rollback> = [],
 }
   // A change only relies on earlier ones, so reliance never goes in a circle.
   claim every id, change in @changes {
@@ -143,4 +148,47 @@ pub fn Ledger.confirm(edit self, id: Id, now: Instant) {
 
 fn is_free(changes: [Change], change: Change) -> Bool {
   change.needs.all((need, _) => changes[need].is_permanent())
+}
+
+// Undoes every trial whose time is up, the `canceled` change if it's pending, and all that relies
+// on any of those.
+pub fn Ledger.roll_back(edit self, now: Instant, canceled: Id? = none) {
+  var undone = List<Id>()
+  for id in 0..@changes.size {
+    if cause_to_undo(@changes, id, now, canceled) is some(cause) {
+      @changes[id].status = :undone(cause)
+      undone.push(id)
+    }
+  }
+
+  first = undone.first() else return
+
+  // The latest goes first, so that a setting ends up as it was before the earliest.
+  for id in reverse undone { restore(edit @settings, @changes[id].edits) }
+  @rollbacks.push(Rollback { at: now.date, undone, survivors: survivors(@changes, first) })
+}
+
+fn cause_to_undo(changes: [Change], id: Id, now: Instant, canceled: Id?) -> Cause? {
+  change = changes[id]
+  if not change.is_pending() { return none }
+  if change.is_overdue(now) { return :expired }
+  if canceled == id { return :canceled }
+  for need, _ in change.needs {
+    if changes[need].is_undone() { return :relied_on(need) }
+  }
+
+  none
+}
+
+fn restore(edit settings: Settings, edits: Map<Text, Edit>) {
+  for name, made in edits { set(edit settings, name, made.before) }
+}
+
+fn survivors(changes: [Change], first_undone: Id) -> List<Id> {
+  var found = List<Id>()
+  for id, change in changes {
+    if change.is_pending() or (change.is_permanent() and id > first_undone) { found.push(id) }
+  }
+
+  found
 }

@@ -27,3 +27,119 @@ test "a change is held until all that it relies on is permanent" {
     expect statuses(ledger) == expected
   }
 }
+
+test "an expiry takes its dependents with it, confirmed or not, and nothing else" {
+  var ledger = ledger_of(["a = 0", "b = 0"])
+  _ = ledger.add(trial(["z = 1"], 1h))
+  _ = ledger.add(trial(["a = 1", "no b"]))
+  _ = ledger.add(trial(["a = 2", "c = 1"], 1h))
+  _ = ledger.add(trial(["d = 1"], 1h, needs: [3]))
+  _ = ledger.add(trial(["e = 1"]))
+  for id in [3, 5] { ledger.confirm(id, at(1m)) }
+
+  ledger.roll_back(at(5m - 1ms))
+  expect statuses(ledger) == "TTHTP" and ledger.rollbacks.is_empty()
+
+  ledger.roll_back(at(5m))
+  expect statuses(ledger) == "TUUUP"
+  expect ledger.settings == config.parse("a = 0\nb = 0\ne = 1\nz = 1")
+  expect ledger.changes[4].status == :undone(:relied_on(3))
+  expect ledger.rollbacks == [Rollback { at: at(5m).date, undone: [2, 3, 4], survivors: [1, 5] }]
+}
+
+test "undoing the later of two trials of a setting goes back to the earlier" {
+  var ledger = ledger_of(["a = 0"])
+  for proposal in [trial(["a = 1"]), trial(["a = 2"])] { _ = ledger.add(proposal) }
+  ledger.roll_back(at(1m), canceled: 2)
+  expect statuses(ledger) == "TU" and ledger.settings == config.parse("a = 1")
+}
+
+type Few = Int where 0 <= it <= 3
+type Pick = Int where 0 <= it <= 7
+
+type Step =
+  | start(first: (Few, Few?), second: (Few, Few?), minutes: Few, also_needs: Pick)
+  | confirm(Pick)
+  | cancel(Pick)
+  | wait
+
+// The model never undoes anything. It keeps what each engineer did, and works out from the spec's
+// words what ought to be left.
+type Attempt {
+  values: Map<Text, Text?>,
+  ends: Duration,
+  needs: List<Id>,
+  is_confirmed: Bool = false,
+  is_lost: Bool = false,
+}
+
+fn fate(attempts: [Attempt], id: Id) -> Text {
+  attempt = attempts[id]
+  var below = List<Text>()
+  for need in attempt.needs { below.push(fate(attempts, need)) }
+  if attempt.is_lost or below.has("U") { return "U" }
+  if not attempt.is_confirmed { return "T" }
+  if below.all(letter => letter == "P") { "P" } else { "H" }
+}
+
+fn is_open(attempts: [Attempt], id: Id) -> Bool {
+  id < attempts.size and fate(attempts, id) is "T" | "H"
+}
+
+fn request(choice: (Few, Few?)) -> Text {
+  (name, value) = choice
+  if value is some(number) { "s{name} = {number}" } else { "no s{name}" }
+}
+
+test "the configuration is as if the undone changes had never been made" (steps: List<Step>) {
+  var ledger = ledger_of(["s0 = 0", "s1 = 1"]), time = 0s
+  original: Map<Text, Text?> = Map.of_pairs([("s0", some("0")), ("s1", some("1"))])
+  var attempts: List<Attempt> = [
+    Attempt { values: original, ends: 0s, needs: [], is_confirmed: true },
+  ]
+  for step in steps.first_items(25) {
+    match step {
+      :start(first, second, minutes, also_needs) => {
+        ends = time + 1m * (minutes + 1)
+        var needs = List<Id>()
+        if is_open(attempts, also_needs) { needs.push(also_needs) }
+        proposal = trial([request(first), request(second)], ends, needs)
+        for id, earlier in attempts {
+          if is_open(attempts, id) and earlier.values.any((name, _) => proposal.values.has(name)) {
+            needs.push(id)
+          }
+        }
+
+        expect ledger.add(proposal) == attempts.size
+        attempts.push(Attempt { values: proposal.values, ends, needs })
+      }
+      :confirm(id) => if id < attempts.size {
+        ledger.confirm(id, at(time))
+        if is_open(attempts, id) { attempts[id].is_confirmed = true }
+      }
+      :cancel(id) => {
+        ledger.roll_back(at(time), canceled: id)
+        if is_open(attempts, id) { attempts[id].is_lost = true }
+      }
+      :wait => {
+        time += 1m
+        ledger.roll_back(at(time))
+        for edit attempt in attempts {
+          if time >= attempt.ends and not attempt.is_confirmed { attempt.is_lost = true }
+        }
+      }
+    }
+
+    var letters = "", expected = Map<Text, Text>()
+    for id, attempt in attempts {
+      letter = fate(attempts, id)
+      if id > 0 { letters.add(letter) }
+      if letter == "U" { continue }
+      for name, value in attempt.values {
+        if value is some(text) { expected[name] = text } else { _ = expected.swap_remove(name) }
+      }
+    }
+
+    expect statuses(ledger) == letters and ledger.settings == expected
+  }
+}
