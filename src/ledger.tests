@@ -63,6 +63,8 @@ type Step =
   | cancel(Pick)
   | wait
 
+type Steps = List<Step> where it.size <= 40
+
 // The model never undoes anything. It keeps what each engineer did, and works out from the spec's
 // words what ought to be left.
 type Attempt {
@@ -73,17 +75,28 @@ type Attempt {
   is_lost: Bool = false,
 }
 
-fn fate(attempts: [Attempt], id: Id) -> Text {
-  attempt = attempts[id]
-  var below = List<Text>()
-  for need in attempt.needs { below.push(fate(attempts, need)) }
-  if attempt.is_lost or below.has("U") { return "U" }
-  if not attempt.is_confirmed { return "T" }
-  if below.all(letter => letter == "P") { "P" } else { "H" }
+// Each attempt's letter, as `statuses` writes it.
+fn fates(attempts: [Attempt]) -> List<Text> {
+  var letters = List<Text>()
+  for attempt in attempts {
+    letter = if attempt.is_lost or attempt.needs.any(need => letters[need] == "U") {
+      "U"
+    } else if not attempt.is_confirmed {
+      "T"
+    } else if attempt.needs.all(need => letters[need] == "P") {
+      "P"
+    } else {
+      "H"
+    }
+
+    letters.push(letter)
+  }
+
+  letters
 }
 
 fn is_open(attempts: [Attempt], id: Id) -> Bool {
-  id < attempts.size and fate(attempts, id) is "T" | "H"
+  id < attempts.size and fates(attempts)[id] is "T" | "H"
 }
 
 fn request(choice: (Few, Few?)) -> Text {
@@ -91,13 +104,13 @@ fn request(choice: (Few, Few?)) -> Text {
   if value is some(number) { "s{name} = {number}" } else { "no s{name}" }
 }
 
-test "the configuration is as if the undone changes had never been made" (steps: List<Step>) {
+test "the configuration is as if the undone changes had never been made" (steps: Steps) {
   var ledger = ledger_of(["s0 = 0", "s1 = 1"]), time = 0s
   original: Map<Text, Text?> = Map.of_pairs([("s0", some("0")), ("s1", some("1"))])
   var attempts: List<Attempt> = [
     Attempt { values: original, ends: 0s, needs: [], is_confirmed: true },
   ]
-  for step in steps.first_items(25) {
+  for step in steps {
     match step {
       :start(first, second, minutes, also_needs) => {
         ends = time + 1m * (minutes + 1)
@@ -130,16 +143,15 @@ test "the configuration is as if the undone changes had never been made" (steps:
       }
     }
 
-    var letters = "", expected = Map<Text, Text>()
+    letters = fates(attempts)
+    var expected = Map<Text, Text>()
     for id, attempt in attempts {
-      letter = fate(attempts, id)
-      if id > 0 { letters.add(letter) }
-      if letter == "U" { continue }
+      if letters[id] == "U" { continue }
       for name, value in attempt.values {
         if value is some(text) { expected[name] = text } else { _ = expected.swap_remove(name) }
       }
     }
 
-    expect statuses(ledger) == letters and ledger.settings == expected
+    expect statuses(ledger) == letters[1..].join("") and ledger.settings == expected
   }
 }
