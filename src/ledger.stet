@@ -96,17 +96,13 @@ pub data Proposal {
 pub fn Ledger.add(edit self, proposal: Proposal) -> Id {
   require every need, _ in proposal.needs { @is_pending(need) }
 
+  var needs = @overlaps(proposal.values)
+  for need, reason in proposal.needs { needs[need] = reason }
+
   var edits = Map<Text, Edit>()
   for name, value in proposal.values {
     edits[name] = Edit { before: @settings.get(name), after: value }
     set(edit @settings, name, value)
-  }
-
-  var needs = copy proposal.needs
-  for id, earlier in @changes {
-    if earlier.is_pending() and shared_setting(earlier.edits, edits) is some(name) {
-      needs[id] = :same_setting(name)
-    }
   }
 
   status: Status = if proposal.deadline is some(deadline) {
@@ -121,11 +117,20 @@ pub fn Ledger.add(edit self, proposal: Proposal) -> Id {
   @changes.size - 1
 }
 
-fn shared_setting(first: Map<Text, Edit>, second: Map<Text, Edit>) -> Text? {
-  for name, _ in first {
-    if second.has(name) { return name }
+// Returns the pending changes to any of these settings.
+pub fn Ledger.overlaps(self, values: Map<Text, Text?>) -> Map<Id, Reason> {
+  var found = Map<Id, Reason>()
+  for id, earlier in @changes {
+    if earlier.is_pending() and shared_setting(earlier.edits, values) is some(name) {
+      found[id] = :same_setting(name)
+    }
   }
 
+  found
+}
+
+fn shared_setting(edits: Map<Text, Edit>, values: Map<Text, Text?>) -> Text? {
+  for name, _ in values { if edits.has(name) { return name } }
   none
 }
 

@@ -1,0 +1,93 @@
+// Works out which pending changes a new one relies on, from the names and values in each.
+import ./ledger { Change, Id, Ledger, Reason }
+import ./terms { Term }
+
+// What the pending changes have done to the configuration's names and values.
+pub type Index {
+  counts: Map<Term, Int>,                   // How many settings offer each term now.
+  introduced: Map<Term, List<Id>> = Map(),  // Nothing offered it before these changes.
+  given_up: Map<Term, List<Id>> = Map(),    // Nothing offered it after these.
+  dropped: Map<Term, List<Id>> = Map(),     // These stopped using it.
+  numbers: Set<(Id, Text, Text)> = Set(),   // Each bare number that one set, after its property.
+}
+
+pub fn Index.new(ledger: Ledger) -> Index {
+  var counts = Map<Term, Int>()
+  for name, value in ledger.settings { tally(edit counts, terms.offered(name, value), 1) }
+
+  // Going back through the pending changes shows what there was before each.
+  var index = Index { counts }
+  for id, change in reverse ledger.changes {
+    if change.is_pending() { index.step_back(id, change, edit counts) }
+  }
+
+  index
+}
+
+fn tally(edit counts: Map<Term, Int>, counted: Set<Term>, step: Int) {
+  for term in counted { counts.get_or_insert(term, 0) += step }
+}
+
+// Notes what the change did, and turns the counts from after it into those from before it.
+fn Index.step_back(edit self, id: Id, change: Change, edit counts: Map<Term, Int>) {
+  var gains = Map<Term, Int>()
+  for name, made in change.edits {
+    tally(edit gains, terms.offered(name, made.after), 1)
+    tally(edit gains, terms.offered(name, made.before), -1)
+    for term in terms.used(name, made.before).difference(terms.used(name, made.after)) {
+      @dropped.get_or_insert(term, []).push_unique(id)
+    }
+
+    if made.after is some(value) and terms.is_number(value) {
+      @numbers.add((id, copy terms.property(name), value))
+    }
+  }
+
+  for term, gain in gains {
+    edit count = counts.get_or_insert(term, 0)
+    if gain > 0 and count == gain { @introduced.get_or_insert(term, []).push(id) }
+    if gain < 0 and count == 0 { @given_up.get_or_insert(term, []).push(id) }
+    count -= gain
+  }
+}
+
+// Returns what a change to these values would rely on, leaving aside the `ignored` words. `ledger`
+// is the one that was indexed.
+pub fn Index.needs(
+  self,
+  ledger: Ledger,
+  values: Map<Text, Text?>,
+  ignored: [Text],
+) -> Map<Id, Reason> {
+  var needs = ledger.overlaps(values), gains = Map<Term, Int>()
+  for name, value in values {
+    before: Text? = ledger.settings.get(name)
+    tally(edit gains, terms.offered(name, value), 1)
+    tally(edit gains, terms.offered(name, before), -1)
+    for term in terms.used(name, value).difference(terms.used(name, before)) {
+      if ignored.any(word => term.is_called(word)) { continue }
+      for id in @introduced.get(term) else [] {
+        if not @is_coincidence(id, name, term) {
+          _ = needs.get_or_insert(id, :uses(term.spelling()))
+        }
+      }
+
+      for id in @given_up.get(term) else [] {
+        _ = needs.get_or_insert(id, :reuses(term.spelling()))
+      }
+    }
+  }
+
+  for term, gain in gains {
+    is_last_definition = term is not :word(_) and gain < 0 and @counts[term] == -gain
+    if not is_last_definition or ignored.any(word => term.is_called(word)) { continue }
+    for id in @dropped.get(term) else [] { _ = needs.get_or_insert(id, :removes(term.spelling())) }
+  }
+
+  needs
+}
+
+// Two interfaces that are each given `mtu = 9000` don't need each other.
+fn Index.is_coincidence(self, id: Id, name: Str, term: Term) -> Bool {
+  term is :word(number) and @numbers.has((id, copy terms.property(name), number))
+}

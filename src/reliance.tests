@@ -1,0 +1,85 @@
+import ./examples { ledger_of, trial }
+
+// Starts a trial of each of `earlier`, and returns what `later` then relies on.
+fn needs_after(earlier: [Str], later: Str, ignored: [Text] = []) -> Map<Id, Reason> {
+  var ledger = ledger_of([
+    "interface eth0 address = 192.0.2.1/31",
+    "interface eth0 mtu = 1500",
+    "interface eth1 mtu = 1500",
+    "port 10 speed = 100",
+    "vrf green rd = 1:2",
+    "prefix-list OLD = 198.51.100.0/24",
+    "neighbor east import = OLD",
+    "neighbor west import = OLD",
+    "neighbor west export = PLANNED",
+  ])
+
+  for request in earlier { _ = ledger.add(trial([request])) }
+  Index.new(ledger).needs(ledger, trial([later]).values, ignored)
+}
+
+fn reason(earlier: Str, later: Str) -> Reason? { needs_after([earlier], later).get(1) }
+
+test "a change relies on the trial that introduced a name that it uses" {
+  expect reason("prefix-list NEW = 10.0.0.0/8", "neighbor east import = OLD,NEW") == :uses("NEW")
+  expect reason("policy import peers = deny", "neighbor east import = peers") == :uses("peers")
+  expect reason("interface lo mtu = 1500", "ospf lo cost = 5") == :uses("lo")
+  expect reason("vrf red rd = 1:1", "bgp vrf red as = 65001") == :uses("vrf red")
+}
+
+test "a name is introduced by its definition, even if the word was there before" {
+  expect reason("policy PLANNED = deny", "neighbor east export = PLANNED") == :uses("PLANNED")
+  expect reason("vlan 10 name = blue", "interface eth1 vlan = 10") == :uses("vlan 10")
+  expect reason("vlan 10 name = blue", "vlan 10 mtu = 1500") == :uses("vlan 10")
+}
+
+test "a change relies on the trial that introduced a value that it uses" {
+  expect reason("bgp local-as = 65001", "neighbor east remote-as = 65001") == :uses("65001")
+  expect reason("neighbor east key = s3cret", "neighbor west key = \"s3cret\"") == :uses("s3cret")
+  expect reason("interface eth1 address = 2001:DB8:0::1/64", "route default via = 2001:db8::1")
+    == :uses("2001:db8::1")
+}
+
+test "a change relies on a trial whose undoing would clash with it" {
+  expect reason("interface eth0 mtu = 9000", "no interface eth0 mtu")
+    == :same_setting("interface eth0 mtu")
+  expect reason("no interface eth0 address", "interface eth1 address = 192.0.2.1/31")
+    == :reuses("192.0.2.1")
+
+  needs =
+    needs_after(["no neighbor east import", "neighbor west import = none"], "no prefix-list OLD")
+  expect needs.get(1) == :removes("OLD") and needs.get(2) == :removes("OLD")
+}
+
+test "changes that only look alike are unrelated" {
+  (earlier, later) = each(
+    ("interface eth0 mtu = 9000", "interface eth1 mtu = 9000"),
+    ("interface eth0 shutdown = true", "interface eth1 shutdown = true"),
+    ("interface eth0 description = link to Paris", "interface eth1 description = link to Rome"),
+    ("interface eth0 ospf cost = 5", "interface eth1 ospf cost = 7"),
+    ("vlan 20 name = blue", "vlan 30 name = red"),
+    ("interface eth0 mtu = 9000", "route default via = eth0"),
+    ("prefix-list OLD = 203.0.113.0/24", "neighbor east export = OLD"),
+  )
+
+  expect reason(earlier, later) is none
+}
+
+test "a change relies on who introduced a name, and not on its other users" {
+  expect needs_after(
+    ["policy NEW = deny", "neighbor east import = NEW"],
+    "neighbor west import = NEW",
+  ) == Map.of_pairs([(Id(1), Reason.uses("NEW"))])
+}
+
+test "a name that's removed and brought back is owed to both trials" {
+  expect needs_after(
+    ["no prefix-list OLD", "as-path OLD = 65001"],
+    "neighbor east export = OLD",
+  ).size == 2
+}
+
+test "an ignored word doesn't count, but the same setting always does" {
+  expect needs_after(["vlan 300 name = blue"], "port 10 vlan = 300", ["300"]).is_empty()
+  expect needs_after(["port 10 speed = 400"], "port 10 speed = 400 auto", ["400"]).has(1)
+}

@@ -1,0 +1,85 @@
+// What a setting offers to other settings, and what it uses of theirs. There's no schema, so this
+// goes by the words: `port 1 vlan = 300` uses what `vlan 300 name = blue` offers.
+import addr
+
+pub type Term =
+  | word(Text)         // A word anywhere in a setting.
+  | name(Text)         // A word in a setting's name, which tells defining it from mentioning it.
+  | thing(Text, Text)  // The first two words of a name, which tell `vlan 10` from `port 10`.
+
+pub fn Term.spelling(self) -> Text {
+  match self {
+    :word(text) | :name(text) => text
+    :thing(kind, which) => "{kind} {which}"
+  }
+}
+
+// Whether an engineer who writes `word` means this term.
+pub fn Term.is_called(self, word: Str) -> Bool {
+  @spelling() == word or match self {
+    :word(text) | :name(text) | :thing(_, text) => text == usual_spelling(word)
+  }
+}
+
+// Everyone has these, so nobody introduces them.
+const plain_words: Set<Text> = Set.of([
+  "0", "1", "true", "false", "yes", "no", "on", "off", "up", "down", "enable", "enabled", "disable",
+  "disabled", "permit", "deny", "accept", "reject", "any", "none", "ipv4", "ipv6", "inet6",
+])
+
+const separators = ascii_set(" \t,;\"'()[]\{}=")
+
+// A setting's words. `value` is empty if that's prose.
+type Words { name: List<Text>, value: List<Text> }
+
+fn Words.new(name: Str, value: Str) -> Words {
+  is_prose = property(name) is "description" | "comment" | "remark"
+  Words { name: split(name), value: if is_prose { [] } else { split(value) } }
+}
+
+fn split(text: Str) -> List<Text> {
+  var words = List<Text>()
+  for word in text.split_in(separators) { if not word.is_empty() { words.push(usual_spelling(word)) } }
+  words
+}
+
+// An IP address is the same however it's written, and whatever prefix length follows it.
+fn usual_spelling(word: Str) -> Text {
+  if addr.parse(word.cut('/').0) is some(address) { "{address}" } else { word }
+}
+
+// The last word of a name, such as `mtu`.
+pub fn property(name: Str) -> Str { name.cut_last(' ').1 else name }
+
+pub fn is_number(word: Str) -> Bool { not word.is_empty() and word.bytes.all(byte => byte.is_digit()) }
+
+// A setting that doesn't exist, whose value is none, offers nothing and uses nothing.
+pub fn offered(name: Str, value: Text?) -> Set<Term> {
+  var terms = Set<Term>()
+  words = Words(name, value else return terms)
+  for word in words.name { terms.extend([:word(word), :name(word)]) }
+  for word in words.value { terms.add(:word(word)) }
+  if words.name is [kind, which, ..] { terms.add(:thing(kind, which)) }
+  terms
+}
+
+pub fn used(name: Str, value: Text?) -> Set<Term> {
+  var terms = Set<Term>()
+  words = Words(name, value else return terms)
+  line = words.name + words.value
+  for at, word in line {
+    if at > 0 { terms.add(:thing(line[at - 1], word)) }
+    if not is_keyword(words.name, at) and not plain_words.has(word.lower_ascii()) {
+      terms.extend([:word(word), :name(word)])
+    }
+  }
+
+  terms
+}
+
+// In `interface lo ospf cost`, only `lo` stands for something that a colleague could have made. The
+// other lower-case words of a name are the format's own.
+fn is_keyword(name: [Text], at: Size) -> Bool {
+  at < name.size and (at != 1 or name.size == 2)
+    and name[at].bytes.all(byte => byte is 'a'..='z' | '-' | '_')
+}
