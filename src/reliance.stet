@@ -24,6 +24,9 @@ pub fn Index.new(ledger: Ledger) -> Index {
   index
 }
 
+// How many settings offer the term now.
+pub fn Index.count(self, term: Term) -> Int { @counts.get(term) else 0 }
+
 fn tally(edit counts: Map<Term, Int>, counted: Set<Term>, step: Int) {
   for term in counted { counts.get_or_insert(term, 0) += step }
 }
@@ -79,7 +82,7 @@ pub fn Index.needs(
   }
 
   for term, gain in gains {
-    is_last_definition = term is not :word(_) and gain < 0 and @counts[term] == -gain
+    is_last_definition = term is not :word(_) and gain < 0 and @count(term) == -gain
     if not is_last_definition or ignored.any(word => term.is_called(word)) { continue }
     for id in @dropped.get(term) else [] { _ = needs.get_or_insert(id, :removes(term.spelling())) }
   }
