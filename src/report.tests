@@ -1,0 +1,29 @@
+import ./examples { at, ledger_of, trial }
+
+expect length(999ms) == "999ms" and length(61.9s) == "1m1s" and length(48h + 5s) == "48h5s"
+
+test "a rollback's report says what went, why, and what survived" {
+  var ledger = ledger_of(["a = 0"])
+  for proposal in [trial(["a = 1"]), trial(["no a"], 1h), trial(["b = 1"], 1h)] {
+    _ = ledger.add(proposal)
+  }
+
+  ledger.roll_back(at(5m))
+  expect rollback(ledger, ledger.rollbacks[0], at(5m)).join("\n") == """
+    Undone at 1970-01-01T00:05:00Z: 1, 2. Survived: 3.
+    change 1 by ann at 1970-01-01T00:00:00Z: undone, because it wasn't confirmed in time
+      - a = 0
+      + a = 1
+    change 2 by ann at 1970-01-01T00:00:00Z: undone, because it relied on 1
+      - a = 1
+      relies on 1: both change a
+    change 3 by ann at 1970-01-01T00:00:00Z: on trial, 55m left
+      + b = 1
+    """
+}
+
+test "a value can't take over the reader's terminal" {
+  var ledger = ledger_of(["banner = \u{1b}[2J"])
+  id = ledger.add(trial(["no banner"]))
+  expect change(ledger, id, at(0s))[1] == "  - banner = \u{fffd}[2J"
+}
