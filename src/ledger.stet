@@ -82,6 +82,17 @@ pub fn Ledger.is_pending(self, id: Int) -> Bool {
   0 <= id < @changes.size and @changes[id].is_pending()
 }
 
+pub fn Ledger.pending(self) -> List<Id> {
+  var ids = List<Id>()
+  for id, change in @changes { if change.is_pending() { ids.push(id) } }
+  ids
+}
+
+// The names of the settings that may yet be changed back.
+pub fn Ledger.unsettled(self) -> Set<Text> {
+  Set.of(@pending().flat_map(id => @changes[id].edits.keys()))
+}
+
 // A change that hasn't been made yet.
 pub data Proposal {
   author: Text,

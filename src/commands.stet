@@ -1,0 +1,141 @@
+// What each command does to a ledger that's up to date, and what it answers.
+import ./config
+import ./deadline { Deadline, Instant }
+import ./ledger { Id, Ledger, Proposal }
+import ./reliance { Index }
+import ./report
+
+// What a command has to say, besides the rollbacks that it made itself.
+pub data Answer {
+  lines: List<Text>,
+  outcome: Outcome = :done,
+  about_rollback: Size? = none,  // An earlier rollback that should be reported too.
+}
+
+pub table Outcome | exit_code: u8 {
+  done            | 0
+  held            | 3
+  lost            | 4
+}
+
+// The command can't be carried out, and has changed nothing.
+pub data Refusal { message: Text }
+
+pub data Trial {
+  author: Text,
+  requests: List<Text>,
+  length: Duration,
+  needs: List<Id> = [],
+  ignored: List<Text> = [],
+}
+
+pub fn start(edit ledger: Ledger, trial: Trial, now: Instant) -> Answer {
+  values = values_to_set(ledger, trial.requests)
+  var needs = Index.new(ledger).needs(ledger, values, trial.ignored)
+  for need in trial.needs {
+    check_exists(ledger, need)
+    if ledger.changes[need].is_undone() {
+      fail Refusal { message: "change {need} has been undone" }
+    }
+
+    if ledger.is_pending(need) { _ = needs.get_or_insert(need, :declared) }
+  }
+
+  deadline = Deadline { start: now, length: trial.length }
+  id = ledger.add(Proposal { author: trial.author, made_at: now.date, values, needs, deadline })
+  headline = "Trial {id} has started. Confirm it within {report.length(trial.length)}, or lose it."
+  Answer { lines: [headline] + report.change(ledger, id, now) }
+}
+
+fn values_to_set(ledger: Ledger, requests: [Text]) -> Map<Text, Text?> {
+  unsettled = ledger.unsettled()
+  var values = Map<Text, Text?>()
+  for text in requests {
+    config.Request { name, value } = config.parse_request(text)
+      else fail Refusal { message: "expected \"NAME = VALUE\" or \"no NAME\", but got \"{text}\"" }
+    if values.has(name) { fail Refusal { message: "{name} is given twice" } }
+    if value is none and not ledger.settings.has(name) and not unsettled.has(name) {
+      fail Refusal { message: "there's no setting called {name}" }
+    }
+
+    values[name] = value
+  }
+
+  // Repeating a permanent value is no change, and mustn't tie later changes to this trial.
+  values.retain((name, value) => ledger.settings.get(name) != value or unsettled.has(name))
+  if values.is_empty() {
+    fail Refusal { message: "the configuration has those values already" }
+  }
+
+  values
+}
+
+fn check_exists(ledger: Ledger, id: Id) {
+  if id >= ledger.changes.size { fail Refusal { message: "there's no change {id}" } }
+}
+
+// Asking again is harmless, and tells an engineer who missed the answer what it was.
+pub fn confirm(edit ledger: Ledger, id: Id, now: Instant) -> Answer {
+  check_exists(ledger, id)
+  ledger.roll_back(now)
+  was_pending = ledger.pending()
+  ledger.confirm(id, now)
+  change = ledger.changes[id]
+  match change.status {
+    :permanent => {
+      var lines: List<Text> = ["Confirmed: change {id} is permanent."]
+      freed = was_pending.filter(other => other != id and not ledger.is_pending(other))
+      if not freed.is_empty() {
+        lines.push("No longer held, and now permanent: {report.numbers(freed)}.")
+      }
+
+      Answer { lines }
+    }
+    :held => {
+      awaited = report.numbers(change.needs.keys().filter(need => ledger.is_pending(need)).sorted())
+      Answer {
+        lines: [
+          "Held: change {id} needs no more confirming, but it relies on {awaited}.",
+          "It will be permanent once all that it relies on is, and undone if any of that is undone.",
+        ],
+        outcome: :held,
+      }
+    }
+    :undone(_) => Answer {
+      lines: ["Too late: change {id} was {report.status(change.status, now)}."],
+      outcome: :lost,
+      about_rollback: rollback_of(ledger, id),
+    }
+    :on_trial(_) => panic("a trial is either confirmed in time or already undone")
+  }
+}
+
+fn rollback_of(ledger: Ledger, id: Id) -> Size? {
+  ledger.rollbacks.find_last_where(rollback => rollback.undone.has(id))
+}
+
+pub fn undo(edit ledger: Ledger, id: Id, now: Instant) -> Answer {
+  check_exists(ledger, id)
+  if ledger.changes[id].is_permanent() {
+    fail Refusal { message: "change {id} is permanent, so start a new trial to reverse it" }
+  }
+
+  ledger.roll_back(now, canceled: id)
+  Answer {
+    lines: ["Change {id} was {report.status(ledger.changes[id].status, now)}."],
+    about_rollback: rollback_of(ledger, id),
+  }
+}
+
+pub fn status(ledger: Ledger, now: Instant) -> Answer {
+  var lines = ledger.pending().flat_map(id => report.change(ledger, id, now))
+  if lines.is_empty() { lines.push("Nothing is on trial.") }
+  Answer { lines, about_rollback: Size.of(ledger.rollbacks.size - 1) }
+}
+
+pub fn log(ledger: Ledger, now: Instant) -> Answer {
+  var lines = List<Text>()
+  for id in 1..ledger.changes.size { lines.append(report.change(ledger, id, now)) }
+  for rollback in ledger.rollbacks { lines.push(report.rollback_summary(rollback)) }
+  Answer { lines }
+}
