@@ -1,8 +1,10 @@
 // When a trial's time is up. The change on trial may be to the machine's own time server, so time
 // is measured by the clock that counts from boot, which nobody can set. The date is only relied on
 // across a restart.
+import io
 import json { Json }
 import time
+import unix { Process }
 
 // A reading of both clocks. `boot` is the kernel's id for this run of the machine.
 pub data Instant { date: Moment, boot: Text, uptime: time.Milliseconds }
@@ -31,3 +33,11 @@ pub fn Deadline.time_left(self, now: Instant) -> Duration? {
 }
 
 pub fn Deadline.has_passed(self, now: Instant) -> Bool { @time_left(now) is none }
+
+pub fn Instant.now() -> Instant {
+  Instant {
+    boot: copy io.read_text("/proc/sys/kernel/random/boot_id").trim(),
+    date: Moment.from_ms(Clock.now().ms()),
+    uptime: Duration.from_ms(Process.read_clock(:since_boot) / 1_000_000),
+  }
+}

@@ -31,10 +31,12 @@ pub fn trial(requests: [Str], length: Duration = 5m, needs: [Id] = []) -> Propos
 
 // A letter for each change from the first on: on Trial, Held, Permanent or Undone.
 pub fn statuses(ledger: Ledger) -> Text {
-  ledger.changes[1..].map(change => match change.status {
-    :on_trial(_) => "T"
-    :held => "H"
-    :permanent => "P"
-    :undone(_) => "U"
-  }).join("")
+  ledger.changes[1..]
+    .map(change => match change.status {
+      :on_trial(_) => "T"
+      :held => "H"
+      :permanent => "P"
+      :undone(_) => "U"
+    })
+    .join("")
 }

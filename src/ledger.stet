@@ -84,7 +84,10 @@ pub fn Ledger.is_pending(self, id: Int) -> Bool {
 
 pub fn Ledger.pending(self) -> List<Id> {
   var ids = List<Id>()
-  for id, change in @changes { if change.is_pending() { ids.push(id) } }
+  for id, change in @changes {
+    if change.is_pending() { ids.push(id) }
+  }
+
   ids
 }
 
@@ -141,7 +144,10 @@ pub fn Ledger.overlaps(self, values: Map<Text, Text?>) -> Map<Id, Reason> {
 }
 
 fn shared_setting(edits: Map<Text, Edit>, values: Map<Text, Text?>) -> Text? {
-  for name, _ in values { if edits.has(name) { return name } }
+  for name, _ in values {
+    if edits.has(name) { return name }
+  }
+
   none
 }
 

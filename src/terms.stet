@@ -39,7 +39,10 @@ fn Words.new(name: Str, value: Str) -> Words {
 
 fn split(text: Str) -> List<Text> {
   var words = List<Text>()
-  for word in text.split_in(separators) { if not word.is_empty() { words.push(usual_spelling(word)) } }
+  for word in text.split_in(separators) {
+    if not word.is_empty() { words.push(usual_spelling(word)) }
+  }
+
   words
 }
 
@@ -51,7 +54,9 @@ fn usual_spelling(word: Str) -> Text {
 // The last word of a name, such as `mtu`.
 pub fn property(name: Str) -> Str { name.cut_last(' ').1 else name }
 
-pub fn is_number(word: Str) -> Bool { not word.is_empty() and word.bytes.all(byte => byte.is_digit()) }
+pub fn is_number(word: Str) -> Bool {
+  not word.is_empty() and word.bytes.all(byte => byte.is_digit())
+}
 
 // A setting that doesn't exist, whose value is none, offers nothing and uses nothing.
 pub fn offered(name: Str, value: Text?) -> Set<Term> {
@@ -80,6 +85,7 @@ pub fn used(name: Str, value: Text?) -> Set<Term> {
 // In `interface lo ospf cost`, only `lo` stands for something that a colleague could have made. The
 // other lower-case words of a name are the format's own.
 fn is_keyword(name: [Text], at: Size) -> Bool {
-  at < name.size and (at != 1 or name.size == 2)
+  at < name.size
+    and (at != 1 or name.size == 2)
     and name[at].bytes.all(byte => byte is 'a'..='z' | '-' | '_')
 }
