@@ -47,6 +47,12 @@ pub fn start(edit ledger: Ledger, trial: Trial, now: Instant) -> Answer {
   Answer { lines: [headline] + report.change(ledger, id, now) }
 }
 
+pub fn preview(take ledger: Ledger, trial: Trial, now: Instant) -> Answer {
+  var answer = start(edit ledger, trial, now)
+  answer.lines[0] = "Nothing has started. The trial would be:"
+  answer
+}
+
 fn values_to_set(ledger: Ledger, requests: [Text]) -> Map<Text, Text?> {
   unsettled = ledger.unsettled()
   var values = Map<Text, Text?>()

@@ -82,6 +82,11 @@ pub fn Ledger.is_pending(self, id: Int) -> Bool {
   0 <= id < @changes.size and @changes[id].is_pending()
 }
 
+// Returns none unless the change is on trial.
+pub fn Ledger.deadline(self, id: Int) -> Deadline? {
+  if (try @changes.get(id)).status is :on_trial(deadline) { deadline } else { none }
+}
+
 pub fn Ledger.pending(self) -> List<Id> {
   var ids = List<Id>()
   for id, change in @changes {

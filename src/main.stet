@@ -3,10 +3,13 @@ import cli
 import io
 import system
 import ./commands { Answer, Refusal, Trial }
+import ./deadline { Instant }
 import ./ledger { Id, Ledger }
 import ./report
 import ./session { Session }
 import ./store
+import ./watch
+import ./watchers { NotStarted }
 
 // Makes trial changes to the file `config` in this folder. Each is undone unless it's confirmed in
 // time, along with any later changes that rely on it.
@@ -16,6 +19,7 @@ type Command =
   | undo(change: Number)        // undo a trial now, with all that relies on it
   | status                      // show what's pending, and the latest rollback
   | log                         // show every change and rollback
+  | watch(change: Number)       // be a trial's watcher. The other commands run this for you
 
 data Start {
   length: Length = 10m,  // how long you have to confirm it
@@ -44,23 +48,39 @@ fn trial_of(edits: Edits, options: Start) -> Trial {
   }
 }
 
-fn carry_out(command: Command, edit session: Session) -> Answer {
-  var ledger = copy session.store.ledger
-  var answer = match command {
-    :start(edits, options) => commands.start(edit ledger, trial_of(edits, options), session.now)
-    :confirm(id) => commands.confirm(edit ledger, id, session.now)
-    :undo(id) => commands.undo(edit ledger, id, session.now)
-    :status => commands.status(ledger, session.now)
-    :log => commands.log(ledger, session.now)
-  }
-
-  if command is :start(_, options) and options.dry_run {
-    answer.lines[0] = "Nothing has started. The trial would be:"
+fn start(edit ledger: Ledger, edits: Edits, options: Start, now: Instant) -> Answer {
+  trial = trial_of(edits, options)
+  if options.dry_run {
+    commands.preview(ledger, trial, now)
   } else {
-    session.save(ledger)
+    commands.start(edit ledger, trial, now)
+  }
+}
+
+type Output { lines: List<Text> = [], warnings: List<Text> = [] }
+
+// Takes a turn at the folder, and saves what the command does to the ledger before it's reported.
+//
+// Output is only collected here. If it were printed under the lock, one engineer's frozen terminal
+// would keep everyone's trials from being undone.
+fn in_session(
+  edit output: Output,
+  command: fn(edit Ledger, Instant) -> Answer fails Refusal,
+) -> u8 {
+  var session = Session.begin()
+
+  // This much is reported even if the command fails.
+  output = Output { lines: rollback_reports(session, none), warnings: session.warnings }
+
+  var ledger = copy session.store.ledger
+  answer = command(edit ledger, session.now)
+  session.save(ledger)
+  output = Output {
+    lines: answer.lines + rollback_reports(session, answer.about_rollback),
+    warnings: session.warnings,
   }
 
-  answer
+  answer.outcome.exit_code
 }
 
 // The rollbacks that this run made, and the one that its answer is about.
@@ -76,17 +96,20 @@ fn rollback_reports(session: Session, about: Size?) -> List<Text> {
   lines
 }
 
-// Output is only collected here. If it were printed under the lock, one engineer's frozen terminal
-// would keep everyone's trials from being undone.
-fn run(command: Command, edit output: List<Text>) -> u8 {
-  var session = Session.begin()
-  answer = carry_out(command, edit session) catch e {
-    output = rollback_reports(session, none)
-    fail e
+fn run(command: Command, edit output: Output) -> u8 {
+  match command {
+    :start(edits, options) =>
+      in_session(edit output, (edit ledger, now) => start(edit ledger, edits, options, now))
+    :confirm(id) =>
+      in_session(edit output, (edit ledger, now) => commands.confirm(edit ledger, id, now))
+    :undo(id) => in_session(edit output, (edit ledger, now) => commands.undo(edit ledger, id, now))
+    :status => in_session(edit output, (edit ledger, now) => commands.status(ledger, now))
+    :log => in_session(edit output, (edit ledger, now) => commands.log(ledger, now))
+    :watch(id) => {
+      watch.run(id)
+      0
+    }
   }
-
-  output = answer.lines + rollback_reports(session, answer.about_rollback)
-  answer.outcome.exit_code
 }
 
 fn explain(failure: store.Failure) -> Text {
@@ -102,16 +125,18 @@ fn complain(message: Str) -> u8 { io.report(1, "trial: {system.unquoted_line(mes
 
 fn main() -> u8 {
   command = cli.read<Command>("trial") catch e { return cli.report(e) }
-  var output = List<Text>()
+  var output = Output {}
   exit_code = run(command, edit output) catch e {
     complain(match e {
       Refusal(refusal) => refusal.message
       store.Failure(failure) => explain(failure)
+      NotStarted(_) => "its watcher didn't start, so neither has the trial"
       io.Error(error) => "{error}"
     })
   }
 
-  io.write_stdout(output.map(line => "{line}\n").join("")) catch e {
+  for warning in output.warnings { _ = complain(warning) }
+  io.write_stdout(output.lines.map(line => "{line}\n").join("")) catch e {
     return complain("the answer was lost, so check `trial log`: {e}")
   }
 

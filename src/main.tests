@@ -1,12 +1,21 @@
 // These tests run the real main on a simulated machine.
-import server/scenarios { CommandResult, read_file, run_command, wait, write_file }
+import server/scenarios {
+  CommandResult, main_host, move_clock, read_file, run_command, wait, write_file,
+}
 
 const original = "# backbone\nmtu = 1500\nimport = OLD\n"
 const boot_id = "/proc/sys/kernel/random/boot_id"
 
 fn in_folder(scene: fn()) {
   files: [(Str, [u8])] = [("config", original), (boot_id, "first\n")]
-  scenarios.run(main, autostart: false, settings: ["USER=ann"], files: files, scene)
+  scenarios.run(
+    main,
+    autostart: false,
+    settings: ["USER=ann"],
+    files: files,
+    other_programs: _ => main(),
+    scene,
+  )
 }
 
 // Runs a command that has to succeed, and returns what it prints.
@@ -79,5 +88,68 @@ test "a damaged ledger is left for a person to look at" with scenarios {
     write_file(".trial-ledger", "\{")
     expect run_command("start a=1").stderr.starts_with("trial: the ledger can't be read")
     expect read_file(".trial-ledger") == "\{" and read_file("config") == original
+  })
+}
+
+test "the watcher undoes a trial at its deadline, whatever the date is set to" with scenarios {
+  in_folder(() => {
+    _ = succeed("start --for 1m 'mtu = 9000' 'no import'")
+    move_clock(each(0s, -24h, 24h))
+    wait(59s)
+    expect read_file("config") != original and read_file(".trial-watcher-1") == ""
+    wait(1.1s)
+    expect read_file("config") == original and read_file(".trial-watcher-1") is none
+    expect succeed("status").contains("Undone at")
+  })
+}
+
+test "with its watcher dead, a trial is undone by any later command" with scenarios {
+  in_folder(() => {
+    _ = succeed("start --for 1m 'mtu = 9000'")
+    main_host().kill()
+    wait(2m)
+    expect read_file("config") != original
+    expect run_command(each("status", "log", "confirm 1", "confirm 9")).stdout.contains("Undone at")
+    expect read_file("config") == original
+  })
+}
+
+test "a watcher that has died, or lost its lock file, is replaced" with scenarios {
+  in_folder(() => {
+    _ = succeed("start --for 1m 'mtu = 9000'")
+    if each(true, false) {
+      main_host().kill()
+      _ = succeed("status")
+    } else {
+      scenarios.remove_file(".trial-watcher-1")
+    }
+
+    wait(61s)
+    expect read_file("config") == original
+  })
+}
+
+test "a watcher keeps trying while the disk is full, and it's still too late to confirm"
+    with scenarios {
+  in_folder(() => {
+    _ = succeed("start --for 1m 'mtu = 9000'")
+    scenarios.set_disk_fault(:full)
+    wait(70s)
+    expect run_command("confirm 1").exit_code == 1
+    scenarios.set_disk_fault(:ok)
+    wait(2s)
+    expect read_file("config") == original and run_command("confirm 1").exit_code == 4
+  })
+}
+
+test "a trial whose watcher can't start changes nothing" with scenarios {
+  files: [(Str, [u8])] = [("config", original), (boot_id, "first\n")]
+  scenarios.run(main, autostart: false, files: files, other_programs: _ => 1, () => {
+    expect run_command("start 'mtu = 9000'") == CommandResult {
+      exit_code: 1,
+      stderr: "trial: its watcher didn't start, so neither has the trial\n",
+    }
+
+    expect read_file("config") == original and succeed("log") == ""
   })
 }

@@ -3,6 +3,7 @@ import ./deadline { Instant }
 import ./hand_edits
 import ./ledger { Ledger }
 import ./store { Store }
+import ./watchers
 
 pub type Session {
   pub readonly store: Store,
@@ -12,6 +13,7 @@ pub type Session {
   pub readonly now: Instant,
 
   pub readonly earlier_rollbacks: Size,  // How many there were before this turn.
+  pub readonly warnings: List<Text> = [],
 }
 
 // Takes in any edits by hand, and undoes what has expired. That's saved at once, so it stands even
@@ -28,7 +30,31 @@ pub fn Session.begin() -> Session {
   hand_edits.take_in(edit ledger, session.store.settings(), session.now.date)
   ledger.roll_back(session.now)
   session.save(ledger)
+  session.replace_dead_watchers()
   session
 }
 
-pub fn Session.save(edit self, take ledger: Ledger) { @store.save(ledger) }
+pub fn Session.save(edit self, take ledger: Ledger) {
+  // A new trial may cut its author off the moment that it's saved, so its watcher starts first.
+  for id in @store.ledger.changes.size..ledger.changes.size {
+    if ledger.deadline(id) is not none { watchers.launch(@store.folder, id) }
+  }
+
+  @store.save(ledger)
+
+  // The change has been made, so nothing that follows may pass for its failure.
+  watchers.dismiss_idle(@store.folder, @store.ledger) catch e {
+    @warnings.push("a watcher's lock file is left over: {e}")
+  }
+}
+
+fn Session.replace_dead_watchers(edit self) {
+  for id in @store.ledger.pending() {
+    if @store.ledger.deadline(id) is none { continue }
+    {
+      if not watchers.is_running(@store.folder, id) { watchers.launch(@store.folder, id) }
+    } catch _ {
+      @warnings.push("trial {id} may have no watcher, so it may only be undone by a later command")
+    }
+  }
+}

@@ -1,0 +1,45 @@
+// What a watcher does: it waits for its trial's deadline, and then takes a turn like any command.
+import io
+import tasks
+import ./deadline { Deadline, Instant }
+import ./ledger { Id }
+import ./session { Session }
+import ./watchers
+
+// A sleep doesn't count the time that the machine is suspended, so none is longer than this.
+const check_every = 1s
+
+// Returns once the change is no longer on trial, or the folder has been removed.
+pub fn run(id: Id) {
+  folder = io.Folder.open_to_edit(".")
+  _lock = watchers.take_lock(folder, id)
+  while not tasks.is_canceled() {
+    found = take_turn(id) catch _ {
+      // The disk may be full, or an editor may have moved the file aside. Nobody is listening
+      // here, and an engineer's next command will meet the same failure and report it.
+      if not is_wanted(folder, id) { return }
+      _ = tasks.sleep(check_every)
+      continue
+    }
+
+    wait_for(found else return, folder, id)
+  }
+}
+
+fn take_turn(id: Id) -> Deadline? { Session.begin().store.ledger.deadline(id) }
+
+// Waits for the deadline, or for a sign that the trial has been settled.
+fn wait_for(deadline: Deadline, folder: io.Folder, id: Id) {
+  while time_left(deadline) is some(left) {
+    if tasks.sleep(min(left, check_every)) is not :woke or not is_wanted(folder, id) { return }
+  }
+}
+
+// A watcher doesn't give up because of a failure. If it can't read the clock, it tries again soon.
+fn time_left(deadline: Deadline) -> Duration? {
+  deadline.time_left(Instant.now() catch _ { return check_every })
+}
+
+fn is_wanted(folder: io.Folder, id: Id) -> Bool {
+  watchers.has_lock_file(folder, id) catch _ { true }
+}
