@@ -56,6 +56,7 @@ test "a rewrite has the wanted settings, and undoing it restores every byte" (
 
   changed = rewrite(original, wanted, names)
   expect parse(changed) == wanted
+  expect rewrite(changed, wanted, names) == changed  // Recovery from a crash depends on this.
   expect rewrite(changed, parse(original), Set()) == original.bytes
 }
 

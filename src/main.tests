@@ -1,6 +1,8 @@
 // These tests run the real main on a simulated machine.
+import sim
+import tasks
 import server/scenarios {
-  CommandResult, main_host, move_clock, read_file, run_command, wait, write_file,
+  CommandResult, current_failure, main_host, move_clock, read_file, run_command, wait, write_file,
 }
 
 const original = "# backbone\nmtu = 1500\nimport = OLD\n"
@@ -151,5 +153,128 @@ test "a trial whose watcher can't start changes nothing" with scenarios {
     }
 
     expect read_file("config") == original and succeed("log") == ""
+  })
+}
+
+const on_trial = "# backbone\nmtu = 9000\n# removed on trial: import = OLD\n"
+const confirmed = "# backbone\nmtu = 9000\n"
+const start_trial = "start --for 20s 'mtu = 9000' 'no import'"
+
+test "whatever fails during a start, the trial is whole or absent, and is never forgotten"
+    with scenarios {
+  in_folder(() => {
+    // After some faults `simulate` waits for the watcher, so the file is looked at before that.
+    (started, contents) = simulate(() => (run_command(start_trial), read_file("config")))
+    expect contents == on_trial or (contents == original and started.exit_code != 0)
+    wait(21s)
+    _ = succeed("status")
+    expect read_file("config") == original
+  })
+}
+
+test "an author who is killed at any point leaves nothing that the watcher won't undo"
+    with scenarios {
+  in_folder(() => {
+    _ = simulate(only: [:process_crash], () => run_command(start_trial))
+
+    // Other tests cover a dead watcher, which takes a later command.
+    if current_failure() is some(:process_crash(process)) and process.words().has("watch") {
+      return
+    }
+
+    wait(21s)
+    expect read_file("config") == original
+  })
+}
+
+test "whatever fails during a confirmation, the answer is true and stays true" with scenarios {
+  in_folder(() => {
+    _ = succeed(start_trial)
+    first = simulate(() => run_command("confirm 1")).exit_code
+    wait(21s)
+    second = run_command("confirm 1").exit_code
+    if first is 0 | 4 { expect second == first }
+    main_host().power_loss()
+    expect run_command("confirm 1").exit_code == second
+    expect (second, read_file("config") else "") == (0, confirmed)
+      or (second, read_file("config") else "") == (4, original)
+  })
+}
+
+test "whatever fails during an expiry, the next command finishes it and keeps a later edit"
+    with scenarios {
+  in_folder(() => {
+    _ = succeed(start_trial)
+    wait(19s)
+    simulate(() => wait(2s))
+    write_file("config", "{read_file("config") else ""}ntp = tick\n")
+    expect run_command("confirm 1").exit_code == 4
+    expect read_file("config") == "{original}ntp = tick\n"
+  })
+}
+
+test "a confirmation that stalls across the deadline either wins or is told that it lost"
+    with scenarios {
+  var outcomes = Set<Int>()
+  in_folder(() => {
+    for operation in 1..=120 {
+      write_file("config", original)
+      id = succeed(start_trial).words().get(1) else panic("it says which trial")
+      wait(19s)
+      (result, paused) =
+        sim.pause_at_file_operation(operation, 1m, () => run_command("confirm {id}"), _ => wait(2s))
+      wait(2s)
+      expect read_file("config") == if result.exit_code == 0 { confirmed } else { original }
+      outcomes.add(result.exit_code)
+      if paused is none { return }
+    }
+
+    panic("some operations were left out")
+  })
+
+  expect outcomes == Set.of([0, 4])
+}
+
+test "engineers who act at once each get their own trial" with scenarios {
+  in_folder(() => {
+    sim.set_max_delay(200ms)
+    results = simulate(
+      only: [],
+      () => tasks.map_index(3, n => run_command("start --for 1m 'port{n} = p{n}'")),
+    )
+    ids = results.map(result => copy (result.stdout.words().get(1) else ""))
+    expect ids.sorted() == ["1", "2", "3"]
+
+    commands: List<Text> = ["confirm {ids[0]}", "undo {ids[1]}", "status"]
+    answers = simulate(only: [], () => tasks.map_index(3, n => run_command(commands[n])))
+    expect answers.all(answer => answer.exit_code == 0)
+    wait(61s)
+    expect read_file("config") == "{original}port0 = p0\n"
+  })
+}
+
+test "an edit by hand during an undo is kept, whenever it lands" with scenarios {
+  in_folder(() => {
+    for operation in 1..=120 {
+      write_file("config", original)
+      id = succeed(start_trial).words().get(1) else panic("it says which trial")
+
+      // By now the watchers are idle, so the operations that are counted are the undo's.
+      wait(2.5s)
+      (_, edited) = sim.pause_at_file_operation(
+        operation,
+        1m,
+        () => run_command("undo {id}"),
+        _ => {
+          write_file("config", "{read_file("config") else ""}ntp = tick\n")
+        },
+      )
+
+      if edited is none { return }
+      _ = succeed("undo {id}")
+      expect read_file("config") == "{original}ntp = tick\n"
+    }
+
+    panic("some operations were left out")
   })
 }

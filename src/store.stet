@@ -1,10 +1,9 @@
 // The shared folder, which is the working one. Whoever has a Store has the folder's lock.
 //
 // The configuration and the ledger have to change together, so both are first written under other
-// names. Renaming the configuration into place is the one step that makes the change. After a
-// crash, that file is either still waiting, and the change never happened, or it isn't, and the
-// ledger has to follow. Neither depends on what the configuration holds, which anyone may have
-// edited by then.
+// names. Swapping the new configuration with the old is the one step that makes the change. After a
+// crash, the file that's left beside the configuration shows whether that happened. The
+// configuration itself can't, since anyone may have edited it by then.
 import io
 import json
 import tasks
@@ -15,7 +14,7 @@ pub const config_name = "config"
 const ledger_name = ".trial-ledger"
 const next_config = ".trial-next-config"
 const next_ledger = ".trial-next-ledger"
-const draft_ledger = ".trial-draft-ledger"  // For a change that leaves the configuration alone.
+const draft_ledger = ".trial-draft-ledger"  // This one may be incomplete.
 
 // How long to wait for another program to finish writing the configuration.
 const writer_patience = 5s
@@ -37,8 +36,11 @@ pub fn Store.open() -> Store {
   folder = io.Folder.open_to_edit(".")
   lock = folder.lock()
   recover(folder)
-  contents = read_config(folder)
-  ledger = read_ledger(folder) else Ledger.new(config.parse(contents), Clock.now())
+  contents = read_when_closed(folder, config_name) catch io.Error { reason: :missing, .. } {
+    fail Failure.no_config
+  }
+
+  ledger = read_ledger(folder, ledger_name) else Ledger.new(config.parse(contents), Clock.now())
   Store { folder, ledger, contents, _lock: lock }
 }
 
@@ -49,27 +51,44 @@ fn recover(folder: io.Folder) {
   // The last run may have died before it synced, and nothing is reported that a power cut could
   // take back.
   folder.sync()
-  if folder.exists(next_config) {
-    folder.remove(next_ledger)
-    folder.remove(next_config)
-  } else if folder.exists(next_ledger) {
-    folder.rename(next_ledger, ledger_name)
+  if read_ledger(folder, next_ledger) is some(next) {
+    if is_still_waiting(folder, next) {
+      folder.remove(next_ledger)
+    } else {
+      folder.rename(next_ledger, ledger_name)
+    }
+  }
+
+  for name in [next_config, draft_ledger] {
+    if folder.exists(name) { folder.remove(name) }
   }
 }
 
-fn read_config(folder: io.Folder) -> List<u8> {
-  // After `generate > config` has begun, the file is empty for a while.
+// The new configuration matches the new ledger, and the old one doesn't, or it wouldn't be
+// replaced.
+fn is_still_waiting(folder: io.Folder, next: Ledger) -> Bool {
+  beside = folder.read(next_config) catch io.Error { reason: :missing, .. } { return false }
+  matching(beside, next) == beside
+}
+
+fn matching(contents: [u8], ledger: Ledger) -> List<u8> {
+  config.rewrite(contents, ledger.settings, ledger.unsettled())
+}
+
+// Lets another program finish writing first. After `generate > config` has begun, the file is empty
+// for a while.
+fn read_when_closed(folder: io.Folder, name: Str) -> List<u8> {
   give_up = Clock.monotonic() + writer_patience
-  while folder.is_open_for_writing(config_name) == true and Clock.monotonic() < give_up {
+  while folder.is_open_for_writing(name) == true and Clock.monotonic() < give_up {
     if tasks.sleep(10ms) is not :woke { break }
   }
 
-  folder.read(config_name) catch io.Error { reason: :missing, .. } { fail Failure.no_config }
+  folder.read(name)
 }
 
-fn read_ledger(folder: io.Folder) -> Ledger? {
-  saved = folder.read(ledger_name) catch io.Error { reason: :missing, .. } { return none }
-  json.decode_saved<Ledger>(saved) catch e { fail Failure.damaged("{ledger_name}: {e}") }
+fn read_ledger(folder: io.Folder, name: Str) -> Ledger? {
+  saved = folder.read(name) catch io.Error { reason: :missing, .. } { return none }
+  json.decode_saved<Ledger>(saved) catch e { fail Failure.damaged("{name}: {e}") }
 }
 
 // Saves the ledger, and makes the configuration match it.
@@ -78,22 +97,31 @@ pub fn Store.save(edit self, take ledger: Ledger) {
 
   // Staging a file as if it were the configuration gives it the same permissions. So the ledger is
   // shared by the same people, and its copies of their secrets are hidden from the same others.
-  contents = config.rewrite(@contents, ledger.settings, ledger.unsettled())
+  @folder.stage(config_name, json.encode(ledger), at: draft_ledger)
+  contents = matching(@contents, ledger)
   if contents == @contents {
-    @folder.remove(draft_ledger, durable: false)
-    @folder.stage(config_name, json.encode(ledger), at: draft_ledger)
-    put_in_place(@folder, draft_ledger, ledger_name)
+    @folder.rename(draft_ledger, ledger_name) catch e { fail Failure.uncertain("{e}") }
   } else {
     @folder.stage(config_name, contents, at: next_config)
-    @folder.stage(config_name, json.encode(ledger), at: next_ledger)
-    if read_config(@folder) != @contents { fail Failure.edited_meanwhile }
-    put_in_place(@folder, next_config, config_name)
-    put_in_place(@folder, next_ledger, ledger_name)
+    @folder.rename(draft_ledger, next_ledger)
+    if @folder.read(config_name) != @contents { fail Failure.edited_meanwhile }
+    put_both_in_place(@folder, @contents) catch io.Error(e) { fail Failure.uncertain("{e}") }
   }
 
   (@ledger, @contents) = (ledger, contents)
 }
 
-fn put_in_place(folder: io.Folder, from: Str, to: Str) {
-  folder.rename(from, to) catch e { fail Failure.uncertain("{e}") }
+// An editor doesn't take the lock, and may save just before the configuration is replaced. A swap
+// keeps what it replaces, so such an edit is seen, and put back.
+fn put_both_in_place(folder: io.Folder, expected: [u8]) {
+  if not folder.swap(next_config, config_name) {
+    folder.rename(next_config, config_name)  // This file system can't swap.
+  } else if read_when_closed(folder, next_config) != expected {
+    _ = folder.swap(next_config, config_name)
+    folder.remove(next_ledger)
+    fail Failure.edited_meanwhile
+  }
+
+  folder.rename(next_ledger, ledger_name)
+  folder.remove(next_config, durable: false)
 }
