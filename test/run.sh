@@ -1,16 +1,100 @@
 #!/bin/sh
-# Tests the built program, $PROGRAM, with real files. It runs in an empty folder.
+# Tests the built program, $PROGRAM, with real files, locks and processes. It runs in an empty folder.
 set -eu
 
-printf '# backbone\nmtu=1500\nimport = OLD\n' > original
+trial() { "$PROGRAM" "$@"; }
+
+# expect_exit CODE COMMAND...: what the command prints is left in the file out.
+expect_exit() {
+  expected=$1
+  shift
+  code=0
+  "$@" > out 2>&1 || code=$?
+  if [ "$code" != "$expected" ]; then
+    echo "$*: expected exit code $expected, but got $code: $(cat out)"
+    exit 1
+  fi
+}
+
+# wait_for TEST...: waits up to a minute for the test to pass.
+wait_for() {
+  for _ in $(seq 600); do
+    if "$@"; then return; fi
+    sleep 0.1
+  done
+  echo "still not true: $*"
+  exit 1
+}
+
+# Prints the id of each watcher of this folder.
+watchers() {
+  for process in /proc/[0-9]*; do
+    if [ "$process/cwd" -ef . ] && grep -qsazx watch "$process/cmdline"; then echo "${process#/proc/}"; fi
+  done
+}
+
+no_watchers() { [ -z "$(watchers)" ]; }
+trap 'kill $(watchers) 2> /dev/null || true' EXIT
+
+printf '# backbone\nmtu=1500\nimport = OLD\nntp = tick\n' > original
 cp original config
 chmod 660 config
 
-"$PROGRAM" start 'mtu = 9000' 'no import' > out
-grep -qx 'mtu=9000' config
+echo "An author's whole session is hung up on, and the trial undoes itself."
+setsid -w sh -c '"$PROGRAM" start --for 3s "mtu = 9000" "no import" && cp config during; kill -HUP 0' \
+  > out 2>&1 || true
+grep -qx 'mtu=9000' during
+wait_for cmp -s original config
+wait_for no_watchers
+expect_exit 4 trial confirm 1
 
-# Colleagues in the file's group can still write it, and the ledger too.
-test "$(stat -c %a config .trial-ledger | sort -u)" = 660
+echo "A watcher holds its lock, and not its author's output."
+trial start --for 1h 'policy NEW = deny' | cat > out
+expect_exit 1 flock -n .trial-watcher-2 true
 
-"$PROGRAM" undo 1 > out
-cmp original config
+echo "Colleagues in the file's group can use everything that's been made."
+test "$(stat -c %a config .trial-* | sort -u)" = 660
+
+echo "A watcher that's killed is replaced by the next command."
+kill -KILL $(watchers)
+wait_for flock -n .trial-watcher-2 true
+expect_exit 0 trial status
+expect_exit 1 flock -n .trial-watcher-2 true
+
+echo "An undo takes its dependents, and leaves the rest."
+expect_exit 0 trial start --for 1h 'import = NEW'
+expect_exit 3 trial confirm 3
+flock . sed -i 's/tick/tock/' config
+expect_exit 0 trial undo 2
+grep -q ': 2, 3. Survived: 4.$' out
+sed 's/tick/tock/' original | cmp - config
+wait_for no_watchers
+
+echo "A file that's still being written isn't mistaken for the configuration."
+cp config whole
+{ touch writing; sleep 0.5; cat whole; } > config &
+wait_for test -e writing
+expect_exit 0 trial log
+wait
+if grep -q '^change 5 ' out; then exit 1; fi
+
+echo "Twenty engineers confirm at about their deadlines, and each is told the truth."
+for n in $(seq 20); do
+  (
+    id=$(trial start --for 1s "racer$n = r$n" | awk 'NR == 1 { print $2 }')
+    sleep "$(awk "BEGIN { print $n * 0.07 }")"
+    code=0
+    trial confirm "$id" > /dev/null || code=$?
+    echo $code > "told$n"
+  ) &
+done
+wait
+wait_for no_watchers
+for n in $(seq 20); do
+  case $(cat "told$n"):$(grep -c "^racer$n = " config) in
+    0:1 | 4:0) ;;
+    *) echo "racer $n was told $(cat "told$n"): $(cat config)"; exit 1 ;;
+  esac
+done
+echo "$(grep -c '^racer' config) won."
+test "$(ls -A | grep '^\.trial')" = .trial-ledger

@@ -1,0 +1,21 @@
+#!/bin/sh
+# Runs each command on a configuration of 100,000 settings, with changes of 10,000.
+set -eu
+
+awk 'BEGIN { for (n = 0; n < 100000; n++) print "neighbor peer" n " import = OLD" }' > config
+cp config original
+trap 'rm -f config .trial-*' EXIT  # This makes any watcher exit.
+
+set -- $(awk 'BEGIN { for (n = 0; n < 10000; n++) print "LIST" n "=10.0." int(n / 256) "." n % 256 }')
+"$PROGRAM" start --for 1h "$@" > out
+"$PROGRAM" start --for 1h 'neighbor peer99999 import = LIST7' > out
+grep -q 'relies on 1' out
+
+# Half of these edits by hand rely on the trial.
+flock . sed -i -E 's/^(neighbor peer([0-9]{0,3}[02468]) import) = OLD/\1 = LIST\2/
+  s/^(neighbor peer[0-9]{0,3}[13579] import) = OLD/\1 = OTHER/' config
+"$PROGRAM" status > out
+"$PROGRAM" confirm 2 > out || test $? = 3
+"$PROGRAM" undo 1 > out
+"$PROGRAM" log > out
+sed -E 's/^(neighbor peer[0-9]{0,3}[13579] import) = OLD/\1 = OTHER/' original | cmp - config
