@@ -60,16 +60,36 @@ pub type Ledger {
   // Nothing is permanent unless all that it relies on is.
   claim every change in @changes {
     if change.is_permanent() {
-      every need, _ in change.needs { @changes[need].is_permanent() }
+      every need, _ in change.needs { need < @changes.size and @changes[need].is_permanent() }
     }
   }
 
   // Nothing survives a change that it relies on.
   claim every change in @changes {
     if not change.is_undone() {
-      every need, _ in change.needs { not @changes[need].is_undone() }
+      every need, _ in change.needs { need < @changes.size and not @changes[need].is_undone() }
     }
   }
+
+  // Nothing stays held once all that it relies on is permanent.
+  claim every change in @changes {
+    if change.status is :held {
+      not every need, _ in change.needs { need < @changes.size and @changes[need].is_permanent() }
+    }
+  }
+
+  // A change that's permanent or undone stays so, and the rest only ever change their status.
+  claim every method { continues((old self).changes, @changes) }
+
+spec fn continues(before: [Change], after: [Change]) -> Bool {
+  before.size <= after.size and every id, was in before {
+    same_but_for_status(was, after[id]) and (was.is_pending() or after[id].status == was.status)
+  }
+}
+
+spec fn same_but_for_status(first: Change, second: Change) -> Bool {
+  identical(first.edits, second.edits) and identical(first.needs, second.needs)
+}
 
 pub Ledger is Json { is_saved = true }
 
@@ -114,6 +134,10 @@ pub data Proposal {
 // same settings.
 pub fn Ledger.add(edit self, proposal: Proposal) -> Id {
   require every need, _ in proposal.needs { @is_pending(need) }
+  claim result == (old @changes).size and @changes.size == result + 1
+  claim every id, was in old @changes { @changes[id].status == was.status }
+  claim every need, _ in proposal.needs { @changes[result].needs.has(need) }
+  claim if proposal.deadline is some(deadline) { @changes[result].status == :on_trial(deadline) }
 
   var needs = @overlaps(proposal.values)
   for need, reason in proposal.needs { needs[need] = reason }
@@ -138,8 +162,12 @@ pub fn Ledger.add(edit self, proposal: Proposal) -> Id {
 
 // Returns the pending changes to any of these settings.
 pub fn Ledger.overlaps(self, values: Map<Text, Text?>) -> Map<Id, Reason> {
+  claim every id, _ in result { @is_pending(id) }
+
   var found = Map<Id, Reason>()
   for id, earlier in @changes {
+    invariant every need, _ in found { @is_pending(need) }
+
     if earlier.is_pending() and shared_setting(earlier.edits, values) is some(name) {
       found[id] = :same_setting(name)
     }
@@ -163,31 +191,86 @@ fn set(edit settings: Settings, name: Str, value: Text?) {
 // Confirms a trial if there's still time, and makes permanent whatever was only waiting for that.
 pub fn Ledger.confirm(edit self, id: Id, now: Instant) {
   require id < @changes.size
+  claim identical(@settings, old @settings) and @changes.size == (old @changes).size
+
+  // A confirmation in time always wins, and any other changes nothing.
+  claim if (old @changes)[id].status is :on_trial(deadline) and not deadline.has_passed(now) {
+    @changes[id].status is :held | :permanent
+  } else {
+    identical(self, old self)
+  }
+
+  // It doesn't confirm anyone else's trial, and undoes nothing.
+  claim every other, was in old @changes {
+    other == id
+      or @changes[other].status == was.status
+      or (was.status is :held and @changes[other].is_permanent())
+  }
 
   if @changes[id].status is not :on_trial(_) or @changes[id].is_overdue(now) { return }
   @changes[id].status = :held
-  for later in id..@changes.size {
-    if @changes[later].status is :held and is_free(@changes, @changes[later]) {
-      @changes[later].status = :permanent
-    }
+  release_held(edit @changes)
+}
+
+spec fn needs_are_earlier(changes: [Change]) -> Bool {
+  every id, change in changes {
+    every need, _ in change.needs { need < id }
   }
 }
 
-fn is_free(changes: [Change], change: Change) -> Bool {
-  change.needs.all((need, _) => changes[need].is_permanent())
+spec fn is_free(changes: [Change], change: Change) -> Bool {
+  every need, _ in change.needs { need < changes.size and changes[need].is_permanent() }
+}
+
+spec fn is_released(was: Change, changes: [Change], change: Change) -> Bool {
+  if was.status is :held and is_free(changes, was) {
+    change.is_permanent()
+  } else {
+    change.status == was.status
+  }
+}
+
+// One pass is enough, since a change comes after all that it relies on.
+fn release_held(edit changes: List<Change>) {
+  proved require needs_are_earlier(changes)
+  claim changes.size == (old changes).size
+  claim every id, was in old changes {
+    same_but_for_status(was, changes[id]) and is_released(was, changes, changes[id])
+  }
+
+  for id in 0..changes.size {
+    invariant changes.size == (old changes).size
+    invariant every other, was in old changes { same_but_for_status(was, changes[other]) }
+    invariant every other in id..changes.size {
+      changes[other].status == (old changes)[other].status
+    }
+
+    invariant every other in 0..id { is_released((old changes)[other], changes, changes[other]) }
+
+    if changes[id].status is :held
+        and changes[id].needs.all((need, _) => changes[need].is_permanent()) {
+      changes[id].status = :permanent
+    }
+  }
 }
 
 // Undoes every trial whose time is up, the `canceled` change if it's pending, and all that relies
 // on any of those.
 pub fn Ledger.roll_back(edit self, now: Instant, canceled: Id? = none) {
-  var undone = List<Id>()
-  for id in 0..@changes.size {
-    if cause_to_undo(@changes, id, now, canceled) is some(cause) {
-      @changes[id].status = :undone(cause)
-      undone.push(id)
+  claim @changes.size == (old @changes).size
+
+  // Exactly those are undone, and every other change stays as it was.
+  claim every id, was in old @changes {
+    if has_to_go(was, now, canceled == id, @changes) {
+      @changes[id].is_undone()
+    } else {
+      @changes[id].status == was.status
     }
   }
 
+  claim every change in @changes { not change.is_overdue(now) }
+
+  undone = mark_undone(edit @changes, now, canceled)
   first = undone.first() else return
 
   // The latest goes first, so that a setting ends up as it was before the earliest.
@@ -195,7 +278,61 @@ pub fn Ledger.roll_back(edit self, now: Instant, canceled: Id? = none) {
   @rollbacks.push(Rollback { at: now.date, undone, survivors: survivors(@changes, first) })
 }
 
+spec fn has_to_go(was: Change, now: Instant, is_canceled: Bool, changes: [Change]) -> Bool {
+  was.is_pending()
+    and (is_canceled
+      or (was.status is :on_trial(deadline) and deadline.has_passed(now))
+      or any need, _ in was.needs { need < changes.size and changes[need].is_undone() })
+}
+
+spec fn is_judged(
+  was: Change,
+  now: Instant,
+  is_canceled: Bool,
+  changes: [Change],
+  change: Change,
+) -> Bool {
+  if has_to_go(was, now, is_canceled, changes) {
+    change.is_undone()
+  } else {
+    change.status == was.status
+  }
+}
+
+// Returns the changes that it has marked, in order.
+fn mark_undone(edit changes: List<Change>, now: Instant, canceled: Id?) -> List<Id> {
+  proved require needs_are_earlier(changes)
+  claim changes.size == (old changes).size
+  claim every id, was in old changes {
+    same_but_for_status(was, changes[id])
+      and is_judged(was, now, canceled == id, changes, changes[id])
+  }
+
+  var undone = List<Id>()
+  for id in 0..changes.size {
+    invariant changes.size == (old changes).size
+    invariant every other, was in old changes { same_but_for_status(was, changes[other]) }
+    invariant every other in id..changes.size {
+      changes[other].status == (old changes)[other].status
+    }
+
+    invariant every other in 0..id {
+      is_judged((old changes)[other], now, canceled == other, changes, changes[other])
+    }
+
+    if cause_to_undo(changes, id, now, canceled) is some(cause) {
+      changes[id].status = :undone(cause)
+      undone.push(id)
+    }
+  }
+
+  undone
+}
+
 fn cause_to_undo(changes: [Change], id: Id, now: Instant, canceled: Id?) -> Cause? {
+  require id < changes.size
+  claim (result is not none) == has_to_go(changes[id], now, canceled == id, changes)
+
   change = changes[id]
   if not change.is_pending() { return none }
   if change.is_overdue(now) { return :expired }
