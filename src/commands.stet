@@ -82,6 +82,20 @@ fn check_exists(ledger: Ledger, id: Id) {
 
 // Asking again is harmless, and tells an engineer who missed the answer what it was.
 pub fn confirm(edit ledger: Ledger, id: Id, now: Instant) -> Answer {
+  claim fails == (id >= (old ledger.changes).size)
+
+  // The engineer is told what became of the change.
+  claim if succeeds {
+    match result.outcome {
+      :done => ledger.changes[id].is_permanent()
+      :held => ledger.changes[id].status is :held
+      :lost => ledger.changes[id].is_undone()
+    }
+  }
+
+  // A late confirmation always loses, even if nobody has undone the trial yet.
+  claim if succeeds and (old ledger.changes)[id].is_overdue(now) { result.outcome is :lost }
+
   check_exists(ledger, id)
   ledger.roll_back(now)
   was_pending = ledger.pending()

@@ -78,6 +78,17 @@ pub type Ledger {
     }
   }
 
+  // A change relies on each earlier one to the same setting that's still pending.
+  // allow(slow-guard): the inner loops only run for the few changes that are pending.
+  claim every id, earlier in @changes {
+    if earlier.is_pending() {
+      every later in id + 1..@changes.size {
+        @changes[later].needs.has(id)
+          or every name, _ in @changes[later].edits { not earlier.edits.has(name) }
+      }
+    }
+  }
+
   // A change that's permanent or undone stays so, and the rest only ever change their status.
   claim every method { continues((old self).changes, @changes) }
 
@@ -139,15 +150,21 @@ pub fn Ledger.add(edit self, proposal: Proposal) -> Id {
   claim every need, _ in proposal.needs { @changes[result].needs.has(need) }
   claim if proposal.deadline is some(deadline) { @changes[result].status == :on_trial(deadline) }
 
+  // It sets just the values that it's given, and remembers what each was before.
+  claim every name: Text {
+    if proposal.values.has(name) {
+      @settings.get(name) == proposal.values[name]
+        and @changes[result].edits.get(name) is some(made)
+        and made.before == (old @settings).get(name)
+    } else {
+      @settings.get(name) == (old @settings).get(name) and not @changes[result].edits.has(name)
+    }
+  }
+
   var needs = @overlaps(proposal.values)
   for need, reason in proposal.needs { needs[need] = reason }
 
-  var edits = Map<Text, Edit>()
-  for name, value in proposal.values {
-    edits[name] = Edit { before: @settings.get(name), after: value }
-    set(edit @settings, name, value)
-  }
-
+  edits = apply(edit @settings, proposal.values)
   status: Status = if proposal.deadline is some(deadline) {
     :on_trial(deadline)
   } else if needs.is_empty() {
@@ -160,13 +177,53 @@ pub fn Ledger.add(edit self, proposal: Proposal) -> Id {
   @changes.size - 1
 }
 
+fn apply(edit settings: Settings, values: Map<Text, Text?>) -> Map<Text, Edit> {
+  claim every name: Text {
+    if values.has(name) {
+      settings.get(name) == values[name]
+        and result.get(name) is some(made)
+        and made.before == (old settings).get(name)
+    } else {
+      settings.get(name) == (old settings).get(name) and not result.has(name)
+    }
+  }
+
+  var edits = Map<Text, Edit>()
+  for name, value in values {
+    invariant every other: Text {
+      if values.has(other) and not _rest.has(other) {
+        settings.get(other) == values[other]
+          and edits.get(other) is some(made)
+          and made.before == (old settings).get(other)
+      } else {
+        settings.get(other) == (old settings).get(other) and not edits.has(other)
+      }
+    }
+
+    edits[name] = Edit { before: settings.get(name), after: value }
+    set(edit settings, name, value)
+  }
+
+  edits
+}
+
 // Returns the pending changes to any of these settings.
 pub fn Ledger.overlaps(self, values: Map<Text, Text?>) -> Map<Id, Reason> {
   claim every id, _ in result { @is_pending(id) }
+  claim every id, earlier in @changes {
+    if earlier.is_pending() {
+      result.has(id) or every name, _ in values { not earlier.edits.has(name) }
+    }
+  }
 
   var found = Map<Id, Reason>()
   for id, earlier in @changes {
     invariant every need, _ in found { @is_pending(need) }
+    invariant every other in 0..id {
+      if @changes[other].is_pending() {
+        found.has(other) or every name, _ in values { not @changes[other].edits.has(name) }
+      }
+    }
 
     if earlier.is_pending() and shared_setting(earlier.edits, values) is some(name) {
       found[id] = :same_setting(name)
@@ -177,6 +234,10 @@ pub fn Ledger.overlaps(self, values: Map<Text, Text?>) -> Map<Id, Reason> {
 }
 
 fn shared_setting(edits: Map<Text, Edit>, values: Map<Text, Text?>) -> Text? {
+  claim if result is none {
+    every name, _ in values { not edits.has(name) }
+  }
+
   for name, _ in values {
     if edits.has(name) { return name }
   }
@@ -270,13 +331,44 @@ pub fn Ledger.roll_back(edit self, now: Instant, canceled: Id? = none) {
 
   claim every change in @changes { not change.is_overdue(now) }
 
-  undone = mark_undone(edit @changes, now, canceled)
-  first = undone.first() else return
+  // A setting that no undone change had touched keeps its value.
+  claim every name: Text {
+    @settings.get(name) == (old @settings).get(name) or any id in 0..@changes.size {
+      went((old @changes)[id], @changes[id]) and @changes[id].edits.has(name)
+    }
+  }
 
-  // The latest goes first, so that a setting ends up as it was before the earliest.
-  for id in reverse undone { restore(edit @settings, @changes[id].edits) }
-  @rollbacks.push(Rollback { at: now.date, undone, survivors: survivors(@changes, first) })
+  // The others go back to what they were before the earliest undone change to them.
+  claim every id in 0..@changes.size {
+    every name, made in @changes[id].edits {
+      if went((old @changes)[id], @changes[id]) {
+        @settings.get(name) == made.before or any earlier in 0..id {
+          went((old @changes)[earlier], @changes[earlier]) and @changes[earlier].edits.has(name)
+        }
+      }
+    }
+  }
+
+  // Undoing a change never disturbs a setting of a later one that survives.
+  claim every kept, change in @changes {
+    every name, _ in change.edits {
+      change.is_undone()
+        or @settings.get(name) == (old @settings).get(name)
+        or any later in kept + 1..@changes.size {
+          went((old @changes)[later], @changes[later]) and @changes[later].edits.has(name)
+        }
+    }
+  }
+
+  undone = mark_undone(edit @changes, now, canceled)
+  restore_all(edit @settings, @changes, undone)
+  ids = undone.keys()
+  if ids.first() is some(first) {
+    @rollbacks.push(Rollback { at: now.date, undone: ids, survivors: survivors(@changes, first) })
+  }
 }
+
+spec fn went(was: Change, change: Change) -> Bool { was.is_pending() and change.is_undone() }
 
 spec fn has_to_go(was: Change, now: Instant, is_canceled: Bool, changes: [Change]) -> Bool {
   was.is_pending()
@@ -300,7 +392,7 @@ spec fn is_judged(
 }
 
 // Returns the changes that it has marked, in order.
-fn mark_undone(edit changes: List<Change>, now: Instant, canceled: Id?) -> List<Id> {
+fn mark_undone(edit changes: List<Change>, now: Instant, canceled: Id?) -> Set<Id> {
   proved require needs_are_earlier(changes)
   claim changes.size == (old changes).size
   claim every id, was in old changes {
@@ -308,8 +400,11 @@ fn mark_undone(edit changes: List<Change>, now: Instant, canceled: Id?) -> List<
       and is_judged(was, now, canceled == id, changes, changes[id])
   }
 
-  var undone = List<Id>()
+  claim every id, was in old changes { result.has(id) == went(was, changes[id]) }
+
+  var undone = Set<Id>()
   for id in 0..changes.size {
+    invariant every other, was in old changes { undone.has(other) == went(was, changes[other]) }
     invariant changes.size == (old changes).size
     invariant every other, was in old changes { same_but_for_status(was, changes[other]) }
     invariant every other in id..changes.size {
@@ -322,7 +417,7 @@ fn mark_undone(edit changes: List<Change>, now: Instant, canceled: Id?) -> List<
 
     if cause_to_undo(changes, id, now, canceled) is some(cause) {
       changes[id].status = :undone(cause)
-      undone.push(id)
+      undone.add(id)
     }
   }
 
@@ -344,7 +439,47 @@ fn cause_to_undo(changes: [Change], id: Id, now: Instant, canceled: Id?) -> Caus
   none
 }
 
+// The latest goes first, so that a setting ends up as it was before the earliest.
+fn restore_all(edit settings: Settings, changes: [Change], undone: Set<Id>) {
+  claim is_restored(old settings, settings, changes, undone, 0)
+
+  for id in reverse 0..changes.size {
+    invariant is_restored(old settings, settings, changes, undone, id)
+
+    if undone.has(id) { restore(edit settings, changes[id].edits) }
+  }
+}
+
+// Whether the undone changes from `first` on have been taken out of the settings.
+spec fn is_restored(
+  before: Settings,
+  after: Settings,
+  changes: [Change],
+  undone: Set<Id>,
+  first: Size,
+) -> Bool {
+  (every name: Text {
+    after.get(name) == before.get(name)
+      or any id in first..changes.size { undone.has(id) and changes[id].edits.has(name) }
+  })
+    and every id in first..changes.size {
+      every name, made in changes[id].edits {
+        not undone.has(id)
+          or after.get(name) == made.before
+          or any earlier in first..id { undone.has(earlier) and changes[earlier].edits.has(name) }
+      }
+    }
+}
+
 fn restore(edit settings: Settings, edits: Map<Text, Edit>) {
+  claim every name: Text {
+    if edits.get(name) is some(made) {
+      settings.get(name) == made.before
+    } else {
+      settings.get(name) == (old settings).get(name)
+    }
+  }
+
   for name, made in edits { set(edit settings, name, made.before) }
 }
 
