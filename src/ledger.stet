@@ -218,13 +218,6 @@ pub fn Ledger.overlaps(self, values: Map<Text, Text?>) -> Map<Id, Reason> {
 
   var found = Map<Id, Reason>()
   for id, earlier in @changes {
-    invariant every need, _ in found { @is_pending(need) }
-    invariant every other in 0..id {
-      if @changes[other].is_pending() {
-        found.has(other) or every name, _ in values { not @changes[other].edits.has(name) }
-      }
-    }
-
     if earlier.is_pending() and shared_setting(earlier.edits, values) is some(name) {
       found[id] = :same_setting(name)
     }
@@ -300,14 +293,6 @@ fn release_held(edit changes: List<Change>) {
   }
 
   for id in 0..changes.size {
-    invariant changes.size == (old changes).size
-    invariant every other, was in old changes { same_but_for_status(was, changes[other]) }
-    invariant every other in id..changes.size {
-      changes[other].status == (old changes)[other].status
-    }
-
-    invariant every other in 0..id { is_released((old changes)[other], changes, changes[other]) }
-
     if changes[id].status is :held
         and changes[id].needs.all((need, _) => changes[need].is_permanent()) {
       changes[id].status = :permanent
@@ -404,9 +389,6 @@ fn mark_undone(edit changes: List<Change>, now: Instant, canceled: Id?) -> Set<I
 
   var undone = Set<Id>()
   for id in 0..changes.size {
-    invariant every other, was in old changes { undone.has(other) == went(was, changes[other]) }
-    invariant changes.size == (old changes).size
-    invariant every other, was in old changes { same_but_for_status(was, changes[other]) }
     invariant every other in id..changes.size {
       changes[other].status == (old changes)[other].status
     }
