@@ -1,6 +1,7 @@
 // trial COMMAND, run in the folder that has the shared configuration. README.md describes it.
 import cli
 import io
+import sockets
 import system
 import ./commands { Answer, Refusal, Trial }
 import ./deadline { Instant }
@@ -126,7 +127,9 @@ fn complain(message: Str) -> u8 { io.report(1, "trial: {system.unquoted_line(mes
 fn main() -> u8 {
   command = cli.read<Command>("trial") catch e { return cli.report(e) }
   var output = Output {}
-  exit_code = run(command, edit output) catch e {
+
+  // Ctrl-Z is ignored, since a command that was suspended with the lock would hold up every expiry.
+  exit_code = sockets.receive_signals([:tstp], _ => run(command, edit output)) catch e {
     complain(match e {
       Refusal(refusal) => refusal.message
       store.Failure(failure) => explain(failure)

@@ -78,6 +78,17 @@ expect_exit 0 trial log
 wait
 if grep -q '^change 5 ' out; then exit 1; fi
 
+echo "Ctrl-Z doesn't suspend a command that has the folder's lock."
+# The command waits while the file is open for writing. Only a job of a shell with job control can
+# be suspended, and `wait` returns a code other than 0 if it is.
+bash -c 'set -m
+  exec 3>> config
+  "$PROGRAM" status > out 3>&- &
+  for _ in $(seq 400); do flock -n . true 3>&- || break; sleep 0.01; done
+  kill -TSTP $!
+  exec 3>&-
+  wait $! || { kill -KILL $!; exit 1; }'
+
 echo "Twenty engineers confirm at about their deadlines, and each is told the truth."
 for n in $(seq 20); do
   (
