@@ -24,7 +24,7 @@ type Command =
 
 data Start {
   length: Length = 10m,  // how long you have to confirm it
-  needs: List<Number>,   // rely on this change too
+  needs: List<Id>,       // rely on this change too
   ignore: List<Text>,    // it's a coincidence that another trial has this word
   dry_run: Bool,         // only show what it would change and rely on
 }
@@ -44,7 +44,7 @@ fn trial_of(edits: Edits, options: Start) -> Trial {
     author: "{Env.get("SUDO_USER") else Env.get("USER") else "unknown"}",
     requests: edits,
     length: options.length.round_down(1ms),
-    needs: options.needs.map(number => Id(number)),
+    needs: options.needs,
     ignored: options.ignore,
   }
 }
