@@ -96,6 +96,13 @@ pub fn confirm(edit ledger: Ledger, id: Id, now: Instant) -> Answer {
   // A late confirmation always loses, even if nobody has undone the trial yet.
   claim if succeeds and (old ledger.changes)[id].is_overdue(now) { result.outcome is :lost }
 
+  // One in time only loses if something that the change relies on has been undone.
+  claim if succeeds and result.outcome is :lost {
+    not (old ledger.changes)[id].is_pending()
+      or (old ledger.changes)[id].is_overdue(now)
+      or any need, _ in ledger.changes[id].needs { ledger.changes[need].is_undone() }
+  }
+
   check_exists(ledger, id)
   ledger.roll_back(now)
   was_pending = ledger.pending()
