@@ -12,3 +12,18 @@
 4. A change never becomes permanent while it relies on an unconfirmed one.
 5. When my confirmation races with expiry, exactly one wins, I'm told which, and that's never reversed.
 6. A crash never leaves half a change, or a trial in the configuration that the program has forgotten.
+
+## Other rules
+- A confirmation counts from when it gets the folder's lock. At the deadline itself it's too late.
+- Deadlines go by the time since boot, so setting the date doesn't move them. Across a restart the date decides, and a date before the trial's start ends it.
+- A trial doesn't start unless its watcher has. A watcher that can't undo its trial, as on a full disk, tries again every second, and the trial can't be confirmed meanwhile.
+- A trial is refused whole if it names a setting twice, gives an empty value, removes a setting that isn't there, or changes nothing. Repeating a permanent value isn't part of a trial, but repeating a pending one relies on it.
+- `confirm` and `undo` can be repeated, and give the same answer once it's final. A held change can be undone, and a permanent one can't.
+- Anyone who can write the folder may confirm or undo any trial. The author's name, from `SUDO_USER` or `USER`, is only a label.
+- A line that isn't `name = value` is left alone. If a name has several lines, the last counts. A value is the rest of its line, including any `#`. New settings go at the end.
+- Words are compared with their case. An IP address is the same word however it's spelled, and whatever its prefix length.
+- Lower-case words in a name are taken as keywords and not as uses, except the second of three or more, and a pair such as `vrf red` that a trial introduced.
+- Edits by hand get change numbers too. Those that are found together share a fate only if one uses what another defines, or they rely on the same changes.
+- While another program has `config` open for writing, a command waits up to 5 s for it. If an edit lands during a command, the edit is kept and the command has to be run again.
+- Commands ignore Ctrl-Z.
+- A damaged ledger stops every command, and nothing is touched. The ledger is never trimmed, and deleting it makes whatever is pending permanent.
