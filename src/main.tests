@@ -2,7 +2,7 @@
 import sim
 import tasks
 import server/scenarios {
-  CommandResult, current_failure, main_host, move_clock, read_file, run_command, wait, write_file,
+  CommandResult, main_host, move_clock, read_file, run_command, wait, write_file,
 }
 
 const original = "# backbone\nmtu = 1500\nimport = OLD\n"
@@ -175,13 +175,16 @@ test "whatever fails during a start, the trial is whole or absent, and is never 
 test "an author who is killed at any point leaves nothing that the watcher won't undo"
     with scenarios {
   in_folder(() => {
-    _ = simulate(only: [:process_crash], () => run_command(start_trial))
-
-    // Other tests cover a dead watcher, which takes a later command.
-    if current_failure() is some(:process_crash(process)) and process.words().has("watch") {
-      return
-    }
-
+    operation = each(1..=250)
+    author = scenarios.start_command(start_trial)
+    (_, killed) = sim.pause_at_file_operation(
+      operation,
+      1m,
+      () => author.wait_for_exit(1m),
+      _ => author.signal(:kill),
+    )
+    if operation == 1 { expect author.exit_code() == 137 }
+    if operation == 250 { expect killed is none }  // So no operation was left out.
     wait(21s)
     expect read_file("config") == original
   })
