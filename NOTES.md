@@ -14,7 +14,7 @@
 6. A crash never leaves half a change, or a trial in the configuration that the program has forgotten.
 
 ## Other rules
-- A confirmation counts from when it gets the folder's lock. At the deadline itself it's too late.
+- A confirmation counts from when it gets the folder's lock, even if it then waits for an edit by hand. A trial's time starts after that wait. At the deadline itself it's too late.
 - Deadlines go by the time since boot, so setting the date doesn't move them. Across a restart the date decides, and a date before the trial's start ends it.
 - A trial doesn't start unless its watcher has. A watcher that can't undo its trial, as on a full disk, tries again every second, and the trial can't be confirmed meanwhile.
 - A trial is refused whole if it names a setting twice, gives an empty value, removes a setting that isn't there, or changes nothing. Repeating a permanent value isn't part of a trial, but repeating a pending one relies on it.

@@ -7,7 +7,7 @@ import ./commands { Answer, Refusal, Trial }
 import ./deadline { Instant }
 import ./ledger { Id, Ledger }
 import ./report
-import ./session { Session }
+import ./session { Session, Timing }
 import ./store
 import ./watch
 import ./watchers { NotStarted }
@@ -66,9 +66,10 @@ type Output { lines: List<Text> = [], warnings: List<Text> = [] }
 // would keep everyone's trials from being undone.
 fn in_session(
   edit output: Output,
+  timing: Timing = :when_ready,
   command: fn(edit Ledger, Instant) -> Answer fails Refusal,
 ) -> u8 {
-  var session = Session.begin()
+  var session = Session.begin(timing)
 
   // This much is reported even if the command fails.
   output = Output { lines: rollback_reports(session, none), warnings: session.warnings }
@@ -101,8 +102,11 @@ fn run(command: Command, edit output: Output) -> u8 {
   match command {
     :start(edits, options) =>
       in_session(edit output, (edit ledger, now) => start(edit ledger, edits, options, now))
-    :confirm(id) =>
-      in_session(edit output, (edit ledger, now) => commands.confirm(edit ledger, id, now))
+    :confirm(id) => in_session(
+      edit output,
+      :on_arrival,
+      (edit ledger, now) => commands.confirm(edit ledger, id, now),
+    )
     :undo(id) => in_session(edit output, (edit ledger, now) => commands.undo(edit ledger, id, now))
     :status => in_session(edit output, (edit ledger, now) => commands.status(ledger, now))
     :log => in_session(edit output, (edit ledger, now) => commands.log(ledger, now))

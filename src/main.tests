@@ -1,4 +1,5 @@
 // These tests run the real main on a simulated machine.
+import io
 import sim
 import tasks
 import server/scenarios {
@@ -279,5 +280,38 @@ test "an edit by hand during an undo is kept, whenever it lands" with scenarios 
     }
 
     panic("some operations were left out")
+  })
+}
+
+// Opens the configuration as `cat >> config` does. It's closed when it's dropped.
+fn open_writer() -> io.File { main_host().run_function(() => io.open_to_write("config")) }
+
+// Runs a command while another program has the configuration open for 4 s.
+fn run_after_writer(arguments: Str) -> Int? {
+  writer = open_writer()
+  command = scenarios.start_command(arguments)
+  wait(4s)
+  expect command.exit_code() is none
+  writer.close()
+  command.wait_for_exit(1s)
+}
+
+test "waiting for a writer doesn't make a confirmation late" with scenarios {
+  in_folder(() => {
+    _ = succeed(start_trial)
+    wait(18s)
+    expect run_after_writer("confirm 1") == 0
+    wait(1m)
+    expect read_file("config") == confirmed
+  })
+}
+
+test "waiting for a writer doesn't shorten a new trial" with scenarios {
+  in_folder(() => {
+    expect run_after_writer(start_trial) == 0
+    wait(19s)
+    expect read_file("config") == on_trial
+    wait(2s)
+    expect read_file("config") == original
   })
 }

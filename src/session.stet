@@ -16,12 +16,17 @@ pub type Session {
   pub readonly warnings: List<Text> = [],
 }
 
+// Which time a turn goes by. The two differ if it has to wait for someone's edit by hand.
+pub type Timing =
+  | on_arrival  // When it got the lock, so that the wait can't make a confirmation late.
+  | when_ready  // After the wait, so that the wait doesn't come out of a new trial's time.
+
 // Takes in any edits by hand, and undoes what has expired. That's saved at once, so it stands even
 // if the command is then refused.
-pub fn Session.begin() -> Session {
+pub fn Session.begin(timing: Timing = :when_ready) -> Session {
   store = Store.open()
   var session = Session {
-    now: Instant.now(),
+    now: if timing is :on_arrival { store.locked_at } else { Instant.now() },
     earlier_rollbacks: store.ledger.rollbacks.size,
     store,
   }

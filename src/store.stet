@@ -8,6 +8,7 @@ import io
 import json
 import tasks
 import ./config { Settings }
+import ./deadline { Instant }
 import ./ledger { Ledger }
 
 pub const config_name = "config"
@@ -28,6 +29,7 @@ pub type Failure =
 pub type Store {
   pub readonly folder: io.Folder,
   pub readonly ledger: Ledger,  // As it was last saved.
+  pub readonly locked_at: Instant,
   contents: List<u8>,
   _lock: io.Lock,
 }
@@ -35,13 +37,14 @@ pub type Store {
 pub fn Store.open() -> Store {
   folder = io.Folder.open_to_edit(".")
   lock = folder.lock()
+  locked_at = Instant.now()
   recover(folder)
   contents = read_when_closed(folder, config_name) catch io.Error { reason: :missing, .. } {
     fail Failure.no_config
   }
 
   ledger = read_ledger(folder, ledger_name) else Ledger.new(config.parse(contents), Clock.now())
-  Store { folder, ledger, contents, _lock: lock }
+  Store { folder, ledger, locked_at, contents, _lock: lock }
 }
 
 // What the configuration file has, which differs from the ledger after an edit by hand.
