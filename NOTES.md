@@ -24,6 +24,7 @@
 - Words are compared with their case. An IP address is the same word however it's spelled, and whatever its prefix length.
 - Lower-case words in a name are taken as keywords and not as uses, except the second of three or more, and a pair such as `vrf red` that a trial introduced.
 - Edits by hand get change numbers too. Those that are found together share a fate only if one uses what another defines, or they rely on the same changes.
-- While another program has `config` open for writing, a command waits up to 5 s for it. If an edit lands during a command, the edit is kept and the command has to be run again.
+- While another program has `config` open for writing, a command waits up to 5 s for it. After that no trial can start, but anything else goes ahead and replaces the file. What that program writes later is carried over once it closes the old file, except for blank lines and repeats of a comment.
+- If an edit lands during a command, the edit is kept and the command has to be run again.
 - Commands ignore Ctrl-Z.
 - A damaged ledger stops every command, and nothing is touched. The ledger is never trimmed, and deleting it makes whatever is pending permanent.

@@ -6,6 +6,25 @@ import printf
 // Each setting's value by its name. A name is one or more words, with one space between each two.
 pub type Settings = Map<Text, Text>
 
+// A value of none removes the setting.
+pub fn set(edit settings: Settings, name: Str, value: Text?) {
+  if value is some(text) { settings[name] = text } else { _ = settings.swap_remove(name) }
+}
+
+// Returns the values that turn `before` into `after`.
+pub fn differences(before: Settings, after: Settings) -> Map<Text, Text?> {
+  var values = Map<Text, Text?>()
+  for name, value in after {
+    if before.get(name) != value { values[name] = value }
+  }
+
+  for name, _ in before {
+    if not after.has(name) { values[name] = none }
+  }
+
+  values
+}
+
 // A setting that's removed on trial stays behind this mark, so that it can return to its place.
 const removed_mark = "# removed on trial: "
 

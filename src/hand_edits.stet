@@ -17,7 +17,7 @@ pub fn take_in(edit ledger: Ledger, found: Settings, now: Moment) {
   // Parts that rely on the same changes will share a fate, so they're recorded together.
   index = Index.new(ledger)
   var proposals = Map<List<Id>, Proposal>()
-  for part in related_parts(index, ledger.settings, differences(ledger.settings, found)) {
+  for part in related_parts(index, ledger.settings, config.differences(ledger.settings, found)) {
     needs = index.needs(ledger, part, [])
     key = needs.keys().sorted()
     edit proposal = proposals.get_or_insert(key, Proposal {
@@ -32,19 +32,6 @@ pub fn take_in(edit ledger: Ledger, found: Settings, now: Moment) {
   }
 
   for _, proposal in proposals { _ = ledger.add(proposal) }
-}
-
-fn differences(before: Settings, after: Settings) -> Values {
-  var values = Map<Text, Text?>()
-  for name, value in after {
-    if before.get(name) != value { values[name] = value }
-  }
-
-  for name, _ in before {
-    if not after.has(name) { values[name] = none }
-  }
-
-  values
 }
 
 // The edited settings that started or stopped offering or using one term.

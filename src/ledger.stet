@@ -2,7 +2,7 @@
 part rollback
 
 import json { Json }
-import ./config { Settings }
+import ./config { Settings, set }
 import ./deadline { Deadline, Instant }
 
 // A change's position in the ledger. Change 0 stands for the configuration as it was first found.
@@ -238,10 +238,6 @@ fn shared_setting(edits: Map<Text, Edit>, values: Map<Text, Text?>) -> Text? {
   }
 
   none
-}
-
-fn set(edit settings: Settings, name: Str, value: Text?) {
-  if value is some(text) { settings[name] = text } else { _ = settings.swap_remove(name) }
 }
 
 // Confirms a trial if there's still time, and makes permanent whatever was only waiting for that.

@@ -122,6 +122,7 @@ fn explain(failure: store.Failure) -> Text {
     :no_config => "there's no file called {store.config_name} in this folder"
     :damaged(reason) => "the ledger can't be read, so nothing has been touched: {reason}"
     :edited_meanwhile => "someone edited {store.config_name} at the same moment, so try again"
+    :being_edited => "someone is still editing {store.config_name}, so no trial can start"
     :uncertain(reason) => "this may or may not have been saved, so check `trial log`: {reason}"
   }
 }

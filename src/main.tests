@@ -315,3 +315,86 @@ test "waiting for a writer doesn't shorten a new trial" with scenarios {
     expect read_file("config") == original
   })
 }
+
+fn type_into(writer: io.File, text: Str) { main_host().run_function(() => writer.add(text)) }
+
+test "a writer that never finishes doesn't hold up an expiry, an undo or a confirmation"
+    with scenarios {
+  in_folder(() => {
+    _ = succeed(start_trial)
+    wait(18s)
+    _writer = open_writer()
+    (arguments, expected) = each(("", original), ("undo 1", original), ("confirm 1", confirmed))
+    if arguments.is_empty() { wait(7.1s) } else { _ = succeed(arguments) }
+    expect read_file("config") == expected
+  })
+}
+
+test "no trial starts on a file that may be half written" with scenarios {
+  in_folder(() => {
+    _writer = open_writer()
+    expect run_command(start_trial) == CommandResult {
+      exit_code: 1,
+      stderr: "trial: someone is still editing config, so no trial can start\n",
+    }
+
+    expect read_file("config") == original
+  })
+}
+
+test "what a writer adds before and after an expiry is kept, as is a trial made meanwhile"
+    with scenarios {
+  in_folder(() => {
+    _ = succeed(start_trial)
+    writer = open_writer()
+    type_into(writer, "ntp = tick\n")
+    wait(1m)
+    _ = succeed("start --for 1h 'dns = near'")
+    type_into(writer, "# late\nlog = far\n")
+    writer.close()
+    _ = succeed("status")
+    expect read_file("config") == "{original}ntp = tick\ndns = near\n# late\nlog = far\n"
+    _ = succeed("undo 3")
+    expect read_file("config") == "{original}ntp = tick\n# late\nlog = far\n"
+  })
+}
+
+test "a writer's lines are kept, wherever the undo that displaces it is killed" with scenarios {
+  run_as_written()  // Shorter tests try the same commands on damaged files.
+  in_folder(() => {
+    _ = succeed(start_trial)
+    wait(2.5s)  // By now the watcher is idle, so the operations that are counted are the undo's.
+    writer = open_writer()
+    type_into(writer, "ntp = tick\n")
+    undo = scenarios.start_command("undo 1")
+    wait(4.98s)
+    operation = each(1..=200)
+    (_, killed) = sim.pause_at_file_operation(
+      operation,
+      1m,
+      () => undo.wait_for_exit(1m),
+      _ => undo.signal(:kill),
+    )
+    if operation == 1 { expect undo.exit_code() == 137 }
+    if operation == 200 { expect killed is none }  // So no operation was left out.
+    type_into(writer, "log = far\n")
+    writer.close()
+    _ = succeed("undo 1")
+    expect read_file("config") == "{original}ntp = tick\nlog = far\n"
+  })
+}
+
+test "whatever fails while a writer's lines are carried over, they end up there once"
+    with scenarios {
+  in_folder(() => {
+    _ = succeed(start_trial)
+    writer = open_writer()
+    wait(1m)
+    type_into(writer, "# late\nlog = far\n")
+    main_host().run_function(() => writer.sync())
+    writer.close()
+    _ = simulate(() => run_command("status"))
+    _ = succeed("status")
+    expect read_file("config") == "{original}# late\nlog = far\n"
+  })
+}

@@ -42,7 +42,9 @@ pub fn Session.begin(timing: Timing = :when_ready) -> Session {
 pub fn Session.save(edit self, take ledger: Ledger) {
   // A new trial may cut its author off the moment that it's saved, so its watcher starts first.
   for id in @store.ledger.changes.size..ledger.changes.size {
-    if ledger.deadline(id) is not none { watchers.launch(@store.folder, id) }
+    if ledger.deadline(id) is none { continue }
+    if @store.is_being_edited() { fail store.Failure.being_edited }
+    watchers.launch(@store.folder, id)
   }
 
   @store.save(ledger)

@@ -9,6 +9,7 @@ import json
 import tasks
 import ./config { Settings }
 import ./deadline { Instant }
+import ./displaced
 import ./ledger { Ledger }
 
 pub const config_name = "config"
@@ -24,6 +25,7 @@ pub type Failure =
   | no_config
   | damaged(Text)
   | edited_meanwhile
+  | being_edited     // Someone is partway through an edit by hand.
   | uncertain(Text)  // The change may have been made.
 
 pub type Store {
@@ -31,6 +33,7 @@ pub type Store {
   pub readonly ledger: Ledger,  // As it was last saved.
   pub readonly locked_at: Instant,
   contents: List<u8>,
+  has_writer: Bool,  // Another program still has the configuration open, after the wait for it.
   _lock: io.Lock,
 }
 
@@ -39,13 +42,24 @@ pub fn Store.open() -> Store {
   lock = folder.lock()
   locked_at = Instant.now()
   recover(folder)
-  contents = read_when_closed(folder, config_name) catch io.Error { reason: :missing, .. } {
+  has_writer = stays_open(folder, config_name)
+  contents = folder.read(config_name) catch io.Error { reason: :missing, .. } {
     fail Failure.no_config
   }
 
   ledger = read_ledger(folder, ledger_name) else Ledger.new(config.parse(contents), Clock.now())
-  Store { folder, ledger, locked_at, contents, _lock: lock }
+  var store = Store { folder, ledger, locked_at, contents, has_writer, _lock: lock }
+  for name in displaced.closed(store.folder) {
+    merged = displaced.merged_into(store.contents, store.folder, name, store.ledger.unsettled())
+    store.commit(copy store.ledger, merged)
+    displaced.discard(store.folder, name)
+  }
+
+  store
 }
+
+// If so, the configuration may be half written.
+pub fn Store.is_being_edited(self) -> Bool { @has_writer }
 
 // What the configuration file has, which differs from the ledger after an edit by hand.
 pub fn Store.settings(self) -> Settings { config.parse(@contents) }
@@ -62,8 +76,17 @@ fn recover(folder: io.Folder) {
     }
   }
 
-  for name in [next_config, draft_ledger] {
-    if folder.exists(name) { folder.remove(name) }
+  if folder.exists(next_config) { put_away_next_config(folder) }
+  if folder.exists(draft_ledger) { folder.remove(draft_ledger) }
+  displaced.tidy(folder)
+}
+
+// After a swap, this name belongs to the old configuration.
+fn put_away_next_config(folder: io.Folder) {
+  if displaced.is_prepared(folder, next_config) {
+    displaced.keep(folder, next_config)
+  } else {
+    folder.remove(next_config, durable: false)
   }
 }
 
@@ -79,14 +102,14 @@ fn matching(contents: [u8], ledger: Ledger) -> List<u8> {
 }
 
 // Lets another program finish writing first. After `generate > config` has begun, the file is empty
-// for a while.
-fn read_when_closed(folder: io.Folder, name: Str) -> List<u8> {
+// for a while. Returns true if it hasn't finished in time.
+fn stays_open(folder: io.Folder, name: Str) -> Bool {
   give_up = Clock.monotonic() + writer_patience
-  while folder.is_open_for_writing(name) == true and Clock.monotonic() < give_up {
-    if tasks.sleep(10ms) is not :woke { break }
+  while folder.is_open_for_writing(name) == true {
+    if Clock.monotonic() >= give_up or tasks.sleep(10ms) is not :woke { return true }
   }
 
-  folder.read(name)
+  false
 }
 
 fn read_ledger(folder: io.Folder, name: Str) -> Ledger? {
@@ -96,19 +119,26 @@ fn read_ledger(folder: io.Folder, name: Str) -> Ledger? {
 
 // Saves the ledger, and makes the configuration match it.
 pub fn Store.save(edit self, take ledger: Ledger) {
-  if ledger == @ledger { return }
+  if ledger != @ledger { @commit(ledger, matching(@contents, ledger)) }
+}
 
+fn Store.commit(edit self, take ledger: Ledger, take contents: List<u8>) {
   // Staging a file as if it were the configuration gives it the same permissions. So the ledger is
   // shared by the same people, and its copies of their secrets are hidden from the same others.
   @folder.stage(config_name, json.encode(ledger), at: draft_ledger)
-  contents = matching(@contents, ledger)
   if contents == @contents {
     @folder.rename(draft_ledger, ledger_name) catch e { fail Failure.uncertain("{e}") }
   } else {
     @folder.stage(config_name, contents, at: next_config)
     @folder.rename(draft_ledger, next_ledger)
-    if @folder.read(config_name) != @contents { fail Failure.edited_meanwhile }
-    put_both_in_place(@folder, @contents) catch io.Error(e) { fail Failure.uncertain("{e}") }
+    if @has_writer {
+      displaced.prepare(@folder, @contents)
+    } else if @folder.read(config_name) != @contents {
+      fail Failure.edited_meanwhile
+    }
+
+    @put_both_in_place() catch io.Error(e) { fail Failure.uncertain("{e}") }
+    @has_writer = false
   }
 
   (@ledger, @contents) = (ledger, contents)
@@ -116,15 +146,28 @@ pub fn Store.save(edit self, take ledger: Ledger) {
 
 // An editor doesn't take the lock, and may save just before the configuration is replaced. A swap
 // keeps what it replaces, so such an edit is seen, and put back.
-fn put_both_in_place(folder: io.Folder, expected: [u8]) {
-  if not folder.swap(next_config, config_name) {
-    folder.rename(next_config, config_name)  // This file system can't swap.
-  } else if read_when_closed(folder, next_config) != expected {
-    _ = folder.swap(next_config, config_name)
-    folder.remove(next_ledger)
+fn Store.put_both_in_place(self) {
+  // A swap is refused if its second file is open for writing, which protects a new writer.
+  has_swapped = if @has_writer {
+    @folder.swap(config_name, next_config)
+  } else {
+    @folder.swap(next_config, config_name)
+  }
+
+  if not has_swapped {
+    @folder.rename(next_config, config_name)  // This file system can't swap.
+  } else if @would_lose_an_edit() {
+    _ = @folder.swap(next_config, config_name)
+    @folder.remove(next_ledger)
     fail Failure.edited_meanwhile
   }
 
-  folder.rename(next_ledger, ledger_name)
-  folder.remove(next_config, durable: false)
+  @folder.rename(next_ledger, ledger_name)
+  if has_swapped { put_away_next_config(@folder) }
+}
+
+// Whether the file that has just been swapped out has more than was read, or may yet be given more.
+fn Store.would_lose_an_edit(self) -> Bool {
+  not displaced.is_prepared(@folder, next_config)
+    and (stays_open(@folder, next_config) or @folder.read(next_config) != @contents)
 }

@@ -78,6 +78,16 @@ expect_exit 0 trial log
 wait
 if grep -q '^change 5 ' out; then exit 1; fi
 
+echo "A writer that's cut off doesn't hold up an expiry, and what it writes later is kept."
+cp config before
+expect_exit 0 trial start --for 2s 'mtu = 9000'
+exec 3>> config
+wait_for cmp -s before config
+echo 'late = line' | tee -a before >&3
+exec 3>&-
+expect_exit 0 trial status
+cmp before config
+
 echo "Ctrl-Z doesn't suspend a command that has the folder's lock."
 # The command waits while the file is open for writing. Only a job of a shell with job control can
 # be suspended, and `wait` returns a code other than 0 if it is.
