@@ -31,6 +31,10 @@ pub fn keep(folder: io.Folder, name: Str) {
 
 fn seen_name(file: Str) -> Text { "{seen_prefix}{file.trim_prefix(file_prefix)}" }
 
+pub fn exists(folder: io.Folder) -> Bool {
+  folder.list_names().any(name => name.starts_with(file_prefix))
+}
+
 // Returns the displaced files whose writers have finished. Only a file's owner can tell, so anyone
 // else leaves it.
 pub fn closed(folder: io.Folder) -> List<Text> {

@@ -20,7 +20,7 @@ type Command =
   | undo(change: Number)        // undo a trial now, with all that relies on it
   | status                      // show what's pending, and the latest rollback
   | log                         // show every change and rollback
-  | watch(change: Number)       // be a trial's watcher. The other commands run this for you
+  | watch(change: Id)           // be a trial's watcher. The other commands run this for you
 
 data Start {
   length: Length = 10m,  // how long you have to confirm it

@@ -352,8 +352,9 @@ test "what a writer adds before and after an expiry is kept, as is a trial made 
     _ = succeed("start --for 1h 'dns = near'")
     type_into(writer, "# late\nlog = far\n")
     writer.close()
-    _ = succeed("status")
+    wait(2s)
     expect read_file("config") == "{original}ntp = tick\ndns = near\n# late\nlog = far\n"
+    expect read_file(".trial-watcher-0") is none
     _ = succeed("undo 3")
     expect read_file("config") == "{original}ntp = tick\n# late\nlog = far\n"
   })

@@ -1,5 +1,6 @@
 // One turn at the shared folder. Every command has one, and first catches up on what's overdue.
 import ./deadline { Instant }
+import ./displaced
 import ./hand_edits
 import ./ledger { Ledger }
 import ./store { Store }
@@ -50,17 +51,29 @@ pub fn Session.save(edit self, take ledger: Ledger) {
   @store.save(ledger)
 
   // The change has been made, so nothing that follows may pass for its failure.
-  watchers.dismiss_idle(@store.folder, @store.ledger) catch e {
+  awaits_edit = @watch_edits() catch _ {
+    @warnings.push_unique("an unfinished edit by hand may only be taken in by a later command")
+    true
+  }
+
+  watchers.dismiss_idle(@store.folder, id => {
+    if id == watchers.of_edits { awaits_edit } else { @store.ledger.deadline(id) is not none }
+  }) catch e {
     @warnings.push("a watcher's lock file is left over: {e}")
   }
+}
+
+// Returns whether there's an unfinished edit by hand, and if so sees that it has a watcher.
+fn Session.watch_edits(self) -> Bool {
+  if not displaced.exists(@store.folder) { return false }
+  watchers.keep_running(@store.folder, watchers.of_edits)
+  true
 }
 
 fn Session.replace_dead_watchers(edit self) {
   for id in @store.ledger.pending() {
     if @store.ledger.deadline(id) is none { continue }
-    {
-      if not watchers.is_running(@store.folder, id) { watchers.launch(@store.folder, id) }
-    } catch _ {
+    watchers.keep_running(@store.folder, id) catch _ {
       @warnings.push("trial {id} may have no watcher, so it may only be undone by a later command")
     }
   }

@@ -2,6 +2,7 @@
 import io
 import tasks
 import ./deadline { Deadline, Instant }
+import ./displaced
 import ./ledger { Id }
 import ./session { Session }
 import ./watchers
@@ -9,10 +10,23 @@ import ./watchers
 // A sleep doesn't count the time that the machine is suspended, so none is longer than this.
 const check_every = 1s
 
-// Returns once the change is no longer on trial, or the folder has been removed.
 pub fn run(id: Id) {
   folder = io.Folder.open_to_edit(".")
   _lock = watchers.take_lock(folder, id)
+  if id == watchers.of_edits { watch_edits(folder) } else { watch_trial(folder, id) }
+}
+
+// Takes in an edit by hand that a turn couldn't wait for, as soon as it's finished.
+fn watch_edits(folder: io.Folder) {
+  while tasks.sleep(check_every) is :woke and is_wanted(folder, watchers.of_edits) {
+    {
+      if not displaced.closed(folder).is_empty() { _ = take_turn(watchers.of_edits) }
+    } catch _ {}  // It's tried again in a moment.
+  }
+}
+
+// Returns once the change is no longer on trial, or the folder has been removed.
+fn watch_trial(folder: io.Folder, id: Id) {
   while not tasks.is_canceled() {
     found = take_turn(id) catch _ {
       // The disk may be full, or an editor may have moved the file aside. Nobody is listening

@@ -4,11 +4,14 @@
 import exec
 import io
 import tasks
-import ./ledger { Id, Ledger }
+import ./ledger { Id }
 import ./store { config_name }
 
 const lock_prefix = ".trial-watcher-"
 const startup_limit = 10s
+
+// Change 0 is never on trial, so its number is free for the watcher of unfinished edits by hand.
+pub const of_edits: Id = 0
 
 pub data NotStarted { id: Id }
 
@@ -23,7 +26,7 @@ pub fn take_lock(folder: io.Folder, id: Id) -> io.File {
   file
 }
 
-pub fn is_running(folder: io.Folder, id: Id) -> Bool {
+fn is_running(folder: io.Folder, id: Id) -> Bool {
   file = folder.open(lock_name(id)) catch io.Error { reason: :missing, .. } { return false }
   file.lock(wait: 0s, shared: true) catch io.Error { reason: :busy, .. } { return true }
   false
@@ -46,10 +49,14 @@ pub fn launch(folder: io.Folder, id: Id) {
   }
 }
 
-// Removes the lock file of each change that isn't on trial, which tells its watcher to look again.
-pub fn dismiss_idle(folder: io.Folder, ledger: Ledger) {
+pub fn keep_running(folder: io.Folder, id: Id) {
+  if not is_running(folder, id) { launch(folder, id) }
+}
+
+// Removes the lock file of each watcher that isn't needed, which tells it to look again.
+pub fn dismiss_idle(folder: io.Folder, is_needed: fn(Int) -> Bool) {
   for name in folder.list_names() {
     id = (name.strip_prefix(lock_prefix) else continue).to_int() else continue
-    if ledger.deadline(id) is none { folder.remove(name, durable: false) }
+    if not is_needed(id) { folder.remove(name, durable: false) }
   }
 }

@@ -85,8 +85,8 @@ exec 3>> config
 wait_for cmp -s before config
 echo 'late = line' | tee -a before >&3
 exec 3>&-
-expect_exit 0 trial status
-cmp before config
+wait_for cmp -s before config
+wait_for no_watchers
 
 echo "Ctrl-Z doesn't suspend a command that has the folder's lock."
 # The command waits while the file is open for writing. Only a job of a shell with job control can
