@@ -14,7 +14,7 @@
 6. A crash never leaves half a change, or a trial in the configuration that the program has forgotten.
 
 ## Other rules
-- A confirmation counts from when it gets the folder's lock, even if it then waits for an edit by hand. A trial's time starts after that wait. At the deadline itself it's too late.
+- A confirmation counts from when it gets its turn, which is the lock on `.trial-lock`, even if it then waits for an edit by hand. A trial's time starts after that wait. At the deadline itself it's too late.
 - Deadlines go by the time since boot, so setting the date doesn't move them. Across a restart the date decides, and a date before the trial's start ends it.
 - A trial doesn't start unless its watcher has. A watcher that can't undo its trial, as on a full disk, tries again every second, and the trial can't be confirmed meanwhile.
 - A trial is refused whole if it names a setting twice, gives an empty value, removes a setting that isn't there, or changes nothing. Repeating a permanent value isn't part of a trial, but repeating a pending one relies on it.
@@ -24,7 +24,8 @@
 - Words are compared with their case. An IP address is the same word however it's spelled, and whatever its prefix length.
 - Lower-case words in a name are taken as keywords and not as uses, except the second of three or more, and a pair such as `vrf red` that a trial introduced.
 - Edits by hand get change numbers too. Those that are found together share a fate only if one uses what another defines, or they rely on the same changes.
-- While another program has `config` open for writing, a command waits up to 5 s for it. After that no trial can start, but anything else goes ahead and replaces the file. What that program writes later is carried over once it closes the old file, except for blank lines and repeats of a comment.
+- A command waits up to 5 s for another program that has locked the folder, and up to 5 s for one that has `config` open for writing. After that no trial can start, but anything else goes ahead and replaces the file.
+- What a program writes to a file that was replaced under it is carried over once it closes that, except for blank lines and repeats of a comment.
 - If an edit lands during a command, the edit is kept and the command has to be run again.
 - Commands ignore Ctrl-Z.
 - A damaged ledger stops every command, and nothing is touched. The ledger is never trimmed, and deleting it makes whatever is pending permanent.

@@ -286,29 +286,39 @@ test "an edit by hand during an undo is kept, whenever it lands" with scenarios 
 // Opens the configuration as `cat >> config` does. It's closed when it's dropped.
 fn open_writer() -> io.File { main_host().run_function(() => io.open_to_write("config")) }
 
-// Runs a command while another program has the configuration open for 4 s.
-fn run_after_writer(arguments: Str) -> Int? {
-  writer = open_writer()
+// Someone who's partway through an edit by hand, until this is dropped.
+type Editor = writing(io.File) | locking(io.Lock)
+
+// Locks the folder as `flock . vi config` does.
+fn lock_folder() -> Editor { :locking(main_host().run_function(() => io.lock("./"))) }
+
+fn each_editor() -> Editor {
+  if each(true, false) { :writing(open_writer()) } else { lock_folder() }
+}
+
+// Runs a command during an edit that takes 4 s more.
+fn run_after_editor(arguments: Str) -> Int? {
+  editor = each_editor()
   command = scenarios.start_command(arguments)
   wait(4s)
   expect command.exit_code() is none
-  writer.close()
+  _ = take editor
   command.wait_for_exit(1s)
 }
 
-test "waiting for a writer doesn't make a confirmation late" with scenarios {
+test "waiting for an editor doesn't make a confirmation late" with scenarios {
   in_folder(() => {
     _ = succeed(start_trial)
     wait(18s)
-    expect run_after_writer("confirm 1") == 0
+    expect run_after_editor("confirm 1") == 0
     wait(1m)
     expect read_file("config") == confirmed
   })
 }
 
-test "waiting for a writer doesn't shorten a new trial" with scenarios {
+test "waiting for an editor doesn't shorten a new trial" with scenarios {
   in_folder(() => {
-    expect run_after_writer(start_trial) == 0
+    expect run_after_editor(start_trial) == 0
     wait(19s)
     expect read_file("config") == on_trial
     wait(2s)
@@ -318,12 +328,12 @@ test "waiting for a writer doesn't shorten a new trial" with scenarios {
 
 fn type_into(writer: io.File, text: Str) { main_host().run_function(() => writer.add(text)) }
 
-test "a writer that never finishes doesn't hold up an expiry, an undo or a confirmation"
+test "an editor that never finishes doesn't hold up an expiry, an undo or a confirmation"
     with scenarios {
   in_folder(() => {
     _ = succeed(start_trial)
     wait(18s)
-    _writer = open_writer()
+    _editor = each_editor()
     (arguments, expected) = each(("", original), ("undo 1", original), ("confirm 1", confirmed))
     if arguments.is_empty() { wait(7.1s) } else { _ = succeed(arguments) }
     expect read_file("config") == expected
@@ -332,7 +342,7 @@ test "a writer that never finishes doesn't hold up an expiry, an undo or a confi
 
 test "no trial starts on a file that may be half written" with scenarios {
   in_folder(() => {
-    _writer = open_writer()
+    _editor = each_editor()
     expect run_command(start_trial) == CommandResult {
       exit_code: 1,
       stderr: "trial: someone is still editing config, so no trial can start\n",
@@ -397,5 +407,17 @@ test "whatever fails while a writer's lines are carried over, they end up there 
     _ = simulate(() => run_command("status"))
     _ = succeed("status")
     expect read_file("config") == "{original}# late\nlog = far\n"
+  })
+}
+
+test "behind a hung editor, a confirmation and an undo still take turns" with scenarios {
+  in_folder(() => {
+    _ = succeed("start --for 1h 'mtu = 9000' 'no import'")
+    _editor = each_editor()
+    sim.set_max_delay(200ms)
+    commands: List<Text> = ["confirm 1", "undo 1"]
+    codes = simulate(only: [], () => tasks.map_index(2, n => run_command(commands[n]).exit_code))
+    expect (codes, read_file("config") else "") == ([0, 1], confirmed)
+      or (codes, read_file("config") else "") == ([4, 0], original)
   })
 }

@@ -27,7 +27,7 @@ pub type Timing =
 pub fn Session.begin(timing: Timing = :when_ready) -> Session {
   store = Store.open()
   var session = Session {
-    now: if timing is :on_arrival { store.locked_at } else { Instant.now() },
+    now: if timing is :on_arrival { store.locks.taken_at } else { Instant.now() },
     earlier_rollbacks: store.ledger.rollbacks.size,
     store,
   }

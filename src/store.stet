@@ -1,4 +1,4 @@
-// The shared folder, which is the working one. Whoever has a Store has the folder's lock.
+// The shared folder, which is the working one. Whoever has a Store has the turn at it.
 //
 // The configuration and the ledger have to change together, so both are first written under other
 // names. Swapping the new configuration with the old is the one step that makes the change. After a
@@ -8,9 +8,9 @@ import io
 import json
 import tasks
 import ./config { Settings }
-import ./deadline { Instant }
 import ./displaced
 import ./ledger { Ledger }
+import ./locks { Locks }
 
 pub const config_name = "config"
 const ledger_name = ".trial-ledger"
@@ -18,7 +18,8 @@ const next_config = ".trial-next-config"
 const next_ledger = ".trial-next-ledger"
 const draft_ledger = ".trial-draft-ledger"  // This one may be incomplete.
 
-// How long to wait for another program to finish writing the configuration.
+// How long to wait for another program to finish writing the configuration, or to unlock the
+// folder.
 const writer_patience = 5s
 
 pub type Failure =
@@ -31,16 +32,14 @@ pub type Failure =
 pub type Store {
   pub readonly folder: io.Folder,
   pub readonly ledger: Ledger,  // As it was last saved.
-  pub readonly locked_at: Instant,
+  pub readonly locks: Locks,
   contents: List<u8>,
   has_writer: Bool,  // Another program still has the configuration open, after the wait for it.
-  _lock: io.Lock,
 }
 
 pub fn Store.open() -> Store {
   folder = io.Folder.open_to_edit(".")
-  lock = folder.lock()
-  locked_at = Instant.now()
+  locks = Locks.take_both(folder, writer_patience)
   recover(folder)
   has_writer = stays_open(folder, config_name)
   contents = folder.read(config_name) catch io.Error { reason: :missing, .. } {
@@ -48,7 +47,7 @@ pub fn Store.open() -> Store {
   }
 
   ledger = read_ledger(folder, ledger_name) else Ledger.new(config.parse(contents), Clock.now())
-  var store = Store { folder, ledger, locked_at, contents, has_writer, _lock: lock }
+  var store = Store { folder, ledger, locks, contents, has_writer }
   for name in displaced.closed(store.folder) {
     merged = displaced.merged_into(store.contents, store.folder, name, store.ledger.unsettled())
     store.commit(copy store.ledger, merged)
@@ -59,7 +58,7 @@ pub fn Store.open() -> Store {
 }
 
 // If so, the configuration may be half written.
-pub fn Store.is_being_edited(self) -> Bool { @has_writer }
+pub fn Store.is_being_edited(self) -> Bool { @has_writer or @locks.has_overtaken_an_editor() }
 
 // What the configuration file has, which differs from the ledger after an edit by hand.
 pub fn Store.settings(self) -> Settings { config.parse(@contents) }

@@ -32,7 +32,7 @@ fn is_running(folder: io.Folder, id: Id) -> Bool {
   false
 }
 
-// Returns once the watcher has its lock. The caller has the folder's.
+// Returns once the watcher has its lock. The caller has the turn at the folder.
 pub fn launch(folder: io.Folder, id: Id) {
   // The file gets the configuration's permissions, so that colleagues can test its lock.
   folder.remove(lock_name(id), durable: false)

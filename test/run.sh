@@ -53,7 +53,8 @@ trial start --for 1h 'policy NEW = deny' | cat > out
 expect_exit 1 flock -n .trial-watcher-2 true
 
 echo "Colleagues in the file's group can use everything that's been made."
-test "$(stat -c %a config .trial-* | sort -u)" = 660
+test "$(stat -c %a config .trial-* | sort | uniq -c | xargs)" = "1 644 3 660"
+test "$(stat -c %a .trial-lock)" = 644
 
 echo "A watcher that's killed is replaced by the next command."
 kill -KILL $(watchers)
@@ -88,6 +89,14 @@ exec 3>&-
 wait_for cmp -s before config
 wait_for no_watchers
 
+echo "Nor does an editor that hangs with the folder's lock."
+expect_exit 0 trial start --for 2s 'mtu = 9000'
+exec 3< .
+flock 3
+wait_for cmp -s before config
+exec 3<&-
+wait_for no_watchers
+
 echo "Ctrl-Z doesn't suspend a command that has the folder's lock."
 # The command waits while the file is open for writing. Only a job of a shell with job control can
 # be suspended, and `wait` returns a code other than 0 if it is.
@@ -118,4 +127,4 @@ for n in $(seq 20); do
   esac
 done
 echo "$(grep -c '^racer' config) won."
-test "$(ls -A | grep '^\.trial')" = .trial-ledger
+test "$(ls -A | grep '^\.trial' | xargs)" = ".trial-ledger .trial-lock"
