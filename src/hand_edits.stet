@@ -4,6 +4,7 @@
 // Several people may have saved the file since it was last read. So the differences are split into
 // parts that have nothing to do with each other, and each part meets its own fate.
 import ./config { Settings }
+import ./deadline { Deadline, Instant }
 import ./ledger { Id, Ledger, Proposal }
 import ./reliance { Index }
 import ./terms { Term }
@@ -32,6 +33,25 @@ pub fn take_in(edit ledger: Ledger, found: Settings, now: Moment) {
   }
 
   for _, proposal in proposals { _ = ledger.add(proposal) }
+}
+
+// An editor that missed some rollbacks may have saved their changes back. Those are taken in first,
+// as a trial that has already expired. So they're undone again, with any edit that relies on them.
+pub fn take_in_stale(edit ledger: Ledger, found: Settings, first_missed: Size, now: Instant) {
+  var values = Map<Text, Text?>()
+  for at in first_missed..ledger.rollbacks.size {
+    for id in ledger.rollbacks[at].undone {
+      for name, made in ledger.changes[id].edits {
+        if found.get(name) == made.after and ledger.settings.get(name) != made.after {
+          values[name] = made.after
+        }
+      }
+    }
+  }
+
+  if values.is_empty() { return }
+  deadline = Deadline { start: now, length: 0s }
+  _ = ledger.add(Proposal { author: "hand", made_at: now.date, values, deadline })
 }
 
 // The edited settings that started or stopped offering or using one term.

@@ -4,6 +4,7 @@
 import file_details
 import io
 import ./deadline { Instant }
+import ./overtaken
 import ./store { config_name }
 
 const turn_lock = ".trial-lock"
@@ -24,7 +25,12 @@ pub fn Locks.take_both(folder: io.Folder, patience: Duration) -> Locks {
 pub fn Locks.has_overtaken_an_editor(self) -> Bool { @editors is none }
 
 fn lock_out_editors(folder: io.Folder, patience: Duration) -> io.Lock? {
-  folder.lock(wait: patience) catch io.Error { reason: :busy, .. } { return none }
+  is_known_to_hang = overtaken.first_missed(folder) is not none
+  folder.lock(
+    wait: if is_known_to_hang { 0s } else { patience }
+  ) catch io.Error { reason: :busy, .. } {
+    return none
+  }
 }
 
 // It's never replaced, so it can't follow the configuration's permissions. But it's empty, and

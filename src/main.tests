@@ -421,3 +421,28 @@ test "behind a hung editor, a confirmation and an undo still take turns" with sc
       or (codes, read_file("config") else "") == ([4, 0], original)
   })
 }
+
+test "an editor that was overtaken can't save an undone trial back, but keeps what's unrelated"
+    with scenarios {
+  in_folder(() => {
+    _ = succeed("start --for 20s 'policy NEW = deny' 'no mtu'")
+    editor = lock_folder()
+    buffer = (read_file("config") else "").replace("OLD", "NEW") + "ntp = tick\n"
+    if each(true, false) { wait(1m) } else { _ = succeed("undo 1") }
+    expect read_file("config") == original
+
+    // It saves, and a little later it saves again and quits.
+    write_file("config", buffer)
+    wait(2s)
+    expect read_file("config") == "{original}ntp = tick\n"
+    write_file("config", buffer)
+    _ = take editor
+    wait(2s)
+    expect read_file("config") == "{original}ntp = tick\n" and read_file(".trial-watcher-0") is none
+
+    // From then on, the same edit is taken to be meant.
+    write_file("config", buffer)
+    _ = succeed("status")
+    expect read_file("config") == "# backbone\nimport = NEW\npolicy NEW = deny\nntp = tick\n"
+  })
+}

@@ -3,6 +3,7 @@ import ./deadline { Instant }
 import ./displaced
 import ./hand_edits
 import ./ledger { Ledger }
+import ./overtaken
 import ./store { Store }
 import ./watchers
 
@@ -33,14 +34,30 @@ pub fn Session.begin(timing: Timing = :when_ready) -> Session {
   }
 
   var ledger = copy session.store.ledger
-  hand_edits.take_in(edit ledger, session.store.settings(), session.now.date)
+  found = session.store.settings()
+  missed = overtaken.first_missed(session.store.folder)
+  if missed is some(first) {
+    hand_edits.take_in_stale(edit ledger, found, first, session.now)
+  }
+
+  hand_edits.take_in(edit ledger, found, session.now.date)
   ledger.roll_back(session.now)
-  session.save(ledger)
+  session.record(ledger)
+  if missed is some(first) and not session.store.locks.has_overtaken_an_editor() {
+    overtaken.unmark(session.store.folder, first)
+  }
+
+  session.update_watchers()
   session.replace_dead_watchers()
   session
 }
 
 pub fn Session.save(edit self, take ledger: Ledger) {
+  @record(ledger)
+  @update_watchers()
+}
+
+fn Session.record(edit self, take ledger: Ledger) {
   // A new trial may cut its author off the moment that it's saved, so its watcher starts first.
   for id in @store.ledger.changes.size..ledger.changes.size {
     if ledger.deadline(id) is none { continue }
@@ -48,9 +65,16 @@ pub fn Session.save(edit self, take ledger: Ledger) {
     watchers.launch(@store.folder, id)
   }
 
-  @store.save(ledger)
+  known = @store.ledger.rollbacks.size
+  if @store.locks.has_overtaken_an_editor() and ledger.rollbacks.size > known {
+    overtaken.mark(@store.folder, known)
+  }
 
-  // The change has been made, so nothing that follows may pass for its failure.
+  @store.save(ledger)
+}
+
+// The change has been made by now, so nothing here may pass for its failure.
+fn Session.update_watchers(edit self) {
   awaits_edit = @watch_edits() catch _ {
     @warnings.push_unique("an unfinished edit by hand may only be taken in by a later command")
     true
@@ -65,7 +89,10 @@ pub fn Session.save(edit self, take ledger: Ledger) {
 
 // Returns whether there's an unfinished edit by hand, and if so sees that it has a watcher.
 fn Session.watch_edits(self) -> Bool {
-  if not displaced.exists(@store.folder) { return false }
+  if not displaced.exists(@store.folder) and overtaken.first_missed(@store.folder) is none {
+    return false
+  }
+
   watchers.keep_running(@store.folder, watchers.of_edits)
   true
 }

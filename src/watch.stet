@@ -4,6 +4,7 @@ import tasks
 import ./deadline { Deadline, Instant }
 import ./displaced
 import ./ledger { Id }
+import ./overtaken
 import ./session { Session }
 import ./watchers
 
@@ -20,7 +21,9 @@ pub fn run(id: Id) {
 fn watch_edits(folder: io.Folder) {
   while tasks.sleep(check_every) is :woke and is_wanted(folder, watchers.of_edits) {
     {
-      if not displaced.closed(folder).is_empty() { _ = take_turn(watchers.of_edits) }
+      if overtaken.first_missed(folder) is not none or not displaced.closed(folder).is_empty() {
+        _ = take_turn(watchers.of_edits)
+      }
     } catch _ {}  // It's tried again in a moment.
   }
 }

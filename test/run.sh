@@ -89,13 +89,16 @@ exec 3>&-
 wait_for cmp -s before config
 wait_for no_watchers
 
-echo "Nor does an editor that hangs with the folder's lock."
+echo "Nor does an editor that hangs with the folder's lock, and it can't save the trial back."
 expect_exit 0 trial start --for 2s 'mtu = 9000'
 exec 3< .
 flock 3
+sed 's/^mtu=.*/mtu=9000/' before > buffer
 wait_for cmp -s before config
+cp buffer config
 exec 3<&-
 wait_for no_watchers
+cmp before config
 
 echo "Ctrl-Z doesn't suspend a command that has the folder's lock."
 # The command waits while the file is open for writing. Only a job of a shell with job control can
