@@ -29,8 +29,9 @@ Each trial leaves a watcher process, which holds a lock on `.trial-watcher-N` an
 A change relies on a pending one if it:
 - changes the same setting;
 - uses a name or a value that the other introduced, as `port 1 vlan = 300` uses `vlan 300 name = blue`;
-- uses one that the other gave up, such as an address that would be taken back; or
-- removes a name that the other stopped using, and would use again if it were undone.
+- uses one that the other gave up, such as an address that would be taken back;
+- removes a name that the other stopped using, and would use again if it were undone; or
+- leaves a name in use that only the other keeps defined, as when one trial adds `prefix-list X seq 20` and the next removes `seq 10`.
 
 Descriptions, plain words such as `true` and `deny`, and a new number given to the same property (`mtu = 9000` on two interfaces) don't count. This goes by words, so it can be wrong either way. `start` prints what it found. Pass `--ignore WORD` for a coincidence, or `--needs N` for what words don't show, such as a next hop inside a new subnet, or a new list whose name something else already has.
 

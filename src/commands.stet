@@ -2,7 +2,7 @@
 import ./config
 import ./deadline { Deadline, Instant }
 import ./ledger { Id, Ledger, Proposal }
-import ./reliance { Index }
+import ./reliance
 import ./report
 
 // What a command has to say, besides the rollbacks that it made itself.
@@ -31,7 +31,7 @@ pub data Trial {
 
 pub fn start(edit ledger: Ledger, trial: Trial, now: Instant) -> Answer {
   values = values_to_set(ledger, trial.requests)
-  var needs = Index.new(ledger).needs(ledger, values, trial.ignored)
+  var needs = reliance.find(ledger, values, trial.ignored)
   for need in trial.needs {
     check_exists(ledger, need)
     if ledger.changes[need].is_undone() {

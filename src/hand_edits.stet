@@ -16,9 +16,10 @@ pub fn take_in(edit ledger: Ledger, found: Settings, now: Moment) {
   if found == ledger.settings { return }
 
   // Parts that rely on the same changes will share a fate, so they're recorded together.
-  index = Index.new(ledger)
+  values = config.differences(ledger.settings, found)
+  index = Index.new(ledger, values)
   var proposals = Map<List<Id>, Proposal>()
-  for part in related_parts(index, ledger.settings, config.differences(ledger.settings, found)) {
+  for part in related_parts(index, ledger.settings, values) {
     needs = index.needs(ledger, part, [])
     key = needs.keys().sorted()
     edit proposal = proposals.get_or_insert(key, Proposal {
@@ -79,7 +80,7 @@ fn ties(index: Index, settings: Settings, values: Values) -> List<List<Text>> {
   found.retain((term, tie) => {
     tie.is_offered
       and tie.is_used
-      and index.count(term) == (offers_before.get(term) else 0)
+      and index.definitions.count(term) == (offers_before.get(term) else 0)
       and not is_coincidence(term, tie.names)
   })
 

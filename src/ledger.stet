@@ -23,6 +23,7 @@ pub type Reason =
   | reuses(Text)   // It uses one that the other gave up, and would take back if it were undone.
   | removes(Text)  // It removes a name that the other would go back to using if it were undone.
   | declared
+  | kept_defined(Text)  // It leaves a name in use that would have no definition without the other.
 
 // A setting's value is none while it doesn't exist.
 pub data Edit { before: Text?, after: Text? }

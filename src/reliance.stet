@@ -1,31 +1,35 @@
 // Works out which pending changes a new one relies on, from the names and values in each.
+import ./definitions { Definitions }
 import ./ledger { Change, Id, Ledger, Reason }
 import ./terms { Term }
 
+// Returns what a change to these values would rely on, leaving aside the `ignored` words.
+pub fn find(ledger: Ledger, values: Map<Text, Text?>, ignored: [Text]) -> Map<Id, Reason> {
+  Index.new(ledger, values).needs(ledger, values, ignored)
+}
+
 // What the pending changes have done to the configuration's names and values.
 pub type Index {
-  counts: Map<Term, Int>,                   // How many settings offer each term now.
+  pub readonly definitions: Definitions,
   introduced: Map<Term, List<Id>> = Map(),  // Nothing offered it before these changes.
   given_up: Map<Term, List<Id>> = Map(),    // Nothing offered it after these.
   dropped: Map<Term, List<Id>> = Map(),     // These stopped using it.
   numbers: Set<(Id, Text, Text)> = Set(),   // Each bare number that one set, after its property.
 }
 
-pub fn Index.new(ledger: Ledger) -> Index {
+// `values` has every edit that will be asked about.
+pub fn Index.new(ledger: Ledger, values: Map<Text, Text?>) -> Index {
   var counts = Map<Term, Int>()
   for name, value in ledger.settings { tally(edit counts, terms.offered(name, value), 1) }
 
   // Going back through the pending changes shows what there was before each.
-  var index = Index { counts }
+  var index = Index { definitions: Definitions.new(ledger, counts, values) }
   for id, change in reverse ledger.changes {
     if change.is_pending() { index.step_back(id, change, edit counts) }
   }
 
   index
 }
-
-// How many settings offer the term now.
-pub fn Index.count(self, term: Term) -> Int { @counts.get(term) else 0 }
 
 fn tally(edit counts: Map<Term, Int>, counted: Set<Term>, step: Int) {
   for term in counted { counts.get_or_insert(term, 0) += step }
@@ -54,8 +58,7 @@ fn Index.step_back(edit self, id: Id, change: Change, edit counts: Map<Term, Int
   }
 }
 
-// Returns what a change to these values would rely on, leaving aside the `ignored` words. `ledger`
-// is the one that was indexed.
+// Like `find`, for some of the values that were indexed, in the ledger that was.
 pub fn Index.needs(
   self,
   ledger: Ledger,
@@ -68,7 +71,7 @@ pub fn Index.needs(
     tally(edit gains, terms.offered(name, value), 1)
     tally(edit gains, terms.offered(name, before), -1)
     for term in terms.used(name, value).difference(terms.used(name, before)) {
-      if ignored.any(word => term.is_called(word)) { continue }
+      if term.is_among(ignored) { continue }
       for id in @introduced.get(term) else [] {
         if not @is_coincidence(id, name, term) {
           _ = needs.get_or_insert(id, :uses(term.spelling()))
@@ -82,11 +85,12 @@ pub fn Index.needs(
   }
 
   for term, gain in gains {
-    is_last_definition = term is not :word(_) and gain < 0 and @count(term) == -gain
-    if not is_last_definition or ignored.any(word => term.is_called(word)) { continue }
+    is_last_definition = term is not :word(_) and gain < 0 and @definitions.count(term) == -gain
+    if not is_last_definition or term.is_among(ignored) { continue }
     for id in @dropped.get(term) else [] { _ = needs.get_or_insert(id, :removes(term.spelling())) }
   }
 
+  @definitions.add_needs(edit needs, ledger, values, ignored)
   needs
 }
 

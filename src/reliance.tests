@@ -15,7 +15,7 @@ fn needs_after(earlier: [Str], later: Str, ignored: [Text] = []) -> Map<Id, Reas
   ])
 
   for request in earlier { _ = ledger.add(trial([request])) }
-  Index.new(ledger).needs(ledger, trial([later]).values, ignored)
+  find(ledger, trial([later]).values, ignored)
 }
 
 fn reason(earlier: Str, later: Str) -> Reason? { needs_after([earlier], later).get(1) }
@@ -82,4 +82,22 @@ test "a name that's removed and brought back is owed to both trials" {
 test "an ignored word doesn't count, but the same setting always does" {
   expect needs_after(["vlan 300 name = blue"], "port 10 vlan = 300", ["300"]).is_empty()
   expect needs_after(["port 10 speed = 400"], "port 10 speed = 400 auto", ["400"]).has(1)
+}
+
+const new_entry = "prefix-list OLD seq 20 = 10.0.0.0/8"
+
+test "removing a used name's last permanent definition relies on the trial that added another" {
+  expect reason(new_entry, "no prefix-list OLD") == :kept_defined("OLD")
+  expect needs_after([new_entry], "no prefix-list OLD", ["OLD"]).is_empty()
+}
+
+test "removing a definition is unrelated if a permanent one is left, or nothing uses the name" {
+  expect reason("interface eth0 speed = 400", "no interface eth0 mtu") is none
+  expect reason("vrf green label = 77", "no vrf green rd") is none
+}
+
+test "a trial that replaces a name's definition hasn't introduced the name" {
+  var ledger = ledger_of(["prefix-list OLD = 198.51.100.0/24"])
+  _ = ledger.add(trial([new_entry, "no prefix-list OLD"]))
+  expect find(ledger, trial(["neighbor east import = OLD"]).values, []).is_empty()
 }

@@ -57,6 +57,7 @@ fn reason(why: Reason, need: Id) -> Text {
     :uses(term) => "uses {term}, which {need} introduced"
     :reuses(term) => "uses {term}, which {need} gave up"
     :removes(term) => "removes {term}, which {need} stopped using"
+    :kept_defined(term) => "leaves {term} in use, and only {need} keeps it defined"
     :declared => "its author said so"
   }
 }

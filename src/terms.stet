@@ -15,11 +15,13 @@ pub fn Term.spelling(self) -> Text {
 }
 
 // Whether an engineer who writes `word` means this term.
-pub fn Term.is_called(self, word: Str) -> Bool {
+fn Term.is_called(self, word: Str) -> Bool {
   @spelling() == word or match self {
     :word(text) | :name(text) | :thing(_, text) => text == usual_spelling(word)
   }
 }
+
+pub fn Term.is_among(self, words: [Text]) -> Bool { words.any(word => @is_called(word)) }
 
 // Everyone has these, so nobody introduces them.
 const plain_words: Set<Text> = Set.of([
@@ -79,6 +81,20 @@ pub fn used(name: Str, value: Text?) -> Set<Term> {
     }
   }
 
+  terms
+}
+
+// What a setting defines by existing, whatever its value.
+pub fn defined(name: Str) -> Set<Term> {
+  var terms = offered(name, "")
+  terms.retain(term => term is not :word(_))
+  terms
+}
+
+// What a setting needs some other setting to define.
+pub fn referred_to(name: Str, value: Text?) -> Set<Term> {
+  var terms = used(name, value).difference(defined(name))
+  terms.retain(term => term is not :word(_))
   terms
 }
 

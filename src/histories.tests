@@ -1,0 +1,117 @@
+// Draws histories of a configuration whose schema the tests know, and the program doesn't. They
+// check for the harm that finding reliance has to prevent, without looking at how it's found.
+import ./commands { Trial }
+import ./config { Settings }
+import ./examples { at }
+import ./ledger { Id, Ledger }
+
+// A name is defined while any setting that starts with `definer` exists, and is used by any setting
+// whose value is `reference`. No two kinds have a word in common.
+table Kind | reference: Str | definer: Str        | parts: [Str; 3]                        | user: Str {
+  list     | "X"            | "prefix-list X seq" | ["10", "20", "30"]                     | "import"
+  policy   | "peers"        | "policy"            | ["in peers", "out peers", "own peers"] | "filter"
+  vlan     | "vlan 300"     | "vlan 300"          | ["name", "mtu", "tag"]                 | "access"
+}
+
+fn Kind.is_defined(self, settings: Settings) -> Bool {
+  settings.any((name, _) => name.starts_with(@definer))
+}
+
+fn Kind.is_used(self, settings: Settings) -> Bool {
+  settings.any((_, value) => value == @reference)
+}
+
+fn is_whole(settings: Settings) -> Bool {
+  Kind.all.all(kind => kind.is_defined(settings) or not kind.is_used(settings))
+}
+
+// A flip adds a setting if it's missing, and otherwise removes it. Slots 0 to 2 define a name, 3
+// and 4 use it, and 5 makes its first definition use the other name.
+type Slot = Int where 0 <= it <= 5
+type Flip { slot: Slot, is_other_kind: Bool = false }
+type Flips = List<Flip> where it.size <= 4
+
+fn flipped(settings: Settings, kinds: (Kind, Kind), flips: [Flip]) -> Settings {
+  var after = copy settings
+  for flip in flips {
+    (kind, other) = if flip.is_other_kind { (kinds.1, kinds.0) } else { kinds }
+    (name, value): (Text, Text) = match flip.slot {
+      0..=2 => ("{kind.definer} {kind.parts[flip.slot]}", "permit")
+      3 => ("{kind.user} first", kind.reference)
+      4 => ("{kind.user} second", kind.reference)
+      else => ("{kind.definer} {kind.parts[0]}", other.reference)
+    }
+
+    config.set(edit after, name, if after.get(name) == value { none } else { value })
+  }
+
+  after
+}
+
+fn start(edit ledger: Ledger, wanted: Settings) {
+  requests = config.differences(ledger.settings, wanted)
+    .map((name, value) => if value is some(text) { "{name} = {text}" } else { "no {name}" })
+  _ = commands.start(edit ledger, Trial { author: "ann", requests, length: 5m }, at(0s))
+}
+
+// Whether every name that's used is defined, whichever of these changes are undone.
+fn stays_whole(ledger: Ledger, pending: [Id]) -> Bool {
+  [id, ..] = pending else return is_whole(ledger.settings)
+  if not stays_whole(ledger, pending[1..]) { return false }
+  if not ledger.is_pending(id) { return true }
+  var undone = copy ledger
+  undone.roll_back(at(0s), canceled: id)
+  stays_whole(undone, pending[1..])
+}
+
+type Pick = Int where 0 <= it <= 5
+type Step = start(Flip, Flip?) | confirm(Pick) | undo(Pick)
+type Steps = List<Step> where it.size <= 16
+
+// Engineers are careful, so a step is left out if it would itself leave a name undefined.
+fn take_step(edit ledger: Ledger, kinds: (Kind, Kind), step: Step) {
+  pending = ledger.pending()
+  match step {
+    :start(first, second) => {
+      flips: List<Flip> = if second is some(flip) { [first, flip] } else { [first] }
+      wanted = flipped(ledger.settings, kinds, flips)
+      if is_whole(wanted) and wanted != ledger.settings { start(edit ledger, wanted) }
+    }
+    :confirm(pick) => if pending.get(pick) is some(id) { ledger.confirm(id, at(0s)) }
+    :undo(pick) => if pending.get(pick) is some(id) { ledger.roll_back(at(0s), canceled: id) }
+  }
+}
+
+fn with_next(kind: Kind) -> (Kind, Kind) { (kind, Kind.all[(Int(kind) + 1) % Kind.all.size]) }
+
+test "whatever is undone, what survives has every name that it uses" (
+  kind: Kind,
+  first: Flips,
+  steps: Steps,
+) {
+  kinds = with_next(kind)
+  original = flipped(Map(), kinds, first)
+  var ledger = Ledger.new(if is_whole(original) { original } else { Map() }, Moment.epoch())
+  for step in steps {
+    take_step(edit ledger, kinds, step)
+    expect stays_whole(ledger, ledger.pending().last_items(6))
+  }
+}
+
+// Drawn histories seldom keep to one name for long, so these are all tried.
+fn try_every_history(ledger: Ledger, kind: Kind, depth: Int) {
+  expect stays_whole(ledger, ledger.pending())
+  if depth == 0 { return }
+  for slot in 0..=3 {
+    var next = copy ledger
+    take_step(edit next, with_next(kind), :start(Flip { slot }, none))
+    if next != ledger { try_every_history(next, kind, depth - 1) }
+  }
+}
+
+test "no four trials of one name can leave it used but not defined" {
+  kind = each(Kind.all)
+  slots: List<Slot> = each([], [0], [0, 3], [0, 1], [0, 1, 3])
+  original = flipped(Map(), with_next(kind), slots.map(slot => Flip { slot }))
+  try_every_history(Ledger.new(original, Moment.epoch()), kind, 4)
+}
