@@ -23,7 +23,7 @@
 - A line that isn't `name = value` is left alone. If a name has several lines, the last counts. A value is the rest of its line, including any `#`. New settings go at the end.
 - Words are compared with their case. An IP address is the same word however it's spelled, and whatever its prefix length.
 - Lower-case words in a name are taken as keywords and not as uses, except the second of three or more, and a pair such as `vrf red` that a trial introduced.
-- Edits by hand get change numbers too. Those that are found together share a fate only if one uses what another defines, or they rely on the same changes.
+- Edits by hand get change numbers too. Those that are found together share a fate only if one uses what another defines, or a name that's in use needs one of them to stay defined, or they rely on the same changes.
 - A command waits up to 5 s for another program that has locked the folder, and up to 5 s for one that has `config` open for writing. After that no trial can start, but anything else goes ahead and replaces the file.
 - What a program writes to a file that was replaced under it is carried over once it closes that, except for blank lines and repeats of a comment.
 - If changes are undone while an editor has the folder's lock, then until it lets go, an edit that puts their values back is logged as an expired trial. It's undone within a second or so, with the edits that rely on it.

@@ -98,6 +98,10 @@ fn note_user(edit users: Map<Term, Set<Text>>, wanted: Set<Term>, name: Str, val
 // How many settings offer the term now.
 pub fn Definitions.count(self, term: Term) -> Int { @counts.get(term) else 0 }
 
+// Whether the edits, taken together, remove the last safe definition of a term that's in use, or
+// that may be again.
+pub fn Definitions.is_at_risk(self, term: Term) -> Bool { @users.has(term) }
+
 // Whether the term keeps a definition that it had already, and that no undo can take away.
 fn Definitions.keeps_one(self, term: Term, turnover: Turnover) -> Bool {
   debts = @owed.get(term) else return @count(term) > turnover.removed.size

@@ -59,7 +59,8 @@ pub fn take_in_stale(edit ledger: Ledger, found: Settings, first_missed: Size, n
 type Tie { names: List<Text> = [], is_offered: Bool = false, is_used: Bool = false }
 
 // Two edits are related if one uses a term that the other offers, and no other setting offers it.
-// There's no telling which came first, so neither may outlive the other.
+// So are those that define or use a name whose last safe definition one of them removes. There's no
+// telling which came first, so neither may outlive the other.
 fn ties(index: Index, settings: Settings, values: Values) -> List<List<Text>> {
   var found = Map<Term, Tie>(), offers_before = Map<Term, Int>()
   for name, after in values {
@@ -78,6 +79,7 @@ fn ties(index: Index, settings: Settings, values: Values) -> List<List<Text>> {
   }
 
   found.retain((term, tie) => {
+    if index.definitions.is_at_risk(term) { return true }
     tie.is_offered
       and tie.is_used
       and index.definitions.count(term) == (offers_before.get(term) else 0)

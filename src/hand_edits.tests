@@ -58,3 +58,15 @@ test "one number in the same property doesn't tie two edits" {
   left = after_undoing(2, ["eth0 mtu = 9216", "eth2 mtu = 9216"])
   expect left.get("eth0 mtu") == "1500" and left.get("eth2 mtu") == "9216"
 }
+
+test "removing a used name's permanent definition goes with the edit that adds another" {
+  var ledger = ledger_of(["policy in peers = deny", "neighbor east import = peers"])
+  _ = ledger.add(trial(["eth1 address = 192.0.2.9/31"]))
+  found = config.parse(
+    "policy out peers = 192.0.2.9\nneighbor east import = peers\neth1 address = 192.0.2.9/31"
+  )
+
+  take_in(edit ledger, found, Moment.epoch())
+  ledger.roll_back(at(1m), canceled: 1)
+  expect ledger.settings == config.parse("policy in peers = deny\nneighbor east import = peers")
+}

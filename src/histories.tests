@@ -3,6 +3,7 @@
 import ./commands { Trial }
 import ./config { Settings }
 import ./examples { at }
+import ./hand_edits
 import ./ledger { Id, Ledger }
 
 // A name is defined while any setting that starts with `definer` exists, and is used by any setting
@@ -29,7 +30,7 @@ fn is_whole(settings: Settings) -> Bool {
 // and 4 use it, and 5 makes its first definition use the other name.
 type Slot = Int where 0 <= it <= 5
 type Flip { slot: Slot, is_other_kind: Bool = false }
-type Flips = List<Flip> where it.size <= 4
+type Flips = List<Flip> where it.size <= 6
 
 fn flipped(settings: Settings, kinds: (Kind, Kind), flips: [Flip]) -> Settings {
   var after = copy settings
@@ -65,7 +66,7 @@ fn stays_whole(ledger: Ledger, pending: [Id]) -> Bool {
 }
 
 type Pick = Int where 0 <= it <= 5
-type Step = start(Flip, Flip?) | confirm(Pick) | undo(Pick)
+type Step = start(Flip, Flip?) | by_hand(Flips) | confirm(Pick) | undo(Pick)
 type Steps = List<Step> where it.size <= 16
 
 // Engineers are careful, so a step is left out if it would itself leave a name undefined.
@@ -76,6 +77,13 @@ fn take_step(edit ledger: Ledger, kinds: (Kind, Kind), step: Step) {
       flips: List<Flip> = if second is some(flip) { [first, flip] } else { [first] }
       wanted = flipped(ledger.settings, kinds, flips)
       if is_whole(wanted) and wanted != ledger.settings { start(edit ledger, wanted) }
+    }
+    :by_hand(flips) => {
+      found = flipped(ledger.settings, kinds, flips)
+      if is_whole(found) {
+        hand_edits.take_in(edit ledger, found, Moment.epoch())
+        expect ledger.settings == found
+      }
     }
     :confirm(pick) => if pending.get(pick) is some(id) { ledger.confirm(id, at(0s)) }
     :undo(pick) => if pending.get(pick) is some(id) { ledger.roll_back(at(0s), canceled: id) }
@@ -114,4 +122,27 @@ test "no four trials of one name can leave it used but not defined" {
   slots: List<Slot> = each([], [0], [0, 3], [0, 1], [0, 1, 3])
   original = flipped(Map(), with_next(kind), slots.map(slot => Flip { slot }))
   try_every_history(Ledger.new(original, Moment.epoch()), kind, 4)
+}
+
+test "no edit by hand, after any two trials, can leave a name used but not defined" {
+  run_as_written()
+  kinds = with_next(each(Kind.all))
+  slots: List<Slot> = each([0], [0, 3], [0, 1], [0, 1, 3])
+  var ledger = Ledger.new(flipped(Map(), kinds, slots.map(slot => Flip { slot })), Moment.epoch())
+
+  // The other name is on trial too, so that an edit in slot 5 is held for a reason of its own.
+  take_step(edit ledger, kinds, :start(Flip { slot: 0, is_other_kind: true }, none))
+  for _ in 0..2 {
+    take_step(edit ledger, kinds, :start(Flip { slot: each(1, 2, 3) }, none))
+  }
+
+  for chosen in 1..64 {
+    var flips = List<Flip>(), edited = copy ledger
+    for slot in 0..=5 {
+      if ((chosen >> slot) & 1) == 1 { flips.push(Flip { slot }) }
+    }
+
+    take_step(edit edited, kinds, :by_hand(flips))
+    expect stays_whole(edited, edited.pending())
+  }
 }
