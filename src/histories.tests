@@ -1,5 +1,6 @@
 // Draws histories of a configuration whose schema the tests know, and the program doesn't. They
 // check for the harm that finding reliance has to prevent, without looking at how it's found.
+import random
 import ./commands { Trial }
 import ./config { Settings }
 import ./examples { at }
@@ -144,5 +145,133 @@ test "no edit by hand, after any two trials, can leave a name used but not defin
 
     take_step(edit edited, kinds, :by_hand(flips))
     expect stays_whole(edited, edited.pending())
+  }
+}
+
+// Generated lists are mostly short, so these histories are long, and keep many changes pending.
+fn busy_history(seed: u32, slots: Int, other_kind_one_in: Int) -> List<Step> {
+  var rng = random.new(seed), steps = List<Step>()
+  for _ in 0..24 {
+    var flips = List<Flip>()
+    for _ in 0..=rng.below(3) {
+      flips.push(Flip { slot: rng.below(slots), is_other_kind: rng.below(other_kind_one_in) == 0 })
+    }
+
+    steps.push(match rng.below(10) {
+      0..=4 => :start(flips[0], flips.get(1))
+      5..=7 => :by_hand(flips)
+      8 => :confirm(rng.below(6))
+      else => :undo(rng.below(6))
+    })
+  }
+
+  steps
+}
+
+test "after a long history too, what survives has every name that it uses" (kind: Kind, seed: u32) {
+  var ledger = Ledger.new(flipped(Map(), with_next(kind), [Flip { slot: 0 }]), Moment.epoch())
+  for step in busy_history(seed, slots: 6, other_kind_one_in: 5) {
+    take_step(edit ledger, with_next(kind), step)
+    expect stays_whole(ledger, ledger.pending().last_items(3))
+  }
+
+  expect stays_whole(ledger, ledger.pending().last_items(7))
+}
+
+// The tests above would pass if everything relied on everything. These two wouldn't.
+fn Kind.part_of(self, settings: Settings) -> Settings {
+  var part = copy settings
+  part.retain((name, _) => name.starts_with(@definer) or name.starts_with(@user))
+  part
+}
+
+test "undoing a change to one name never disturbs the other's settings" (kind: Kind, seed: u32) {
+  kinds = with_next(kind)
+  var ledger = Ledger.new(Map(), Moment.epoch())
+  for step in busy_history(seed, slots: 5, other_kind_one_in: 2) {
+    // One trial may change both names, which would tie them. One save by hand doesn't.
+    take_step(edit ledger, kinds, if step is :start(flip, _) { :start(flip, none) } else { step })
+  }
+
+  for id in ledger.pending() {
+    name = ledger.changes[id].edits.keys()[0]
+    other = if name.starts_with(kind.definer) or name.starts_with(kind.user) {
+      kinds.1
+    } else {
+      kind
+    }
+
+    var undone = copy ledger
+    undone.roll_back(at(0s), canceled: id)
+    expect other.part_of(undone.settings) == other.part_of(ledger.settings)
+  }
+}
+
+test "while a name keeps a permanent definition, only changes to one setting are related" (
+  kind: Kind,
+  seed: u32,
+) {
+  original =
+    config.parse("prefix-list X base = permit\npolicy base peers = permit\nvlan 300 base = permit")
+  var ledger = Ledger.new(original, Moment.epoch())
+  for step in busy_history(seed, slots: 5, other_kind_one_in: 2) {
+    if step is not :by_hand(_) { take_step(edit ledger, with_next(kind), step) }
+  }
+
+  for change in ledger.changes {
+    expect change.needs.all((_, reason) => reason is :same_setting(_))
+  }
+}
+
+// Nothing defines a value, but the first change to have one introduces it. An address also has to
+// stay on one interface at a time.
+type Few = Int where 0 <= it <= 2
+type ValueEdit = key(neighbor: Few, Few?) | address(interface: Few, Few?)
+type ValueEdits = List<ValueEdit> where 1 <= it.size <= 3
+type ValueSteps = List<(ValueEdits, Bool)> where it.size <= 8
+
+fn has_no_clash(settings: Settings) -> Bool {
+  addresses =
+    settings.filter_map((name, value) => if name.ends_with("address") { value } else { none })
+  Set.of(addresses).size == addresses.size
+}
+
+test "an undo leaves no copy of a value that it introduced, and no address in two places" (
+  steps: ValueSteps,
+) {
+  original = config.parse("interface eth0 address = 192.0.2.0\nneighbor peer0 key = secret0")
+  var ledger = Ledger.new(original, Moment.epoch()), known = Set.of(original.values())
+  var introduced = List<(Id, Text)>()
+  for (edits, is_by_hand) in steps {
+    var wanted = copy ledger.settings
+    for made in edits {
+      match made {
+        :key(n, key) => config.set(edit wanted, "neighbor peer{n} key", key.map(k => "secret{k}"))
+        :address(n, host) =>
+          config.set(edit wanted, "interface eth{n} address", host.map(h => "192.0.2.{h}"))
+      }
+    }
+
+    if wanted == ledger.settings or not has_no_clash(wanted) { continue }
+    if is_by_hand {
+      hand_edits.take_in(edit ledger, wanted, Moment.epoch())
+    } else {
+      start(edit ledger, wanted)
+    }
+
+    for _, value in wanted {
+      if not known.has(value) and not is_by_hand {
+        introduced.push((ledger.changes.size - 1, value))
+      }
+
+      known.add(value)
+    }
+
+    for id in ledger.pending() {
+      var undone = copy ledger
+      undone.roll_back(at(0s), canceled: id)
+      expect has_no_clash(undone.settings)
+      expect introduced.all(((by, value)) => by != id or not undone.settings.values().has(value))
+    }
   }
 }
