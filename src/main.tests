@@ -446,3 +446,21 @@ test "an editor that was overtaken can't save an undone trial back, but keeps wh
     expect read_file("config") == "# backbone\nimport = NEW\npolicy NEW = deny\nntp = tick\n"
   })
 }
+
+// The line that sums up each rollback in a command's output, without its date.
+fn summaries(output: Str) -> List<Text> {
+  output.lines().filter_map(line => copy try (try line.strip_prefix("Undone at ")).cut_text(": ").1)
+}
+
+test "each answer reports the rollback that it's about, and no other" with scenarios {
+  in_folder(() => {
+    for edits in ["a=1", "b=1", "--needs 1 c=1", "d=1"] { _ = succeed("start {edits}") }
+    _ = succeed("confirm 4")
+    (first, second) = ("1, 3. Survived: 2, 4.", "2. Survived: 4.")
+    expect summaries(succeed("undo 1")) == [first] and summaries(succeed("undo 2")) == [second]
+    expect summaries(succeed("undo 3")) == [first]
+    expect summaries(run_command("confirm 1").stdout) == [first]
+    expect summaries(succeed("status")) == [second] and summaries(succeed("log")) == [first, second]
+    expect summaries(succeed("confirm 4")).is_empty()
+  })
+}

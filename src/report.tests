@@ -27,3 +27,28 @@ test "a value can't take over the reader's terminal" {
   id = ledger.add(trial(["no banner"]))
   expect change(ledger, id, at(0s))[1] == "  - banner = \u{fffd}[2J"
 }
+
+type Number = Int where 1 <= it <= 12
+
+test "a report names just the changes in its record, each on the right side" (
+  first: Number,
+  others: List<Number>,
+  survivors: List<Number>,
+) {
+  var ledger = ledger_of([])
+  for n in 1..=12 { _ = ledger.add(trial(["s{n} = 1"])) }
+  undone: List<Id> = [Id(first)] + others.map(n => Id(n))
+  record = Rollback { at: at(0s).date, undone, survivors: survivors.map(n => Id(n)) }
+  lines = rollback(ledger, record, at(0s))
+
+  (went, stayed) = lines[0].cut_text("Survived")
+  expect ids_in(went) == record.undone and ids_in(stayed else "") == record.survivors
+  expect lines
+      .filter(line => line.starts_with("change "))
+      .flat_map(line => ids_in(line.cut_text(" by ").0))
+    == record.undone + record.survivors
+}
+
+fn ids_in(text: Str) -> List<Id> {
+  text.words().filter_map(word => Id.of(try word.trim_chars(ascii_set(",.")).to_int()))
+}

@@ -46,17 +46,36 @@ pub fn Ledger.roll_back(edit self, now: Instant, canceled: Id? = none) {
     }
   }
 
+  // It's recorded if anything went, and the record names just what went and what survived.
+  claim if any id, was in old @changes { went(was, @changes[id]) } {
+    @rollbacks.last() is some(record)
+      and @rollbacks == old @rollbacks + [record]
+      and is_record_of(record, old @changes, @changes)
+  } else {
+    @rollbacks == old @rollbacks
+  }
+
   undone = mark_undone(edit @changes, now, canceled)
   restore_all(edit @settings, @changes, undone)
-  ids = undone.keys()
-  if ids.first() is some(first) {
-    @rollbacks.push(Rollback { at: now.date, undone: ids, survivors: survivors(@changes, first) })
-  }
+  if record_of(@changes, undone, now.date) is some(record) { @rollbacks.push(record) }
+}
+
+pub spec fn is_record_of(record: Rollback, before: [Change], after: [Change]) -> Bool {
+  before.size == after.size
+    and (every id in record.undone { id < after.size })
+    and (every id in record.survivors { id < after.size })
+    and (every id, was in before { record.undone.has(id) == went(was, after[id]) })
+    and every id, change in after {
+      record.survivors.has(id)
+        == (change.is_pending()
+          or (change.is_permanent()
+            and any earlier in 0..id { went(before[earlier], after[earlier]) }))
+    }
 }
 
 spec fn went(was: Change, change: Change) -> Bool { was.is_pending() and change.is_undone() }
 
-spec fn has_to_go(was: Change, now: Instant, is_canceled: Bool, changes: [Change]) -> Bool {
+pub spec fn has_to_go(was: Change, now: Instant, is_canceled: Bool, changes: [Change]) -> Bool {
   was.is_pending()
     and (is_canceled
       or (was.status is :on_trial(deadline) and deadline.has_passed(now))
@@ -87,6 +106,7 @@ fn mark_undone(edit changes: List<Change>, now: Instant, canceled: Id?) -> Set<I
   }
 
   claim every id, was in old changes { result.has(id) == went(was, changes[id]) }
+  claim every id in result { id < changes.size }
 
   var undone = Set<Id>()
   for id in 0..changes.size {
@@ -166,7 +186,40 @@ fn restore(edit settings: Settings, edits: Map<Text, Edit>) {
   for name, made in edits { set(edit settings, name, made.before) }
 }
 
+// Returns none if nothing was undone.
+fn record_of(changes: [Change], undone: Set<Id>, at: Moment) -> Rollback? {
+  proved require every id in undone { id < changes.size }
+  claim if result is some(record) {
+    (any id in 0..changes.size { undone.has(id) })
+      and (every id in record.undone { id < changes.size })
+      and (every id in record.survivors { id < changes.size })
+      and (every id in 0..changes.size { record.undone.has(id) == undone.has(id) })
+      and every id, change in changes {
+        record.survivors.has(id)
+          == (change.is_pending()
+            or (change.is_permanent() and any earlier in 0..id { undone.has(earlier) }))
+      }
+  } else {
+    every id in 0..changes.size { not undone.has(id) }
+  }
+
+  ids = undone.keys()
+  first = try ids.min()
+  prove undone.has(first) and first < changes.size
+  prove every later in first + 1..changes.size {
+    any id in 0..later { undone.has(id) }
+  }
+
+  prove every id in 0..first { not undone.has(id) }
+  Rollback { at, undone: ids, survivors: survivors(changes, first) }
+}
+
 fn survivors(changes: [Change], first_undone: Id) -> List<Id> {
+  claim every id in result { id < changes.size }
+  claim every id, change in changes {
+    result.has(id) == (change.is_pending() or (change.is_permanent() and id > first_undone))
+  }
+
   var found = List<Id>()
   for id, change in changes {
     if change.is_pending() or (change.is_permanent() and id > first_undone) { found.push(id) }
