@@ -1,7 +1,7 @@
 // What each command does to a ledger that's up to date, and what it answers.
 import ./config
 import ./deadline { Deadline, Instant }
-import ./ledger { Id, Ledger, Proposal }
+import ./ledger { Id, Ledger, Proposal, Reason, has_to_go, is_record_of }
 import ./reliance
 import ./report
 
@@ -30,9 +30,64 @@ pub data Trial {
 }
 
 pub fn start(edit ledger: Ledger, trial: Trial, now: Instant) -> Answer {
+  spec id_given = (old ledger.changes).size
+  claim if fails { identical(ledger, old ledger) }
+
+  // It adds one trial, with the time that was asked for, and leaves the other changes as they were.
+  claim if succeeds {
+    ledger.changes.size == id_given + 1
+      and ledger.changes[id_given].status
+        == :on_trial(Deadline { start: now, length: trial.length })
+      and every id, was in old ledger.changes { ledger.changes[id].status == was.status }
+  }
+
+  // The trial sets what was asked, and relies on just what was found and what its author named.
+  claim if values_to_set(old ledger, trial.requests) returns values {
+    if can_rely_on(old ledger, trial.needs) {
+      succeeds
+        and (every name: Text {
+          ledger.settings.get(name) == (values.get(name) else (old ledger.settings).get(name))
+        })
+        and every id in 0..id_given {
+          ledger.changes[id_given].needs.has(id)
+            == (reliance.find(old ledger, values, trial.ignored).has(id)
+              or (trial.needs.has(id) and (old ledger).is_pending(id)))
+        }
+    } else {
+      fails
+    }
+  } else {
+    fails
+  }
+
   values = values_to_set(ledger, trial.requests)
-  var needs = reliance.find(ledger, values, trial.ignored)
-  for need in trial.needs {
+  needs = with_declared(ledger, reliance.find(ledger, values, trial.ignored), trial.needs)
+  deadline = Deadline { start: now, length: trial.length }
+  id = ledger.add(Proposal { author: trial.author, made_at: now.date, values, needs, deadline })
+  headline = "Trial {id} has started. Confirm it within {report.length(trial.length)}, or lose it."
+  Answer { lines: [headline] + report.change(ledger, id, now) }
+}
+
+spec fn can_rely_on(ledger: Ledger, ids: [Id]) -> Bool {
+  every id in ids {
+    id < ledger.changes.size and not ledger.changes[id].is_undone()
+  }
+}
+
+fn with_declared(ledger: Ledger, found: Map<Id, Reason>, declared: [Id]) -> Map<Id, Reason> {
+  claim succeeds == can_rely_on(ledger, declared)
+  claim if succeeds {
+    every id in 0..ledger.changes.size {
+      result.has(id) == (found.has(id) or (declared.has(id) and ledger.is_pending(id)))
+    }
+  }
+
+  var needs = copy found
+  for at, need in declared {
+    invariant every id in 0..ledger.changes.size {
+      needs.has(id) == (found.has(id) or (declared[..at].has(id) and ledger.is_pending(id)))
+    }
+
     check_exists(ledger, need)
     if ledger.changes[need].is_undone() {
       fail Refusal { message: "change {need} has been undone" }
@@ -41,10 +96,7 @@ pub fn start(edit ledger: Ledger, trial: Trial, now: Instant) -> Answer {
     if ledger.is_pending(need) { _ = needs.get_or_insert(need, :declared) }
   }
 
-  deadline = Deadline { start: now, length: trial.length }
-  id = ledger.add(Proposal { author: trial.author, made_at: now.date, values, needs, deadline })
-  headline = "Trial {id} has started. Confirm it within {report.length(trial.length)}, or lose it."
-  Answer { lines: [headline] + report.change(ledger, id, now) }
+  needs
 }
 
 pub fn preview(take ledger: Ledger, trial: Trial, now: Instant) -> Answer {
@@ -142,6 +194,29 @@ fn rollback_of(ledger: Ledger, id: Id) -> Size? {
 }
 
 pub fn undo(edit ledger: Ledger, id: Id, now: Instant) -> Answer {
+  // It's refused just if there's no such change or that's permanent, and otherwise it's true.
+  claim fails == (id >= (old ledger.changes).size or (old ledger.changes)[id].is_permanent())
+  claim if fails {
+    identical(ledger, old ledger)
+  } else {
+    result.outcome is :done and ledger.changes[id].is_undone()
+  }
+
+  // Nothing else goes but what's overdue, and what relies on a change that's undone.
+  claim if succeeds {
+    every other, was in old ledger.changes {
+      ledger.changes[other].status == was.status or has_to_go(was, now, other == id, ledger.changes)
+    }
+  }
+
+  // If it undoes the change itself, the rollback that it reports is that one.
+  claim if succeeds and (old ledger).is_pending(id) {
+    result.about_rollback is some(at)
+      and at == (old ledger.rollbacks).size
+      and at < ledger.rollbacks.size
+      and is_record_of(ledger.rollbacks[at], old ledger.changes, ledger.changes)
+  }
+
   check_exists(ledger, id)
   if ledger.changes[id].is_permanent() {
     fail Refusal { message: "change {id} is permanent, so start a new trial to reverse it" }

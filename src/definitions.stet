@@ -117,6 +117,8 @@ pub fn Definitions.add_needs(
   values: Map<Text, Text?>,
   ignored: [Text],
 ) {
+  claim every id, _ in old needs { needs.has(id) }
+
   edits = edits_for(ledger, values)
   var affected = turnovers(edits), in_use = Set<Term>()
   for name, made in edits {

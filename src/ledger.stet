@@ -151,6 +151,10 @@ pub fn Ledger.add(edit self, proposal: Proposal) -> Id {
   claim result == (old @changes).size and @changes.size == result + 1
   claim every id, was in old @changes { @changes[id].status == was.status }
   claim every need, _ in proposal.needs { @changes[result].needs.has(need) }
+  claim every need, _ in @changes[result].needs {
+    proposal.needs.has(need) or (old self).shares_a_setting(need, proposal.values)
+  }
+
   claim if proposal.deadline is some(deadline) { @changes[result].status == :on_trial(deadline) }
 
   // It sets just the values that it's given, and remembers what each was before.
@@ -212,7 +216,7 @@ fn apply(edit settings: Settings, values: Map<Text, Text?>) -> Map<Text, Edit> {
 
 // Returns the pending changes to any of these settings.
 pub fn Ledger.overlaps(self, values: Map<Text, Text?>) -> Map<Id, Reason> {
-  claim every id, _ in result { @is_pending(id) }
+  claim every id, _ in result { @shares_a_setting(id, values) }
   claim every id, earlier in @changes {
     if earlier.is_pending() {
       result.has(id) or every name, _ in values { not earlier.edits.has(name) }
@@ -229,7 +233,12 @@ pub fn Ledger.overlaps(self, values: Map<Text, Text?>) -> Map<Id, Reason> {
   found
 }
 
+pub spec fn Ledger.shares_a_setting(self, id: Int, values: Map<Text, Text?>) -> Bool {
+  @is_pending(id) and any name, _ in values { @changes[id].edits.has(name) }
+}
+
 fn shared_setting(edits: Map<Text, Edit>, values: Map<Text, Text?>) -> Text? {
+  claim if result is some(name) { values.has(name) and edits.has(name) }
   claim if result is none {
     every name, _ in values { not edits.has(name) }
   }

@@ -5,6 +5,10 @@ import ./terms { Term }
 
 // Returns what a change to these values would rely on, leaving aside the `ignored` words.
 pub fn find(ledger: Ledger, values: Map<Text, Text?>, ignored: [Text]) -> Map<Id, Reason> {
+  claim every id in 0..ledger.changes.size {
+    result.has(id) or not ledger.shares_a_setting(id, values)
+  }
+
   Index.new(ledger, values).needs(ledger, values, ignored)
 }
 
@@ -65,7 +69,23 @@ pub fn Index.needs(
   values: Map<Text, Text?>,
   ignored: [Text],
 ) -> Map<Id, Reason> {
-  var needs = ledger.overlaps(values), gains = Map<Term, Int>()
+  claim every id in 0..ledger.changes.size {
+    result.has(id) or not ledger.shares_a_setting(id, values)
+  }
+
+  var needs = ledger.overlaps(values)
+  for id, reason in @needs_by_words(ledger, values, ignored) { _ = needs.get_or_insert(id, reason) }
+  @definitions.add_needs(edit needs, ledger, values, ignored)
+  needs
+}
+
+fn Index.needs_by_words(
+  self,
+  ledger: Ledger,
+  values: Map<Text, Text?>,
+  ignored: [Text],
+) -> Map<Id, Reason> {
+  var needs = Map<Id, Reason>(), gains = Map<Term, Int>()
   for name, value in values {
     before: Text? = ledger.settings.get(name)
     tally(edit gains, terms.offered(name, value), 1)
@@ -90,7 +110,6 @@ pub fn Index.needs(
     for id in @dropped.get(term) else [] { _ = needs.get_or_insert(id, :removes(term.spelling())) }
   }
 
-  @definitions.add_needs(edit needs, ledger, values, ignored)
   needs
 }
 
