@@ -26,6 +26,11 @@ pub type Timing =
 // Takes in any edits by hand, and undoes what has expired. That's saved at once, so it stands even
 // if the command is then refused.
 pub fn Session.begin(timing: Timing = :when_ready) -> Session {
+  // Whatever the command is, it finds every trial whose time is up already undone.
+  claim if succeeds {
+    every change in result.store.ledger.changes { not change.is_overdue(result.now) }
+  }
+
   store = Store.open()
   var session = Session {
     now: if timing is :on_arrival { store.locks.taken_at } else { Instant.now() },
@@ -59,6 +64,12 @@ pub fn Session.save(edit self, take ledger: Ledger) {
 
 fn Session.record(edit self, take ledger: Ledger) {
   // A new trial may cut its author off the moment that it's saved, so its watcher starts first.
+  claim before Store.save(_, saved) {
+    every id in (old @store.ledger.changes).size..saved.changes.size {
+      saved.changes[id].status is not :on_trial(_) or watchers.launch(_, id) returned _
+    }
+  }
+
   for id in @store.ledger.changes.size..ledger.changes.size {
     if ledger.deadline(id) is none { continue }
     if @store.is_being_edited() { fail store.Failure.being_edited }

@@ -118,6 +118,8 @@ fn read_ledger(folder: io.Folder, name: Str) -> Ledger? {
 
 // Saves the ledger, and makes the configuration match it.
 pub fn Store.save(edit self, take ledger: Ledger) {
+  claim if succeeds { @ledger == old ledger }
+
   if ledger != @ledger { @commit(ledger, matching(@contents, ledger)) }
 }
 
