@@ -4,6 +4,7 @@
 // it. Once the writer has closed it, the difference between the two is carried over.
 //
 // Both are named after the old file's inode, so that it can be recognized after a crash.
+import bytes { Bytes }
 import io
 import ./config
 import ./store { config_name }
@@ -15,9 +16,14 @@ fn inode(folder: io.Folder, name: Str) -> Int {
   (folder.stat(name) else fail folder.error(name, :missing)).inode
 }
 
+// What had been read of a file, and how many rollbacks there had been, when it was replaced.
+pub data Seen { contents: List<u8>, rollbacks: Size }
+
+pub Seen is Bytes { is_saved = true }
+
 // Call this before the configuration is replaced.
-pub fn prepare(folder: io.Folder, seen: [u8]) {
-  folder.stage(config_name, seen, at: "{seen_prefix}{inode(folder, config_name)}")
+pub fn prepare(folder: io.Folder, seen: Seen) {
+  folder.stage(config_name, bytes.encode(seen), at: "{seen_prefix}{inode(folder, config_name)}")
 }
 
 // Whether this file is a configuration that `prepare` was called for.
@@ -42,8 +48,9 @@ pub fn closed(folder: io.Folder) -> List<Text> {
     .filter(name => name.starts_with(file_prefix) and folder.is_open_for_writing(name) == false)
 }
 
-pub fn merged_into(current: [u8], folder: io.Folder, file: Str, unsettled: Set<Text>) -> List<u8> {
-  merge(current, folder.read(seen_name(file)), folder.read(file), unsettled)
+pub fn read_seen(folder: io.Folder, file: Str) -> Seen {
+  bytes.try_decode<Seen>(folder.read(seen_name(file)))
+    else fail folder.error(seen_name(file), :invalid)
 }
 
 pub fn discard(folder: io.Folder, file: Str) {
@@ -61,7 +68,7 @@ pub fn tidy(folder: io.Folder) {
 
 // Returns `current` with the changes that turned `seen` into `written`. It may be repeated after a
 // crash, and then changes nothing.
-fn merge(current: [u8], seen: [u8], written: [u8], unsettled: Set<Text>) -> List<u8> {
+pub fn merge(current: [u8], seen: [u8], written: [u8], unsettled: Set<Text>) -> List<u8> {
   changed = config.differences(config.parse(seen), config.parse(written))
   var wanted = config.parse(current)
   for name, value in changed { config.set(edit wanted, name, value) }

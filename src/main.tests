@@ -5,6 +5,7 @@ import tasks
 import server/scenarios {
   CommandResult, main_host, move_clock, read_file, run_command, wait, write_file,
 }
+import ./config
 
 const original = "# backbone\nmtu = 1500\nimport = OLD\n"
 const boot_id = "/proc/sys/kernel/random/boot_id"
@@ -462,5 +463,23 @@ test "each answer reports the rollback that it's about, and no other" with scena
     expect summaries(run_command("confirm 1").stdout) == [first]
     expect summaries(succeed("status")) == [second] and summaries(succeed("log")) == [first, second]
     expect summaries(succeed("confirm 4")).is_empty()
+  })
+}
+
+test "a writer that stalls halfway through an old copy can't bring an undone trial back"
+    with scenarios {
+  in_folder(() => {
+    // Undoing the first replaces the file. The second hasn't been written yet, so that doesn't.
+    (edits, rest) = each(("mtu=9000", "mtu = 9000\n"), ("dns=near", "mtu = 1500\ndns = near\n"))
+    _ = succeed("start --for 20s {edits}")
+    wait(2.5s)
+    writer = open_writer()
+    main_host().run_function(() => writer.resize(0))
+    type_into(writer, "# backbone\n")
+    wait(1m)
+    type_into(writer, "{rest}import = OLD\nntp = tick\n")
+    writer.close()
+    wait(2s)
+    expect config.parse(read_file("config") else "") == config.parse("{original}ntp = tick")
   })
 }

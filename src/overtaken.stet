@@ -1,6 +1,7 @@
-// An editor that has the folder's lock expects the configuration to stay as it is. If changes are
-// undone in spite of it, it may save them back. So a mark is kept until it has let go of the lock,
-// and the mark's name has the number of the first rollback that the editor has missed.
+// Someone who's partway through an edit by hand expects the configuration to stay as it is. If
+// changes are undone in spite of them, they may save those back. So a mark is kept until they've
+// finished, and its name has the number of the first rollback that they've missed. A displaced
+// writer gets one again for the turn that carries its lines over.
 import io
 import ./store { config_name }
 
@@ -14,7 +15,8 @@ pub fn first_missed(folder: io.Folder) -> Size? {
 }
 
 pub fn mark(folder: io.Folder, rollback: Size) {
-  if first_missed(folder) is none { folder.stage(config_name, [], at: "{mark_prefix}{rollback}") }
+  if first_missed(folder) is some(first) and first <= rollback { return }
+  folder.stage(config_name, [], at: "{mark_prefix}{rollback}")
 }
 
 pub fn unmark(folder: io.Folder, rollback: Size) { folder.remove("{mark_prefix}{rollback}") }

@@ -48,7 +48,7 @@ pub fn Session.begin(timing: Timing = :when_ready) -> Session {
   hand_edits.take_in(edit ledger, found, session.now.date)
   ledger.roll_back(session.now)
   session.record(ledger)
-  if missed is some(first) and not session.store.locks.has_overtaken_an_editor() {
+  if missed is some(first) and not session.store.is_being_edited() {
     overtaken.unmark(session.store.folder, first)
   }
 
@@ -77,7 +77,7 @@ fn Session.record(edit self, take ledger: Ledger) {
   }
 
   known = @store.ledger.rollbacks.size
-  if @store.locks.has_overtaken_an_editor() and ledger.rollbacks.size > known {
+  if @store.is_being_edited() and ledger.rollbacks.size > known {
     overtaken.mark(@store.folder, known)
   }
 

@@ -11,6 +11,7 @@ import ./config { Settings }
 import ./displaced
 import ./ledger { Ledger }
 import ./locks { Locks }
+import ./overtaken
 
 pub const config_name = "config"
 const ledger_name = ".trial-ledger"
@@ -48,13 +49,19 @@ pub fn Store.open() -> Store {
 
   ledger = read_ledger(folder, ledger_name) else Ledger.new(config.parse(contents), Clock.now())
   var store = Store { folder, ledger, locks, contents, has_writer }
-  for name in displaced.closed(store.folder) {
-    merged = displaced.merged_into(store.contents, store.folder, name, store.ledger.unsettled())
-    store.commit(copy store.ledger, merged)
-    displaced.discard(store.folder, name)
-  }
-
+  for name in displaced.closed(store.folder) { store.carry_over(name) }
   store
+}
+
+// Puts what was written to a displaced file in the configuration, as if by hand.
+fn Store.carry_over(edit self, name: Str) {
+  seen = displaced.read_seen(@folder, name)
+  merged = displaced.merge(@contents, seen.contents, @folder.read(name), @ledger.unsettled())
+
+  // The writer may have been working from a copy that has changes that were undone since.
+  overtaken.mark(@folder, seen.rollbacks)
+  @commit(copy @ledger, merged)
+  displaced.discard(@folder, name)
 }
 
 // If so, the configuration may be half written.
@@ -133,7 +140,10 @@ fn Store.commit(edit self, take ledger: Ledger, take contents: List<u8>) {
     @folder.stage(config_name, contents, at: next_config)
     @folder.rename(draft_ledger, next_ledger)
     if @has_writer {
-      displaced.prepare(@folder, @contents)
+      displaced.prepare(@folder, displaced.Seen {
+        contents: @contents,
+        rollbacks: @ledger.rollbacks.size,
+      })
     } else if @folder.read(config_name) != @contents {
       fail Failure.edited_meanwhile
     }
