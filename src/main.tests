@@ -472,6 +472,7 @@ test "a writer that stalls halfway through an old copy can't bring an undone tri
     // Undoing the first replaces the file. The second hasn't been written yet, so that doesn't.
     (edits, rest) = each(("mtu=9000", "mtu = 9000\n"), ("dns=near", "mtu = 1500\ndns = near\n"))
     _ = succeed("start --for 20s {edits}")
+    if each(false, true) { _ = succeed("start --for 40s 'import = NEW'") }
     wait(2.5s)
     writer = open_writer()
     main_host().run_function(() => writer.resize(0))

@@ -140,10 +140,8 @@ fn Store.commit(edit self, take ledger: Ledger, take contents: List<u8>) {
     @folder.stage(config_name, contents, at: next_config)
     @folder.rename(draft_ledger, next_ledger)
     if @has_writer {
-      displaced.prepare(@folder, displaced.Seen {
-        contents: @contents,
-        rollbacks: @ledger.rollbacks.size,
-      })
+      rollbacks = overtaken.first_missed(@folder) else @ledger.rollbacks.size
+      displaced.prepare(@folder, displaced.Seen { contents: @contents, rollbacks })
     } else if @folder.read(config_name) != @contents {
       fail Failure.edited_meanwhile
     }
