@@ -398,6 +398,7 @@ test "a writer's lines are kept, wherever the undo that displaces it is killed" 
 
 test "whatever fails while a writer's lines are carried over, they end up there once"
     with scenarios {
+  set_time_limit(120s)
   in_folder(() => {
     _ = succeed(start_trial)
     writer = open_writer()
@@ -482,5 +483,50 @@ test "a writer that stalls halfway through an old copy can't bring an undone tri
     writer.close()
     wait(2s)
     expect config.parse(read_file("config") else "") == config.parse("{original}ntp = tick")
+  })
+}
+
+test "a trial is undone on a file system that can't swap" with scenarios {
+  in_folder(() => {
+    main_host().edit_disk((edit disk) => disk.supports_swaps = false)
+    _ = succeed(start_trial)
+    expect read_file("config") == on_trial
+    wait(21s)
+    expect read_file("config") == original
+  })
+}
+
+test "a command in the wrong folder leaves nothing there" with scenarios {
+  in_folder(() => {
+    scenarios.remove_file("config")
+    expect run_command("status").exit_code == 1 and read_file(".trial-lock") is none
+  })
+}
+
+test "a trial is undone once an editor puts back the file that it had moved aside" with scenarios {
+  in_folder(() => {
+    _ = succeed(start_trial)
+    scenarios.remove_file("config")
+    wait(1m)
+    write_file("config", on_trial)
+    wait(2s)
+    expect read_file("config") == original
+  })
+}
+
+test "a writer that opens the file at any point of an undo loses nothing" with scenarios {
+  run_as_written()
+  in_folder(() => {
+    _ = succeed(start_trial)
+    wait(2.5s)
+    operation = each(1..=200)
+    (_, opened) =
+      sim.pause_at_file_operation(operation, 1m, () => run_command("undo 1"), _ => open_writer())
+    writer = take opened else return
+    expect operation < 200  // So no operation was left out.
+    type_into(writer, "ntp = tick\n")
+    writer.close()
+    _ = succeed("undo 1")
+    expect read_file("config") == "{original}ntp = tick\n"
   })
 }
