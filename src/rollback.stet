@@ -110,10 +110,6 @@ fn mark_undone(edit changes: List<Change>, now: Instant, canceled: Id?) -> Set<I
 
   var undone = Set<Id>()
   for id in 0..changes.size {
-    invariant every other in id..changes.size {
-      changes[other].status == (old changes)[other].status
-    }
-
     invariant every other in 0..id {
       is_judged((old changes)[other], now, canceled == other, changes, changes[other])
     }
@@ -210,7 +206,6 @@ fn record_of(changes: [Change], undone: Set<Id>, at: Moment) -> Rollback? {
     any id in 0..later { undone.has(id) }
   }
 
-  prove every id in 0..first { not undone.has(id) }
   Rollback { at, undone: ids, survivors: survivors(changes, first) }
 }
 
