@@ -23,7 +23,7 @@ Run it in the folder that has the file `config`, whose lines are `name = value`.
 
 Any command exits with 1 if it's refused or fails, and with 2 for a wrong option.
 
-Each trial leaves a watcher process, which holds a lock on `.trial-watcher-N` and outlives your connection. Every command also undoes what has expired and replaces dead watchers, so run `trial status` at boot, and from cron if logging out kills your processes. Everyone has to work on the same machine. To share the folder, make it and `config` writable by your group. `.trial-ledger` gets the same permissions as `config`. Nothing is reloaded for you: whatever uses `config` has to notice when it's replaced.
+Each trial leaves a watcher process, which holds a lock on `.trial-watcher-N` and outlives your connection. Every command also undoes what has expired and replaces dead watchers, so run `trial status` at boot, and from cron if logging out kills your processes. Everyone has to work on the same machine. To share the folder, make it and `config` writable by your group. `.trial-ledger` gets the same permissions as `config`. Commands take turns by a lock on `.trial-lock`, which is empty and readable by all. Expiry waits for whoever has that, even a command that's been stopped by SIGSTOP. Nothing is reloaded for you: whatever uses `config` has to notice when it's replaced.
 
 ## What relies on what
 A change relies on a pending one if it:
@@ -33,11 +33,13 @@ A change relies on a pending one if it:
 - removes a name that the other stopped using, and would use again if it were undone; or
 - leaves a name in use that only the other keeps defined, as when one trial adds `prefix-list X seq 20` and the next removes `seq 10`.
 
-Descriptions, plain words such as `true` and `deny`, and a new number given to the same property (`mtu = 9000` on two interfaces) don't count. This goes by words, so it can be wrong either way. `start` prints what it found. Pass `--ignore WORD` for a coincidence, or `--needs N` for what words don't show, such as a next hop inside a new subnet, or a new list whose name something else already has.
+Descriptions, plain words such as `true` and `deny`, and a new number given to the same property (`mtu = 9000` on two interfaces) don't count. This goes by words, so it can be wrong either way. `start` prints what it found. Pass `--ignore WORD` for a coincidence, or `--needs N` for what words don't show, such as a next hop inside a new subnet, or a new list whose name something else already has. A value has no line that defines it, so removing an address isn't tied to the routes through it.
 
-You can still edit `config` by hand. An edit that relies on a trial is held, and any other is permanent. An editor that saves an out-of-date copy brings back whatever was in it, even an undone trial, so edit under the folder's lock, and be quick, since expiry waits for it:
+You can still edit `config` by hand. An edit that relies on a trial is held, and any other is permanent. An editor that saves an out-of-date copy brings back whatever was in it, even an undone trial, so edit under the folder's lock:
 
     flock . sed -i 's/9000/9100/' config
+
+An editor that hangs with that lock, or a program that keeps `config` open for writing, is only waited for 5 s. No trial can start meanwhile, but expiry, `undo` and `confirm` go ahead. If it later saves an undone trial back, that's undone again. What it writes to the file that was replaced is kept in `.trial-displaced-N`, and a watcher carries it over once that's closed. Linux only tells a file's owner, or root, that it's open for writing. So on a shared folder another user's writer can go unseen, and lose what it writes after the file is replaced.
 
 ## What's proved
 These are proved of the ledger, given which changes rely on which:
@@ -47,5 +49,17 @@ These are proved of the ledger, given which changes rely on which:
 - A change relies on every pending earlier change to the same setting.
 - A late confirmation loses. One in time wins, unless the change, or something that it relies on, has been undone first. The outcome that `confirm` gives is the change's real one, and permanent and undone are both final.
 - Until the machine restarts, a deadline passes after just the time asked for, whatever the date is set to.
+- A rollback is recorded just when something is undone. Its record has exactly the changes that went, and as survivors those that are still pending, or are permanent and later than one that went.
+- `undo` is refused only for a change that's permanent or doesn't exist, and then changes nothing. Otherwise the change is undone, and no other is touched unless it's overdue or relies on an undone one. If the change was pending, the rollback that `undo` picks to report is the one that it made.
+- Once its edits have been read and accepted, `start` is refused only if `--needs` names a change that's undone or doesn't exist. Otherwise it adds one trial, with those values and the time asked for. That relies on exactly the changes that were found and the pending ones that `--needs` names.
 
-The rest is only tested: finding reliance from names and values, edits by hand, reading and rewriting the file, the wording of reports, the locks, the watchers and recovery from a crash. The tests kill the program, cut the power and fail the disk on a simulated machine. The scripts in test/ use real hangups and races, and a file of 100,000 settings. Sharing between different Unix users is tested only as far as the files' modes.
+These are proved of a turn at the folder:
+- A new trial is saved only after the call that starts its watcher has succeeded.
+- A command only runs on a ledger that has no overdue trial, as of the time that the turn goes by.
+
+The proofs stop at the ledger and at each command's outcome. They don't cover the text that's printed or the files that are saved. Two things are checked at run time: a ledger that's read has to keep the rules above on what's permanent, held, undone and relied on, and a new change may only rely on pending ones.
+
+## What's only tested
+- **Finding reliance, and splitting edits by hand.** Besides examples, the tests draw histories of trials, edits by hand, confirmations and undos, for three kinds of name. They undo every combination of the latest pending changes, and check that what survives has each name that it uses. They also check that changes to different names stay apart, that an undone value leaves no copy, and that an undo never puts an address in two places when only interfaces mention it.
+- **Reading a trial's edits, reading and rewriting the file, and putting a record into words.**
+- **The locks, the watchers, hung editors, which time a turn goes by, and recovery from a crash.** The tests kill the program, cut the power and fail the disk on a simulated machine. The scripts in test/ use real hangups, races and hung editors, and a file of 100,000 settings. Sharing between different Unix users is tested only as far as the files' modes.
