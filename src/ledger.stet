@@ -92,6 +92,12 @@ pub type Ledger {
     }
   }
 
+  // A rollback only names changes that exist.
+  claim every rollback in @rollbacks {
+    (every id in rollback.undone { id < @changes.size })
+      and every id in rollback.survivors { id < @changes.size }
+  }
+
   // A change that's permanent or undone stays so, and the rest only ever change their status.
   claim every method { continues((old self).changes, @changes) }
 

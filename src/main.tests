@@ -89,9 +89,14 @@ test "mistakes are refused" with scenarios {
 
 test "a damaged ledger is left for a person to look at" with scenarios {
   in_folder(() => {
-    write_file(".trial-ledger", "\{")
+    damaged = each(
+      "\{",
+      `{"settings":{},"changes":[],"rollbacks":[{"at":"2027-03-02T09:01:03Z","undone":[1],"survivors":[]}]}`,
+    )
+
+    write_file(".trial-ledger", damaged)
     expect run_command("start a=1").stderr.starts_with("trial: the ledger can't be read")
-    expect read_file(".trial-ledger") == "\{" and read_file("config") == original
+    expect read_file(".trial-ledger") == damaged and read_file("config") == original
   })
 }
 
