@@ -535,3 +535,25 @@ test "a writer that opens the file at any point of an undo loses nothing" with s
     expect read_file("config") == "{original}ntp = tick\n"
   })
 }
+
+// Begins to write the file afresh, as `generate > config` does, and stalls.
+fn stall_after(text: Str) -> io.File {
+  writer = open_writer()
+  main_host().run_function(() => writer.resize(0))
+  type_into(writer, text)
+  writer
+}
+
+test "permanent lines that a slow writer hadn't reached don't go with a trial" with scenarios {
+  in_folder(() => {
+    rest = "policy PEERS = permit\nwest import = PEERS\n"
+    write_file("config", "east import = OLD\n{rest}")
+    _ = succeed("start 'east import = PEERS'")
+    writer = stall_after("east import = PEERS\n")
+    _ = succeed("status")
+    type_into(writer, rest)
+    writer.close()
+    _ = succeed("undo 1")
+    expect read_file("config") == "east import = OLD\n{rest}"
+  })
+}
