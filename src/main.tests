@@ -557,3 +557,40 @@ test "permanent lines that a slow writer hadn't reached don't go with a trial" w
     expect read_file("config") == "east import = OLD\n{rest}"
   })
 }
+
+test "wherever a writer stalls, and whatever is done meanwhile, just its own edits are made"
+    with scenarios {
+  set_time_limit(120s)
+  run_as_written()
+  in_folder(() => {
+    before = "east in = OLD\nport 7 mtu = 15\nlist PEERS = x\nwest in = PEERS\nlog = far\n"
+    write_file("config", before)
+    trials: List<Text> = ["east in = PEERS", "port 7 speed = 40"]
+    for request in trials { _ = succeed("start --for 1h '{request}'") }
+
+    // Its own edits are unrelated to the trials.
+    written = without_log_and_with_larger_mtu(read_file("config") else "")
+    cut = each(0..written.size)
+    writer = stall_after(written[..cut])
+    arguments = each("status", "confirm 1", "confirm 2", "undo 1", "undo 2")
+    _ = succeed(arguments)
+    type_into(writer, written[cut..])
+    writer.close()
+
+    var expected = without_log_and_with_larger_mtu(before)
+    for at, request in trials {
+      if arguments == "confirm {at + 1}" {
+        expected.add("{request}\n")
+      } else {
+        _ = succeed("undo {at + 1}")
+      }
+    }
+
+    expect config.parse(read_file("config") else "") == config.parse(expected)
+    expect succeed("status").starts_with("Nothing is on trial.")
+  })
+}
+
+fn without_log_and_with_larger_mtu(contents: Str) -> Text {
+  contents.replace("log = far\n", "").replace("= 15", "= 90")
+}
