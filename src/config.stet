@@ -83,6 +83,9 @@ pub fn parse(contents: [u8]) -> Settings {
   settings
 }
 
+// What follows the last line break.
+pub fn unended_line(contents: [u8]) -> [u8] { contents.cut_last('\n').1 else contents }
+
 // Returns the file with as little changed as gives it the `wanted` settings. The names in
 // `unsettled` may yet return, so their places are kept.
 pub fn rewrite(contents: [u8], wanted: Settings, unsettled: Set<Text>) -> List<u8> {

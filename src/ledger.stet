@@ -54,6 +54,9 @@ pub type Ledger {
   pub readonly settings: Settings,  // What the configuration has now, trials included.
   pub readonly changes: List<Change>,
   pub readonly rollbacks: List<Rollback> = [],
+
+  // Where the file differs from the settings because its writer may not have finished.
+  pub readonly unfinished: Map<Text, Text?> = Map(),
 }
   // A change only relies on earlier ones, so reliance never goes in a circle.
   claim every id, change in @changes {
@@ -111,7 +114,10 @@ spec fn same_but_for_status(first: Change, second: Change) -> Bool {
   identical(first.edits, second.edits) and identical(first.needs, second.needs)
 }
 
-pub Ledger is Json { is_saved = true }
+pub Ledger is Json {
+  is_saved = true
+  omits_defaults = true
+}
 
 pub fn Ledger.new(take settings: Settings, now: Moment) -> Ledger {
   original = Change { author: "", made_at: now, edits: Map(), needs: Map(), status: :permanent }
@@ -139,6 +145,17 @@ pub fn Ledger.pending(self) -> List<Id> {
 // The names of the settings that may yet be changed back.
 pub fn Ledger.unsettled(self) -> Set<Text> {
   Set.of(@pending().flat_map(id => @changes[id].edits.keys()))
+}
+
+pub fn Ledger.settings_in_file(self) -> Settings {
+  var settings = copy @settings
+  for name, value in @unfinished { set(edit settings, name, value) }
+  settings
+}
+
+pub fn Ledger.set_unfinished(edit self, take values: Map<Text, Text?>) {
+  @unfinished = values
+  @unfinished.retain((name, value) => @settings.get(name) != value)
 }
 
 // A change that hasn't been made yet.

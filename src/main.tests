@@ -594,3 +594,50 @@ test "wherever a writer stalls, and whatever is done meanwhile, just its own edi
 fn without_log_and_with_larger_mtu(contents: Str) -> Text {
   contents.replace("log = far\n", "").replace("= 15", "= 90")
 }
+
+test "while a writer hangs, a removal by hand only goes with a trial that it relies on"
+    with scenarios {
+  in_folder(() => {
+    write_file("config", "policy OLD = deny\nimport = OLD\nlog = far\n")
+    _ = succeed("start --for 20s 'no import'")
+    write_file("config", "# removed on trial: import = OLD\n")
+    writer = open_writer()
+    if each(true, false) { wait(1m) } else { _ = succeed("undo 1") }
+    expect read_file("config") == "import = OLD\npolicy OLD = deny\n"
+
+    // There's no telling that the writer won't put the other line back.
+    expect run_command("start a=1").stderr.starts_with("trial: someone is still editing")
+    writer.close()
+    _ = succeed("start a=1")
+    expect read_file("config") == "import = OLD\npolicy OLD = deny\na = 1\n"
+    expect succeed("log").contains(": permanent\n  - log = far\n")
+  })
+}
+
+test "a half-written file's missing lines aren't lost, wherever an undo is killed" with scenarios {
+  set_time_limit(120s)
+  run_as_written()
+  in_folder(() => {
+    rest = "policy PEERS = permit\nwest import = PEERS\n"
+    write_file("config", "mtu = 1500\neast import = OLD\n{rest}")
+    for edits in ["mtu=9000", "'east import = PEERS'"] { _ = succeed("start --for 1h {edits}") }
+    wait(2.5s)  // By now the watchers are idle, so the operations that are counted are the undo's.
+    writer = stall_after("mtu = 9000\neast import = PEERS\n")
+    undo = scenarios.start_command("undo 1")
+    wait(4.98s)
+    operation = each(1..=250)
+    (_, killed) = sim.pause_at_file_operation(
+      operation,
+      1m,
+      () => undo.wait_for_exit(1m),
+      _ => undo.signal(:kill),
+    )
+    if operation == 1 { expect undo.exit_code() == 137 }
+    if operation == 250 { expect killed is none }  // So no operation was left out.
+    _ = succeed("undo 1")
+    type_into(writer, rest)
+    writer.close()
+    _ = succeed("undo 2")
+    expect read_file("config") == "mtu = 1500\neast import = OLD\n{rest}"
+  })
+}

@@ -5,6 +5,7 @@ import ./hand_edits
 import ./ledger { Ledger }
 import ./overtaken
 import ./store { Store }
+import ./unfinished
 import ./watchers
 
 pub type Session {
@@ -45,8 +46,11 @@ pub fn Session.begin(timing: Timing = :when_ready) -> Session {
     hand_edits.take_in_stale(edit ledger, found, first, session.now)
   }
 
-  hand_edits.take_in(edit ledger, found, session.now.date)
+  set_aside = session.store.unfinished_edits(ledger.settings)
+  unfinished.take_in_others(edit ledger, found, set_aside, session.now.date)
+  before = copy ledger
   ledger.roll_back(session.now)
+  ledger.set_unfinished(unfinished.survivors(before, ledger, session.now))
   session.record(ledger)
   if missed is some(first) and not session.store.is_being_edited() {
     overtaken.unmark(session.store.folder, first)
@@ -58,6 +62,7 @@ pub fn Session.begin(timing: Timing = :when_ready) -> Session {
 }
 
 pub fn Session.save(edit self, take ledger: Ledger) {
+  ledger.set_unfinished(unfinished.survivors(@store.ledger, ledger, @now))
   @record(ledger)
   @update_watchers()
 }
@@ -72,7 +77,10 @@ fn Session.record(edit self, take ledger: Ledger) {
 
   for id in @store.ledger.changes.size..ledger.changes.size {
     if ledger.deadline(id) is none { continue }
-    if @store.is_being_edited() { fail store.Failure.being_edited }
+    if @store.is_being_edited() or not ledger.unfinished.is_empty() {
+      fail store.Failure.being_edited
+    }
+
     watchers.launch(@store.folder, id)
   }
 

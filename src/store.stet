@@ -12,6 +12,7 @@ import ./displaced
 import ./ledger { Ledger }
 import ./locks { Locks }
 import ./overtaken
+import ./unfinished
 
 pub const config_name = "config"
 const ledger_name = ".trial-ledger"
@@ -70,6 +71,16 @@ pub fn Store.is_being_edited(self) -> Bool { @has_writer or @locks.has_overtaken
 // What the configuration file has, which differs from the ledger after an edit by hand.
 pub fn Store.settings(self) -> Settings { config.parse(@contents) }
 
+// The edits that are waiting for a writer, which may have the file or one that was displaced.
+pub fn Store.unfinished_edits(self, known: Settings) -> Map<Text, Text?> {
+  var values = if displaced.exists(@folder) { copy @ledger.unfinished } else { Map<Text, Text?>() }
+  if @has_writer {
+    for name, value in unfinished.find(known, @contents) { values[name] = value }
+  }
+
+  values
+}
+
 fn recover(folder: io.Folder) {
   // The last run may have died before it synced, and nothing is reported that a power cut could
   // take back.
@@ -104,7 +115,7 @@ fn is_still_waiting(folder: io.Folder, next: Ledger) -> Bool {
 }
 
 fn matching(contents: [u8], ledger: Ledger) -> List<u8> {
-  config.rewrite(contents, ledger.settings, ledger.unsettled())
+  config.rewrite(contents, ledger.settings_in_file(), ledger.unsettled())
 }
 
 // Lets another program finish writing first. After `generate > config` has begun, the file is empty

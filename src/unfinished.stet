@@ -1,0 +1,46 @@
+// A program that writes the configuration afresh can stall halfway. What it hasn't reached yet
+// looks removed, and would look new when it arrived, so that a permanent setting could come to rely
+// on a trial. Such an *unfinished* edit is left as it is in the file, but isn't taken in as a
+// change until the writer has closed that.
+import ./config { Settings }
+import ./deadline { Instant }
+import ./hand_edits
+import ./ledger { Ledger }
+
+// Returns the differences from `known` that more writing could take back: the settings that are
+// missing, and the one on a last line that hasn't ended.
+pub fn find(known: Settings, contents: [u8]) -> Map<Text, Text?> {
+  cut_short = config.parse(config.unended_line(contents))
+  var values = config.differences(known, config.parse(contents))
+  values.retain((name, value) => value is none or cut_short.has(name))
+  values
+}
+
+// Takes in the edits that were `found` in the file, except for those that are `unfinished`.
+pub fn take_in_others(
+  edit ledger: Ledger,
+  take found: Settings,
+  take unfinished: Map<Text, Text?>,
+  now: Moment,
+) {
+  unfinished.retain((name, value) => found.get(name) == value)
+  for name, _ in unfinished { config.set(edit found, name, ledger.settings.get(name)) }
+  hand_edits.take_in(edit ledger, found, now)
+  ledger.set_unfinished(unfinished)
+}
+
+// An unfinished edit may be a real one, and can't be left in the file once what it would rely on
+// has gone. This returns those that survive the rollbacks between `before` and `after`.
+pub fn survivors(before: Ledger, after: Ledger, now: Instant) -> Map<Text, Text?> {
+  var values = copy after.unfinished
+  if values.is_empty() or after.rollbacks.size == before.rollbacks.size { return values }
+
+  var if_real = copy before
+  hand_edits.take_in(edit if_real, before.settings_in_file(), now.date)
+  for rollback in after.rollbacks[before.rollbacks.size..] {
+    for id in rollback.undone { if_real.roll_back(now, canceled: id) }
+  }
+
+  values.retain((name, value) => if_real.settings.get(name) == value)
+  values
+}
