@@ -18,3 +18,8 @@ test "a writer that starts again from the top only changes what it wrote differe
   expect merged("# top\na = 0\nb = 2\n", "# top\na = 1\nb = 2\n", "# top\nc = 3\na=1\n")
     == "# top\na = 0\nc = 3\n"
 }
+
+test "half a line isn't left behind once the rest has arrived" {
+  expect merged("a = 0\nneighbor we", "a = 1\nneighbor we", "a = 1\nneighbor west = 2\n")
+    == "a = 0\nneighbor west = 2\n"
+}
