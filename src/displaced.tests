@@ -23,3 +23,9 @@ test "half a line isn't left behind once the rest has arrived" {
   expect merged("a = 0\nneighbor we", "a = 1\nneighbor we", "a = 1\nneighbor west = 2\n")
     == "a = 0\nneighbor west = 2\n"
 }
+
+test "wherever a writer was displaced, the file ends up with just the lines that it wrote" {
+  written = "# top\nroute via = 192.0.2.17\noops\nmtu=1500\n# end\n"
+  seen = written[..each(0..=written.size)]
+  expect merged(seen, seen, written).lines() == written.lines()
+}
