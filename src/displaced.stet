@@ -74,13 +74,26 @@ pub fn merge(current: [u8], seen: [u8], written: [u8], unsettled: Set<Text>) -> 
   for name, value in changed { config.set(edit wanted, name, value) }
 
   // The writer's own lines are added, so that it keeps its comments.
-  var known = Set<List<u8>>(), layout = copy current
+  var known = Set<List<u8>>(), layout = without_half_line(current, seen, written)
   for line in concat([seen, "\n", current]).split('\n') { known.add(line) }
   for line in written.split('\n') {
-    if known.has(line) or config.parse(line).any((name, _) => not changed.has(name)) { continue }
+    if line.is_empty() or known.has(line) { continue }
+    if config.parse(line).any((name, _) => not changed.has(name)) { continue }
     if layout.last() is some(last) and last != '\n' { layout.push('\n') }
     layout.extend(concat([line, "\n"]))
   }
 
   config.rewrite(layout, wanted, unsettled)
+}
+
+// The writer may have been in the middle of a line, whose whole is then added in its place.
+fn without_half_line(current: [u8], seen: [u8], written: [u8]) -> List<u8> {
+  half = config.unended_line(seen)
+  if half.is_empty() or written.split('\n').has(half) { return copy current }
+  var lines = List<List<u8>>()
+  for line in current.split('\n') {
+    if line != half { lines.push(copy line) }
+  }
+
+  lines.join("\n".bytes)
 }
