@@ -641,3 +641,13 @@ test "a half-written file's missing lines aren't lost, wherever an undo is kille
     expect read_file("config") == "mtu = 1500\neast import = OLD\n{rest}"
   })
 }
+
+test "four confirmations in good time all win, though someone has left an editor open"
+    with scenarios {
+  in_folder(() => {
+    for n in 1..=4 { _ = succeed("start --for 12s port{n}=p{n}") }
+    wait(2s)
+    _editor = lock_folder()
+    expect tasks.map_index(4, n => run_command("confirm {n + 1}").exit_code) == [0, 0, 0, 0]
+  })
+}
