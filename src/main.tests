@@ -651,3 +651,22 @@ test "four confirmations in good time all win, though someone has left an editor
     expect tasks.map_index(4, n => run_command("confirm {n + 1}").exit_code) == [0, 0, 0, 0]
   })
 }
+
+test "however many commands meet a hung editor, their waits don't add up" with scenarios {
+  in_folder(() => {
+    _ = succeed("start --for 1h 'mtu = 9000'")
+    wait(2.5s)
+    _editor = each_editor()
+    (count, gap) = (each(1, 3, 8), each(0s, 700ms))
+    (arguments, exit_code) = each(("status", 0), ("confirm 1", 0), ("undo 1", 0), ("start a=1", 1))
+    last_arrival = Clock.monotonic() + gap * (count - 1)
+    codes = tasks.map_index(count, n => {
+      wait(gap * n)
+      run_command(arguments).exit_code
+    })
+
+    // Besides the one wait, each has a moment for its work.
+    expect Clock.monotonic() - last_arrival < 5s + 400ms * count
+    expect codes.all(code => code == exit_code)
+  })
+}
