@@ -9,28 +9,34 @@ import ./store { config_name }
 
 const turn_lock = ".trial-lock"
 
+// How long to wait for another program to finish writing the configuration, or to unlock the
+// folder.
+pub const full_patience = 5s
+
+// Once a turn has waited in vain, the next ones only allow for a save that's under way. Otherwise
+// their waits would add up, and keep those in the queue from confirming in time.
+const short_patience = 100ms
+
 pub type Locks {
-  pub readonly taken_at: Instant,  // Turns are in the order of these times.
+  pub readonly taken_at: Instant,   // Turns are in the order of these times.
+  pub readonly patience: Duration,  // How long this turn waits for an editor.
   editors: io.Lock?,
   _turn: io.File,
 }
 
-pub fn Locks.take_both(folder: io.Folder, patience: Duration) -> Locks {
+pub fn Locks.take_both(folder: io.Folder) -> Locks {
   if not folder.exists(turn_lock) { create_turn_lock(folder) }
   turn = folder.open(turn_lock)
   turn.lock()
-  Locks { taken_at: Instant.now(), editors: lock_out_editors(folder, patience), _turn: turn }
+  taken_at = Instant.now()
+  patience = if overtaken.first_missed(folder) is none { full_patience } else { short_patience }
+  Locks { taken_at, patience, editors: lock_out_editors(folder, patience), _turn: turn }
 }
 
 pub fn Locks.has_overtaken_an_editor(self) -> Bool { @editors is none }
 
 fn lock_out_editors(folder: io.Folder, patience: Duration) -> io.Lock? {
-  is_known_to_hang = overtaken.first_missed(folder) is not none
-  folder.lock(
-    wait: if is_known_to_hang { 0s } else { patience }
-  ) catch io.Error { reason: :busy, .. } {
-    return none
-  }
+  folder.lock(wait: patience) catch io.Error { reason: :busy, .. } { return none }
 }
 
 // It's never replaced, so it can't follow the configuration's permissions. But it's empty, and

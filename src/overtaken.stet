@@ -1,7 +1,8 @@
 // Someone who's partway through an edit by hand expects the configuration to stay as it is. If
-// changes are undone in spite of them, they may save those back. So a mark is kept until they've
-// finished, and its name has the number of the first rollback that they've missed. A displaced
-// writer gets one again for the turn that carries its lines over.
+// changes are undone in spite of them, they may save those back. So a mark is kept from the first
+// turn that goes ahead until they've finished, and its name has the number of the first rollback
+// that they'll have missed. A displaced writer gets one again for the turn that carries its lines
+// over.
 import io
 import ./store { config_name }
 

@@ -84,11 +84,7 @@ fn Session.record(edit self, take ledger: Ledger) {
     watchers.launch(@store.folder, id)
   }
 
-  known = @store.ledger.rollbacks.size
-  if @store.is_being_edited() and ledger.rollbacks.size > known {
-    overtaken.mark(@store.folder, known)
-  }
-
+  if @store.is_being_edited() { overtaken.mark(@store.folder, @store.ledger.rollbacks.size) }
   @store.save(ledger)
 }
 

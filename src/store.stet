@@ -10,7 +10,7 @@ import tasks
 import ./config { Settings }
 import ./displaced
 import ./ledger { Ledger }
-import ./locks { Locks }
+import ./locks { Locks, full_patience }
 import ./overtaken
 import ./unfinished
 
@@ -19,10 +19,6 @@ const ledger_name = ".trial-ledger"
 const next_config = ".trial-next-config"
 const next_ledger = ".trial-next-ledger"
 const draft_ledger = ".trial-draft-ledger"  // This one may be incomplete.
-
-// How long to wait for another program to finish writing the configuration, or to unlock the
-// folder.
-const writer_patience = 5s
 
 pub type Failure =
   | no_config
@@ -41,9 +37,9 @@ pub type Store {
 
 pub fn Store.open() -> Store {
   folder = io.Folder.open_to_edit(".")
-  locks = Locks.take_both(folder, writer_patience)
+  locks = Locks.take_both(folder)
   recover(folder)
-  has_writer = stays_open(folder, config_name)
+  has_writer = stays_open(folder, config_name, locks.patience)
   contents = folder.read(config_name) catch io.Error { reason: :missing, .. } {
     fail Failure.no_config
   }
@@ -120,8 +116,8 @@ fn matching(contents: [u8], ledger: Ledger) -> List<u8> {
 
 // Lets another program finish writing first. After `generate > config` has begun, the file is empty
 // for a while. Returns true if it hasn't finished in time.
-fn stays_open(folder: io.Folder, name: Str) -> Bool {
-  give_up = Clock.monotonic() + writer_patience
+fn stays_open(folder: io.Folder, name: Str, patience: Duration) -> Bool {
+  give_up = Clock.monotonic() + patience
   while folder.is_open_for_writing(name) == true {
     if Clock.monotonic() >= give_up or tasks.sleep(10ms) is not :woke { return true }
   }
@@ -189,5 +185,5 @@ fn Store.put_both_in_place(self) {
 // Whether the file that has just been swapped out has more than was read, or may yet be given more.
 fn Store.would_lose_an_edit(self) -> Bool {
   not displaced.is_prepared(@folder, next_config)
-    and (stays_open(@folder, next_config) or @folder.read(next_config) != @contents)
+    and (stays_open(@folder, next_config, full_patience) or @folder.read(next_config) != @contents)
 }
