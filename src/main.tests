@@ -670,3 +670,19 @@ test "however many commands meet a hung editor, their waits don't add up" with s
     expect codes.all(code => code == exit_code)
   })
 }
+
+test "an edit that's made on purpose isn't undone when a long-displaced writer goes"
+    with scenarios {
+  in_folder(() => {
+    _ = succeed("start --for 20s 'mtu = 9000'")
+    writer = open_writer()
+    wait(1m)
+    redone = original.replace("1500", "9000")
+    main_host().run_function(() => io.save("config", redone))
+    wait(10m)
+    expect read_file("config") == redone
+    writer.close()
+    wait(2s)
+    expect read_file("config") == redone
+  })
+}
