@@ -686,3 +686,20 @@ test "an edit that's made on purpose isn't undone when a long-displaced writer g
     expect read_file("config") == redone
   })
 }
+
+test "a displaced writer's lines are all that changes when it closes" with scenarios {
+  in_folder(() => {
+    _ = succeed(start_trial)
+    writer = open_writer()
+    wait(1m)
+    mtu = each("mtu = 1500\n", "mtu = 9000\n", "mtu = 1400\n", "")
+    edited = "# backbone\n{mtu}{each("import = OLD\n", "import = NEW\n", "")}"
+    main_host().run_function(() => io.save("config", edited))
+    if each(false, true) { _ = succeed("status") }
+    late = each("", "log = far\n")
+    type_into(writer, late)
+    writer.close()
+    if each(false, true) { _ = succeed("status") } else { wait(2s) }
+    expect read_file("config") == "{edited}{late}"
+  })
+}
