@@ -28,7 +28,7 @@
 - A command waits up to 5 s for another program that has locked the folder, and up to 5 s for one that has `config` open for writing. After that no trial can start, but anything else goes ahead and replaces the file. Once one has waited in vain, the next only wait 0.1 s, until that program lets go.
 - While a program has `config` open for writing, a setting that's missing from it, or is on a last line that hasn't ended, may just not have been written yet. That isn't logged as an edit, and no trial starts, until the writer closes the file or the setting is put right. It's still put back if it would have relied on a change that's undone.
 - What a program writes to a file that was replaced under it is carried over once it closes that, except for blank lines and repeats of a comment.
-- If changes are undone while an editor has the folder's lock or the file open, then until it lets go, an edit that puts their values back is logged as an expired trial. It's undone within a second or so, with the edits that rely on it. The same goes for what's carried over from a replaced file.
+- If changes are undone while an editor has the folder's lock or the file open, then until it lets go, an edit that puts their values back is logged as an expired trial. It's undone within a second or so, with the edits that rely on it. Once the file has been replaced under a writer, that only goes for what's carried over, and not for anyone else's edits.
 - If an edit lands during a command, the edit is kept and the command has to be run again.
 - Commands ignore Ctrl-Z.
 - A damaged ledger stops every command, and nothing is touched. The ledger is never trimmed, and deleting it makes whatever is pending permanent.

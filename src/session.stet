@@ -39,18 +39,12 @@ pub fn Session.begin(timing: Timing = :when_ready) -> Session {
     store,
   }
 
-  var ledger = copy session.store.ledger
-  found = session.store.settings()
+  for name in displaced.closed(session.store.folder) { session.carry_over(name) }
   missed = overtaken.first_missed(session.store.folder)
-  if missed is some(first) {
-    hand_edits.take_in_stale(edit ledger, found, first, session.now)
-  }
-
-  set_aside = session.store.unfinished_edits(ledger.settings)
-  unfinished.take_in_others(edit ledger, found, set_aside, session.now.date)
-  before = copy ledger
+  edited = session.ledger_with_edits(missed)
+  var ledger = copy edited
   ledger.roll_back(session.now)
-  ledger.set_unfinished(unfinished.survivors(before, ledger, session.now))
+  ledger.set_unfinished(unfinished.survivors(edited, ledger, session.now))
   session.record(ledger)
   if missed is some(first) and not session.store.is_being_edited() {
     overtaken.unmark(session.store.folder, first)
@@ -59,6 +53,22 @@ pub fn Session.begin(timing: Timing = :when_ready) -> Session {
   session.update_watchers()
   session.replace_dead_watchers()
   session
+}
+
+// `missed` is the first rollback that an overtaken editor has missed.
+fn Session.ledger_with_edits(self, missed: Size?) -> Ledger {
+  var ledger = copy @store.ledger
+  found = @store.settings()
+  if missed is some(first) { hand_edits.take_in_stale(edit ledger, found, first, @now) }
+  unfinished.take_in_others(edit ledger, found, @store.unfinished_edits(ledger.settings), @now.date)
+  ledger
+}
+
+// A displaced writer's lines may be from an old copy. What others have saved since isn't, so it's
+// taken in before the two are mixed, unless an overtaken editor makes that suspect too.
+fn Session.carry_over(edit self, name: Str) {
+  if overtaken.first_missed(@store.folder) is none { @record(@ledger_with_edits(none)) }
+  @store.carry_over(name)
 }
 
 pub fn Session.save(edit self, take ledger: Ledger) {

@@ -45,13 +45,11 @@ pub fn Store.open() -> Store {
   }
 
   ledger = read_ledger(folder, ledger_name) else Ledger.new(config.parse(contents), Clock.now())
-  var store = Store { folder, ledger, locks, contents, has_writer }
-  for name in displaced.closed(store.folder) { store.carry_over(name) }
-  store
+  Store { folder, ledger, locks, contents, has_writer }
 }
 
 // Puts what was written to a displaced file in the configuration, as if by hand.
-fn Store.carry_over(edit self, name: Str) {
+pub fn Store.carry_over(edit self, name: Str) {
   seen = displaced.read_seen(@folder, name)
   merged = displaced.merge(@contents, seen.contents, @folder.read(name), @ledger.unsettled())
 
