@@ -101,3 +101,15 @@ test "a trial that replaces a name's definition hasn't introduced the name" {
   _ = ledger.add(trial([new_entry, "no prefix-list OLD"]))
   expect find(ledger, trial(["neighbor east import = OLD"]).values, []).is_empty()
 }
+
+test "an address is followed even if other settings mention it" {
+  var ledger = ledger_of(["interface lo0 address = 192.0.2.1/32", "bgp router-id = 192.0.2.1"])
+  (earlier, later, expected) = each(
+    ("no interface lo0 address", "interface lo1 address = 192.0.2.1", Reason.reuses("192.0.2.1")),
+    ("no bgp router-id", "no interface lo0 address", Reason.removes("192.0.2.1")),
+  )
+
+  _ = ledger.add(trial([earlier]))
+  expect find(ledger, trial([later]).values, []).get(1) == expected
+  expect find(ledger, trial([later]).values, ["192.0.2.1"]).is_empty()
+}
