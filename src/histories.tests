@@ -56,14 +56,14 @@ fn start(edit ledger: Ledger, wanted: Settings) {
   _ = commands.start(edit ledger, Trial { author: "ann", requests, length: 5m }, at(0s))
 }
 
-// Whether every name that's used is defined, whichever of these changes are undone.
-fn stays_whole(ledger: Ledger, pending: [Id]) -> Bool {
-  [id, ..] = pending else return is_whole(ledger.settings)
-  if not stays_whole(ledger, pending[1..]) { return false }
+// Whether the rule holds, whichever of these changes are undone.
+fn stays_whole(ledger: Ledger, pending: [Id], rule: fn(Settings) -> Bool = is_whole) -> Bool {
+  [id, ..] = pending else return rule(ledger.settings)
+  if not stays_whole(ledger, pending[1..], rule) { return false }
   if not ledger.is_pending(id) { return true }
   var undone = copy ledger
   undone.roll_back(at(0s), canceled: id)
-  stays_whole(undone, pending[1..])
+  stays_whole(undone, pending[1..], rule)
 }
 
 type Pick = Int where 0 <= it <= 5
@@ -273,5 +273,46 @@ test "an undo leaves no copy of a value that it introduced, and no address in tw
       expect has_no_clash(undone.settings)
       expect introduced.all(((by, value)) => by != id or not undone.settings.values().has(value))
     }
+  }
+}
+
+// Each address is on one interface at most, and each route goes through one that is.
+fn is_routable(settings: Settings) -> Bool {
+  has_no_clash(settings) and settings.all((name, hop) => {
+    not name.starts_with("route")
+      or settings.any((other, value) => other.ends_with("address") and value == hop)
+  })
+}
+
+test "whatever is undone, an address is in one place, and is there for its routes" (seed: u32) {
+  // The filter mentions two addresses all along, whether or not an interface has them.
+  original = "interface eth0 address = 192.0.2.0\nfilter F hosts = 192.0.2.0 192.0.2.1"
+  var rng = random.new(seed), ledger = Ledger.new(config.parse(original), Moment.epoch())
+  for _ in 0..30 {
+    var wanted = copy ledger.settings
+    for _ in 0..=rng.below(2) {
+      n = rng.below(3)
+      name = if rng.below(2) == 0 { "interface eth{n} address" } else { "route to{n} via" }
+      host = rng.below(4)
+      config.set(edit wanted, name, if host == 3 { none } else { "192.0.2.{host}" })
+    }
+
+    if wanted == ledger.settings or not is_routable(wanted) { continue }
+    if rng.below(3) == 0 {
+      hand_edits.take_in(edit ledger, wanted, Moment.epoch())
+    } else {
+      start(edit ledger, wanted)
+    }
+
+    expect stays_whole(ledger, ledger.pending().last_items(4), is_routable)
+    if ledger.pending().get(rng.below(8)) is some(id) {
+      if rng.below(2) == 0 {
+        ledger.confirm(id, at(0s))
+      } else {
+        ledger.roll_back(at(0s), canceled: id)
+      }
+    }
+
+    expect is_routable(ledger.settings)
   }
 }
