@@ -59,6 +59,7 @@ test "changes that only look alike are unrelated" {
     ("interface eth0 ospf cost = 5", "interface eth1 ospf cost = 7"),
     ("vlan 20 name = blue", "vlan 30 name = red"),
     ("interface eth0 mtu = 9000", "route default via = eth0"),
+    ("route north via = 192.0.2.1", "route south via = 192.0.2.1"),
     ("prefix-list OLD = 203.0.113.0/24", "neighbor east export = OLD"),
   )
 

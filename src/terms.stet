@@ -6,10 +6,11 @@ pub type Term =
   | word(Text)         // A word anywhere in a setting.
   | name(Text)         // A word in a setting's name, which tells defining it from mentioning it.
   | thing(Text, Text)  // The first two words of a name, which tell `vlan 10` from `port 10`.
+  | address(Text)      // An IP address in an `address` setting, which others only mention.
 
 pub fn Term.spelling(self) -> Text {
   match self {
-    :word(text) | :name(text) => text
+    :word(text) | :name(text) | :address(text) => text
     :thing(kind, which) => "{kind} {which}"
   }
 }
@@ -17,7 +18,7 @@ pub fn Term.spelling(self) -> Text {
 // Whether an engineer who writes `word` means this term.
 fn Term.is_called(self, word: Str) -> Bool {
   @spelling() == word or match self {
-    :word(text) | :name(text) | :thing(_, text) => text == usual_spelling(word)
+    :word(text) | :name(text) | :address(text) | :thing(_, text) => text == usual_spelling(word)
   }
 }
 
@@ -53,6 +54,8 @@ fn usual_spelling(word: Str) -> Text {
   if addr.parse(word.cut('/').0) is some(address) { "{address}" } else { word }
 }
 
+fn is_address(word: Str) -> Bool { addr.parse(word) is not none }
+
 // The last word of a name, such as `mtu`.
 pub fn property(name: Str) -> Str { name.cut_last(' ').1 else name }
 
@@ -65,7 +68,11 @@ pub fn offered(name: Str, value: Text?) -> Set<Term> {
   var terms = Set<Term>()
   words = Words(name, value else return terms)
   for word in words.name { terms.extend([:word(word), :name(word)]) }
-  for word in words.value { terms.add(:word(word)) }
+  for word in words.value {
+    terms.add(:word(word))
+    if property(name) == "address" and is_address(word) { terms.add(:address(word)) }
+  }
+
   if words.name is [kind, which, ..] { terms.add(:thing(kind, which)) }
   terms
 }
@@ -79,6 +86,8 @@ pub fn used(name: Str, value: Text?) -> Set<Term> {
     if not is_keyword(words.name, at) and not plain_words.has(word.lower_ascii()) {
       terms.extend([:word(word), :name(word)])
     }
+
+    if is_address(word) { terms.add(:address(word)) }
   }
 
   terms
@@ -91,10 +100,10 @@ pub fn defined(name: Str) -> Set<Term> {
   terms
 }
 
-// What a setting needs some other setting to define.
+// The names that a setting needs some other setting to define.
 pub fn referred_to(name: Str, value: Text?) -> Set<Term> {
   var terms = used(name, value).difference(defined(name))
-  terms.retain(term => term is not :word(_))
+  terms.retain(term => term is :name(_) | :thing(_, _))
   terms
 }
 
