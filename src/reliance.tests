@@ -114,3 +114,13 @@ test "an address is followed even if other settings mention it" {
   expect find(ledger, trial([later]).values, []).get(1) == expected
   expect find(ledger, trial([later]).values, ["192.0.2.1"]).is_empty()
 }
+
+test "entries of different lists are unrelated, but the lines of one entry are related" {
+  entry = "prefix-list A seq 20 action = permit"
+  expect reason(entry, "prefix-list B seq 20 = 10.0.0.0/8") is none
+  expect reason("route-map A permit 20 = x", "route-map B permit 20 = y") is none
+  expect needs_after(
+    ["prefix-list A seq 10 = 172.16.0.0/12", entry],
+    "prefix-list A seq 20 prefix = 10.0.0.0/8",
+  ).has(2)
+}
