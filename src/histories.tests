@@ -8,9 +8,10 @@ import ./hand_edits
 import ./ledger { Id, Ledger }
 
 // A name is defined while any setting that starts with `definer` exists, and is used by any setting
-// whose value is `reference`. No two kinds have a word in common.
+// whose value is `reference`. Only the two lists have words in common, and they're unrelated too.
 table Kind | reference: Str | definer: Str        | parts: [Str; 3]                        | user: Str {
   list     | "X"            | "prefix-list X seq" | ["10", "20", "30"]                     | "import"
+  twin     | "Y"            | "prefix-list Y seq" | ["10", "20", "30"]                     | "export"
   policy   | "peers"        | "policy"            | ["in peers", "out peers", "own peers"] | "filter"
   vlan     | "vlan 300"     | "vlan 300"          | ["name", "mtu", "tag"]                 | "access"
 }
@@ -211,8 +212,10 @@ test "while a name keeps a permanent definition, only changes to one setting are
   kind: Kind,
   seed: u32,
 ) {
-  original =
-    config.parse("prefix-list X base = permit\npolicy base peers = permit\nvlan 300 base = permit")
+  definers: List<Text> = [
+    "prefix-list X base", "prefix-list Y base", "policy base peers", "vlan 300 base",
+  ]
+  original = config.parse(definers.map(name => "{name} = permit").join("\n"))
   var ledger = Ledger.new(original, Moment.epoch())
   for step in busy_history(seed, slots: 5, other_kind_one_in: 2) {
     if step is not :by_hand(_) { take_step(edit ledger, with_next(kind), step) }
