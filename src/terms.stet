@@ -67,7 +67,11 @@ pub fn is_number(word: Str) -> Bool {
 pub fn offered(name: Str, value: Text?) -> Set<Term> {
   var terms = Set<Term>()
   words = Words(name, value else return terms)
-  for word in words.name { terms.extend([:word(word), :name(word)]) }
+  for at, word in words.name {
+    terms.extend([:word(word), :name(word)])
+    if list_entry(words.name, at) is some(entry) { terms.add(:name(entry)) }
+  }
+
   for word in words.value {
     terms.add(:word(word))
     if property(name) == "address" and is_address(word) { terms.add(:address(word)) }
@@ -83,7 +87,9 @@ pub fn used(name: Str, value: Text?) -> Set<Term> {
   line = words.name + words.value
   for at, word in line {
     if at > 0 { terms.add(:thing(line[at - 1], word)) }
-    if not is_keyword(words.name, at) and not plain_words.has(word.lower_ascii()) {
+    if list_entry(words.name, at) is some(entry) {
+      terms.add(:name(entry))
+    } else if not is_keyword(words.name, at) and not plain_words.has(word.lower_ascii()) {
       terms.extend([:word(word), :name(word)])
     }
 
@@ -113,4 +119,13 @@ fn is_keyword(name: [Text], at: Size) -> Bool {
   at < name.size
     and (at != 1 or name.size == 2)
     and name[at].bytes.all(byte => byte is 'a'..='z' | '-' | '_')
+}
+
+// In `prefix-list A seq 20`, the number only means something within A. So it stands for the whole
+// name up to there, which this returns.
+fn list_entry(name: [Text], at: Size) -> Text? {
+  is_entry = 2 <= at < name.size
+    and name[at - 1] is "seq" | "sequence" | "permit" | "deny"
+    and is_number(name[at])
+  if is_entry { name[..=at].join(" ") } else { none }
 }
