@@ -155,6 +155,19 @@ pub fn confirm(edit ledger: Ledger, id: Id, now: Instant) -> Answer {
       or any need, _ in ledger.changes[id].needs { ledger.changes[need].is_undone() }
   }
 
+  // It confirms nobody else's trial, and only undoes what's overdue and what relies on that.
+  claim if succeeds {
+    every other, was in old ledger.changes {
+      if ledger.changes[other].is_undone() {
+        was.is_undone() or has_to_go(was, now, false, ledger.changes)
+      } else {
+        other == id
+          or ledger.changes[other].status == was.status
+          or (was.status is :held and ledger.changes[other].is_permanent())
+      }
+    }
+  }
+
   check_exists(ledger, id)
   ledger.roll_back(now)
   was_pending = ledger.pending()
