@@ -5,6 +5,12 @@
 - **What does confirming do while a trial relies on an unconfirmed one?** The spec only says that it can't become permanent. Here the confirmation is accepted and the change is *held*: its own deadline stops, and it shares the fate of what it relies on. Refusing would cost an engineer a good change just because a colleague's deadline is later.
 - **What is the configuration?** The spec gives no format. Here it's one file of `name = value` lines, and whatever uses it has to notice that it has changed. The program runs no reload command.
 - **How long may an edit by hand hold up an expiry?** The spec doesn't mention editors. Here it's 5 s for the folder's lock and 5 s for an open file, since the editor may belong to the engineer who's been cut off. The price is that `flock .` no longer keeps the file still for longer than that.
+- **Should a half-written file be completed at an expiry?** Here the trial is undone and the missing lines stay missing, since they may really have been removed. No trial starts until the writer has gone or they're back. The alternative is to put them all back.
+- **Who may hold up an expiry?** Here it's anyone who can read the folder, by locking `.trial-lock`, and any command that's stopped by SIGSTOP, for as long as they like. The alternative is to kill whoever keeps the turn too long, which would need root.
+- **Should a trial refuse a folder where writers can't be seen?** That's so for anyone but root and the last to replace `config`, and on NFS. Here it goes ahead without waiting. So it can take a half-written file for an edit, and lose what's written next.
+- **Does an edit rely on a trial that has already been undone?** Here it doesn't, unless it saves the trial's values back. So if a hung `cat >> config` later adds `import = NEW`, that's permanent even though `NEW` has gone.
+- **Should an undo remove a line that no longer counts?** If `mtu = 9100` is added by hand below a trial's `mtu = 9000`, an undo sets the last line back and leaves the first. Deleting the last line would then bring 9000 back. The alternative is to remove repeated lines, including those that were there before.
+- **Should every save by hand be noticed at once?** Here edits are only found at the next turn. So if a setting is edited twice and the second edit relies on a trial, an undo goes back to before both. The alternative is to watch the file, which would see more edits halfway.
 
 ## Rules that must always hold
 1. If I don't confirm my trial in time, it's undone, even if I've been cut off.
@@ -22,7 +28,7 @@
 - `confirm` and `undo` can be repeated, and give the same answer once it's final. A held change can be undone, and a permanent one can't.
 - Anyone who can write the folder may confirm or undo any trial. The author's name, from `SUDO_USER` or `USER`, is only a label.
 - A line that isn't `name = value` is left alone. If a name has several lines, the last counts. A value is the rest of its line, including any `#`. New settings go at the end.
-- Words are compared with their case. An IP address is the same word however it's spelled, and whatever its prefix length.
+- Words are compared with their case. An IP address is the same word however it's spelled, and whatever its prefix length. With a port, a zone or a URL around it, as in `192.0.2.9:514`, it's a different word.
 - Lower-case words in a name are taken as keywords and not as uses, except the second of three or more, and a pair such as `vrf red` that a trial introduced.
 - In a name, a number after `seq`, `sequence`, `permit` or `deny` is an entry of that one list. It has nothing to do with the same number in another list.
 - Edits by hand get change numbers too. Those that are found together share a fate only if one uses what another defines, or a name that's in use needs one of them to stay defined, or they rely on the same changes.
@@ -31,5 +37,6 @@
 - What a program writes to a file that was replaced under it is carried over once it closes that, except for blank lines and repeats of a comment.
 - If changes are undone while an editor has the folder's lock or the file open, then until it lets go, an edit that puts their values back is logged as an expired trial. It's undone within a second or so, with the edits that rely on it. Once the file has been replaced under a writer, that only goes for what's carried over, and not for anyone else's edits.
 - If an edit lands during a command, the edit is kept and the command has to be run again.
+- `config` can't be a symbolic link. If it becomes one, every command fails and nothing is undone. Another hard link to it keeps the old contents.
 - Commands ignore Ctrl-Z.
 - A damaged ledger stops every command, and nothing is touched. The ledger is never trimmed, and deleting it makes whatever is pending permanent.

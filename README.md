@@ -33,13 +33,15 @@ A change relies on a pending one if it:
 - removes a name or an address that the other stopped using, and would use again if it were undone; or
 - leaves a name in use that only the other keeps defined, as when one trial adds `prefix-list X seq 20` and the next removes `seq 10`.
 
-Descriptions, plain words such as `true` and `deny`, and a new number given to the same property (`mtu = 9000` on two interfaces) don't count. This goes by words, so it can be wrong either way. `start` prints what it found. Pass `--ignore WORD` for a coincidence, or `--needs N` for what words don't show, such as a next hop inside a new subnet, or a new list whose name something else already has. An IP address is defined by a setting whose name ends in the word `address`. Other values have no line that defines them, so a value only counts as introduced or given up if no other setting has it.
+Descriptions, plain words such as `true` and `deny`, and a new number given to the same property (`mtu = 9000` on two interfaces) don't count. This goes by words, so it can be wrong either way. `start` prints what it found. Pass `--ignore WORD` for a coincidence, or `--needs N` for what words don't show, such as a next hop inside a new subnet, an address with a port, or a new list whose name something else already has. An IP address is defined by a setting whose name ends in the word `address`. Other values have no line that defines them, so a value only counts as introduced or given up if no other setting has it.
 
-You can still edit `config` by hand. An edit that relies on a trial is held, and any other is permanent. An editor that saves an out-of-date copy brings back whatever was in it, even an undone trial, so edit under the folder's lock:
+You can still edit `config` by hand. An edit that relies on a trial is held, and any other is permanent. An editor that saves an out-of-date copy brings back whatever was in it, even an undone trial. It also wipes out any newer trial, and `confirm` won't warn of that. So edit under the folder's lock:
 
     flock . sed -i 's/9000/9100/' config
 
-An editor that hangs with that lock, or a program that keeps `config` open for writing, is only waited for 5 s. No trial can start meanwhile, but expiry, `undo` and `confirm` go ahead. If it later saves an undone trial back, that's undone again. What it writes to the file that was replaced is kept in `.trial-displaced-N`, and a watcher carries it over once that's closed. Linux only tells a file's owner, or root, that it's open for writing. So on a shared folder another user's writer can go unseen, and lose what it writes after the file is replaced.
+An editor that hangs with that lock, or a program that keeps `config` open for writing, is only waited for 5 s. No trial can start meanwhile, but expiry, `undo` and `confirm` go ahead. If it later saves an undone trial back, that's undone again. What it writes to the file that was replaced is kept in `.trial-displaced-N`, and a watcher carries it over once that's closed. Settings that it hasn't written yet only count as removed if it closes the file without them.
+
+Linux only tells a file's owner, or root, that it's open for writing, and tells nobody on NFS. So on a shared folder a writer can go unseen. Its half-written file can then be taken for an edit, and it loses what it writes after the file is replaced, as it does on any disk that can't swap two files. There, write a new file and rename it to `config` under the lock.
 
 ## What's proved
 These are proved of the ledger, given which changes rely on which:
@@ -48,6 +50,7 @@ These are proved of the ledger, given which changes rely on which:
 - No change is permanent unless all that it relies on is, and none stays held once that's so.
 - A change relies on every pending earlier change to the same setting.
 - A late confirmation loses. One in time wins, unless the change, or something that it relies on, has been undone first. The outcome that `confirm` gives is the change's real one, and permanent and undone are both final.
+- `confirm` confirms nobody else's trial, and only undoes what's overdue or relies on an undone change.
 - Until the machine restarts, a deadline passes after just the time asked for, whatever the date is set to.
 - A rollback is recorded just when something is undone. Its record has exactly the changes that went, and as survivors those that are still pending, or are permanent and later than one that went.
 - `undo` is refused only for a change that's permanent or doesn't exist, and then changes nothing. Otherwise the change is undone, and no other is touched unless it's overdue or relies on an undone one. If the change was pending, the rollback that `undo` picks to report is the one that it made.
@@ -62,4 +65,4 @@ The proofs stop at the ledger and at each command's outcome. They don't cover th
 ## What's only tested
 - **Finding reliance, and splitting edits by hand.** Besides examples, the tests draw histories of trials, edits by hand, confirmations and undos, for three kinds of name and two lists with the same entry numbers. They undo every combination of the latest pending changes, and check that what survives has each name that it uses. They also check that changes to different names stay apart, that an undone value leaves no copy, and that an undo never puts an address on two interfaces, or leaves a route through one that's gone.
 - **Reading a trial's edits, reading and rewriting the file, and putting a record into words.**
-- **The locks, the watchers, hung editors, which time a turn goes by, and recovery from a crash.** The tests kill the program, cut the power and fail the disk on a simulated machine. The scripts in test/ use real hangups, races and hung editors, and a file of 100,000 settings. Sharing between different Unix users is tested only as far as the files' modes.
+- **The locks, the watchers, hung editors, half-written files, which time a turn goes by, and recovery from a crash.** The tests stall a writer at every byte, kill the program, cut the power and fail the disk on a simulated machine. The scripts in test/ use real hangups, races and hung editors, and a file of 100,000 settings. Sharing between different Unix users is tested only as far as the files' modes.
