@@ -653,6 +653,7 @@ test "four confirmations in good time all win, though someone has left an editor
 }
 
 test "however many commands meet a hung editor, their waits don't add up" with scenarios {
+  set_time_limit(120s)
   in_folder(() => {
     _ = succeed("start --for 1h 'mtu = 9000'")
     wait(2.5s)
