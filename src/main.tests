@@ -704,3 +704,20 @@ test "a displaced writer's lines are all that changes when it closes" with scena
     expect read_file("config") == "{edited}{late}"
   })
 }
+
+test "a trial that uses an address with a port is held" with scenarios {
+  in_folder(() => {
+    write_file("config", "interface eth0 mtu = 1500\n")
+    _ = succeed("start 'interface lo1 address = 192.0.2.9/32'")
+    _ = succeed("start 'syslog listen = 192.0.2.9:514'")
+    held = run_command("confirm 2")
+    expect held.exit_code == 3
+      and held.stdout.lines() == [
+        "Held: change 2 needs no more confirming, but it relies on 1.",
+        "It will be permanent once all that it relies on is, and undone if any of that is undone.",
+      ]
+
+    _ = succeed("undo 1")
+    expect read_file("config") == "interface eth0 mtu = 1500\n"
+  })
+}

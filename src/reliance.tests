@@ -124,3 +124,77 @@ test "entries of different lists are unrelated, but the lines of one entry are r
     "prefix-list A seq 20 prefix = 10.0.0.0/8",
   ).has(2)
 }
+
+const new_address = "interface lo1 address = 192.0.2.9/32"
+
+test "an address is used with a port, or as a URL's host, and can be ignored either way" {
+  value = each(
+    "192.0.2.9:514",
+    "192.0.2.9:514/udp",
+    "udp:192.0.2.9:161",
+    "@192.0.2.9:514",
+    "tftp://192.0.2.9/boot",
+    "tftp://192.0.2.9",
+    "http://192.0.2.9?a=b@c",
+    "scp://backup@192.0.2.9:22/x",
+    "scp://backup:[REDACTED]@192.0.2.9/x",
+  )
+
+  expect reason(new_address, "log to = {value}") == :uses("192.0.2.9")
+  expect reason(new_address, "log to = far,\"{value}\"") == :uses("192.0.2.9")
+  expect needs_after([new_address], "log to = {value}", [each("192.0.2.9", value)]).is_empty()
+}
+
+test "what only looks like an address with a port doesn't use the address" {
+  value = each(
+    "192.0.2.90:514",
+    "1192.0.2.9:514",
+    "x.192.0.2.9:514",
+    "192.0.2.9:",
+    "192.0.2.9:log",
+    "192.0.2.9:5x",
+    "root@192.0.2.9",
+    "http://192.0.2.9.example/",
+    "http://example/192.0.2.9",
+    "http://192.0.2.9@example/",
+    "http://example/a@192.0.2.9",
+  )
+
+  expect reason(new_address, "log to = {value}") is none
+  expect reason(new_address, "interface eth0 description = to 192.0.2.9:514") is none
+}
+
+test "an address with a port counts in every rule" {
+  expect reason("ntp server = 192.0.2.9", "log host 192.0.2.9:514 level = 3") == :uses("192.0.2.9")
+  expect reason("no interface eth0 address", "log to = 192.0.2.1:514") == :reuses("192.0.2.1")
+
+  var ledger = ledger_of([new_address, "peer 192.0.2.7 as = 7", "log to = 192.0.2.9:1 192.0.2.7:1"])
+  (earlier, later, expected) = each(
+    ("no log to", "no interface lo1 address", Reason.removes("192.0.2.9")),
+    ("peer 192.0.2.7 ttl = 2", "no peer 192.0.2.7 as", Reason.kept_defined("192.0.2.7")),
+  )
+
+  _ = ledger.add(trial([earlier]))
+  expect find(ledger, trial([later]).values, []).get(1) == expected
+}
+
+test "a port doesn't introduce its address, but the whole word is introduced" {
+  expect reason("log address = 198.51.100.5:514", "trap to = 198.51.100.5:162") is none
+  expect reason("boot from = tftp://198.51.100.5/a", "ntp server = 198.51.100.5") is none
+
+  (earlier, later) = ("vrf RED export = 192.0.2.1:100", "vrf BLUE import = 192.0.2.1:100")
+  expect reason(earlier, later) == :uses("192.0.2.1:100")
+  expect needs_after([earlier], later, ["192.0.2.1"]).has(1)
+  expect needs_after([earlier], later, ["192.0.2.1:100"]).is_empty()
+}
+
+test "a setting that had an address with a port can still come to rely on it" {
+  var ledger = ledger_of(["tunnel address = 192.0.2.9:1 192.0.2.7:1", "lo address = 192.0.2.7"])
+  (earlier, later, expected) = each(
+    (new_address, "tunnel address = 192.0.2.9:2", Reason.uses("192.0.2.9")),
+    ("no lo address", "tunnel address = 192.0.2.7", Reason.reuses("192.0.2.7")),
+  )
+
+  _ = ledger.add(trial([earlier]))
+  expect find(ledger, trial([later]).values, []).get(1) == expected
+}
