@@ -279,15 +279,28 @@ test "an undo leaves no copy of a value that it introduced, and no address in tw
   }
 }
 
+// The ways in which a setting can name a host.
+table Form | before: Str     | after: Str {
+  bare     | ""              | ""
+  port     | ""              | ":514"
+  url      | "tftp://"       | "/boot"
+  login    | "scp://backup@" | ":22/x"
+}
+
+fn Form.of(self, host: Int) -> Text { "{@before}192.0.2.{host}{@after}" }
+
 // Each address is on one interface at most, and each route goes through one that is.
 fn is_routable(settings: Settings) -> Bool {
   has_no_clash(settings) and settings.all((name, hop) => {
     not name.starts_with("route")
-      or settings.any((other, value) => other.ends_with("address") and value == hop)
+      or settings.any((other, value) => other.ends_with("address") and hop.contains(value))
   })
 }
 
-test "whatever is undone, an address is in one place, and is there for its routes" (seed: u32) {
+test "whatever is undone, an address is in one place, and is there for its routes" (
+  seed: u32,
+  forms: [Form; 3],
+) {
   // The filter mentions two addresses all along, whether or not an interface has them.
   original = "interface eth0 address = 192.0.2.0\nfilter F hosts = 192.0.2.0 192.0.2.1"
   var rng = random.new(seed), ledger = Ledger.new(config.parse(original), Moment.epoch())
@@ -297,7 +310,8 @@ test "whatever is undone, an address is in one place, and is there for its route
       n = rng.below(3)
       name = if rng.below(2) == 0 { "interface eth{n} address" } else { "route to{n} via" }
       host = rng.below(4)
-      config.set(edit wanted, name, if host == 3 { none } else { "192.0.2.{host}" })
+      form: Form = if name.ends_with("address") { :bare } else { forms[n] }
+      config.set(edit wanted, name, if host == 3 { none } else { form.of(host) })
     }
 
     if wanted == ledger.settings or not is_routable(wanted) { continue }
@@ -317,5 +331,39 @@ test "whatever is undone, an address is in one place, and is there for its route
     }
 
     expect is_routable(ledger.settings)
+  }
+}
+
+// Here a service may name an address before any interface has it.
+test "a confirmed change never outlives an address that it uses, in whatever form" (seed: u32) {
+  var rng = random.new(seed), ledger = Ledger.new(Map(), Moment.epoch())
+  for _ in 0..12 {
+    var wanted = copy ledger.settings
+    if rng.below(2) == 0 {
+      // The address relies on this trial, so that it's pending even if it's added by hand.
+      wanted["vrf V{ledger.changes.size} table"] = "true"
+      start(edit ledger, wanted)
+      host = rng.below(3)
+      if not wanted.has("lo{host} address") {
+        wanted["lo{host} address"] = "192.0.2.{host}/32 V{ledger.changes.size - 1}"
+        if rng.below(2) == 0 { start(edit ledger, wanted) }
+      }
+    }
+
+    (name, host) = ("service{rng.below(2)}", rng.below(3))
+    wanted[name] = Form.all[rng.below(Form.all.size)].of(host)
+    if wanted.get(name) == ledger.settings.get(name) { continue }
+    if rng.below(2) == 0 {
+      hand_edits.take_in(edit ledger, wanted, Moment.epoch())
+    } else {
+      start(edit ledger, wanted)
+      ledger.confirm(ledger.changes.size - 1, at(0s))
+    }
+
+    if not wanted.has("lo{host} address") { continue }
+    id = ledger.changes.find_last_where(change => change.edits.has(name)) else panic("it was set")
+    var expired = copy ledger
+    expired.roll_back(at(1h))
+    expect expired.changes[id].is_undone() or expired.settings.has("lo{host} address")
   }
 }
