@@ -19,6 +19,7 @@
 4. A change never becomes permanent while it relies on an unconfirmed one.
 5. When my confirmation races with expiry, exactly one wins, I'm told which, and that's never reversed.
 6. A crash never leaves half a change, or a trial in the configuration that the program has forgotten.
+7. My change never becomes permanent while it uses an address that's still on trial, with or without a port. Only my own `--ignore` overrules that.
 
 ## Other rules
 - A confirmation counts from when it gets its turn, which is the lock on `.trial-lock`, even if it then waits for an edit by hand. A trial's time starts after that wait. At the deadline itself it's too late.
@@ -28,7 +29,9 @@
 - `confirm` and `undo` can be repeated, and give the same answer once it's final. A held change can be undone, and a permanent one can't.
 - Anyone who can write the folder may confirm or undo any trial. The author's name, from `SUDO_USER` or `USER`, is only a label.
 - A line that isn't `name = value` is left alone. If a name has several lines, the last counts. A value is the rest of its line, including any `#`. New settings go at the end.
-- Words are compared with their case. An IP address is the same word however it's spelled, and whatever its prefix length. With a port, a zone or a URL around it, as in `192.0.2.9:514`, it's a different word.
+- Words are compared with their case. An IP address is the same word however it's spelled, and whatever its prefix length. With a zone, or after `root@` with no port or URL, it's a different word.
+- An IPv4 address with a port is used wherever it is in a word, as in `udp:192.0.2.9:161` or `192.0.2.9:514/udp`. The whole word counts too. `--ignore 192.0.2.9:514` ignores both, and `--ignore 192.0.2.9` only the address.
+- A change relies on the trial that defined an address that it uses, even if its setting already named that address, as when only the port changes. Any other word only counts if the setting didn't have it before.
 - Lower-case words in a name are taken as keywords and not as uses, except the second of three or more, and a pair such as `vrf red` that a trial introduced.
 - In a name, a number after `seq`, `sequence`, `permit` or `deny` is an entry of that one list. It has nothing to do with the same number in another list.
 - Edits by hand get change numbers too. Those that are found together share a fate only if one uses what another defines, or a name that's in use needs one of them to stay defined, or they rely on the same changes.

@@ -69,7 +69,14 @@ fn ties(index: Index, settings: Settings, values: Values) -> List<List<Text>> {
     for term in offered_before { offers_before.increment(term) }
 
     offers = in_just_one(offered_before, terms.offered(name, after))
-    uses = in_just_one(terms.used(name, before), terms.used(name, after))
+    used = terms.used(name, after)
+    var uses = in_just_one(terms.used(name, before), used)
+
+    // As between trials, a new address counts even if the setting had named it before.
+    for term in used {
+      if term is :address(_) and index.definitions.count(term) == 0 { uses.add(term) }
+    }
+
     for term in offers.union(uses) {
       edit tie = found.get_or_insert(term, Tie {})
       tie.names.push(name)

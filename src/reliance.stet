@@ -88,16 +88,24 @@ fn Index.needs_by_words(
   var needs = Map<Id, Reason>(), gains = Map<Term, Int>()
   for name, value in values {
     before: Text? = ledger.settings.get(name)
-    tally(edit gains, terms.offered(name, value), 1)
-    tally(edit gains, terms.offered(name, before), -1)
-    for term in terms.used(name, value).difference(terms.used(name, before)) {
-      if term.is_among(ignored) { continue }
+    (offered, offered_before) = (terms.offered(name, value), terms.offered(name, before))
+    tally(edit gains, offered, 1)
+    tally(edit gains, offered_before, -1)
+
+    used_before = terms.used(name, before)
+    for term in terms.used(name, value) {
+      // A setting that drops its port goes from using an address to having it.
+      is_new = not used_before.has(term) or (offered.has(term) and not offered_before.has(term))
+
+      // An address that's on trial counts even if the setting had named it before.
+      if not (is_new or term is :address(_)) or term.is_among(ignored) { continue }
       for id in @introduced.get(term) else [] {
         if not @is_coincidence(id, name, term) {
           _ = needs.get_or_insert(id, :uses(term.spelling()))
         }
       }
 
+      if not is_new { continue }
       for id in @given_up.get(term) else [] {
         _ = needs.get_or_insert(id, :reuses(term.spelling()))
       }

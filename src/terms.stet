@@ -18,7 +18,8 @@ pub fn Term.spelling(self) -> Text {
 // Whether an engineer who writes `word` means this term.
 fn Term.is_called(self, word: Str) -> Bool {
   @spelling() == word or match self {
-    :word(text) | :name(text) | :address(text) | :thing(_, text) => text == usual_spelling(word)
+    :word(text) | :name(text) | :address(text) | :thing(_, text) =>
+      text == usual_spelling(word) or hosts(word).has(text)
   }
 }
 
@@ -56,6 +57,30 @@ fn usual_spelling(word: Str) -> Text {
 
 fn is_address(word: Str) -> Bool { addr.parse(word) is not none }
 
+const around_host = ascii_set_where(c => c is not 'a'..='z' | 'A'..='Z' | '0'..='9' | '.')
+const after_authority = ascii_set("/?#")
+
+// The IPv4 addresses inside a word that have a port, or are a URL's host. A password can have
+// separators in it, so the host may only come in a word that `follows_url`.
+fn hosts(word: Str, follows_url: Bool = false) -> List<Text> {
+  var found = List<Text>()
+  if not word.has(':') and not follows_url { return found }
+
+  pieces = word.split(':').list()
+  for at in 1..pieces.size {
+    has_port = is_number(pieces[at].split_in(around_host)[0])
+    if has_port and pieces[at - 1].split_in(around_host).last() is some(host) { found.push(host) }
+  }
+
+  after_scheme = word.cut_text("://").1
+  if after_scheme is not none or (follows_url and word.has('@')) {
+    authority = (after_scheme else word).split_in(after_authority)[0]
+    found.push((authority.cut_last('@').1 else authority).cut(':').0)
+  }
+
+  found.filter(host => is_address(host))
+}
+
 // The last word of a name, such as `mtu`.
 pub fn property(name: Str) -> Str { name.cut_last(' ').1 else name }
 
@@ -85,6 +110,7 @@ pub fn used(name: Str, value: Text?) -> Set<Term> {
   var terms = Set<Term>()
   words = Words(name, value else return terms)
   line = words.name + words.value
+  var follows_url = false
   for at, word in line {
     if at > 0 { terms.add(:thing(line[at - 1], word)) }
     if list_entry(words.name, at) is some(entry) {
@@ -94,6 +120,14 @@ pub fn used(name: Str, value: Text?) -> Set<Term> {
     }
 
     if is_address(word) { terms.add(:address(word)) }
+
+    // These are used just as if they were bare, but they aren't offered.
+    for host in hosts(word, follows_url) {
+      if at > 0 { terms.add(:thing(line[at - 1], host)) }
+      terms.extend([:word(host), :name(host), :address(host)])
+    }
+
+    if word.contains("://") { follows_url = true }
   }
 
   terms
