@@ -721,3 +721,34 @@ test "a trial that uses an address with a port is held" with scenarios {
     expect read_file("config") == "interface eth0 mtu = 1500\n"
   })
 }
+
+test "a confirmation says that a colleague's old copy has wiped the trial out" with scenarios {
+  in_folder(() => {
+    old_copy = "interface eth0 mtu = 1500\n"
+    write_file("config", old_copy)
+    _ = succeed("start 'interface eth0 mtu = 9000' 'prefix-list CUSTOMERS = 203.0.113.0/24'")
+    write_file("config", old_copy)
+    confirmed_one = "Confirmed: change 1 is permanent.\n"
+    wiped = "But change 2 has since set interface eth0 mtu = 1500.\n"
+      + "But change 2 has since removed prefix-list CUSTOMERS.\n"
+    expect succeed("confirm 1") == "{confirmed_one}No longer held, and now permanent: 2.\n{wiped}"
+    expect succeed("confirm 1") == "{confirmed_one}{wiped}"
+  })
+}
+
+test "a held change is told what no longer stands, ahead of a rollback's report" with scenarios {
+  in_folder(() => {
+    _ = succeed("start --for 1h 'policy NEW = deny'")
+    _ = succeed("start --for 1h 'no mtu' 'import = NEW' 'dns = near'")
+    _ = succeed("start --for 1h 'no import' 'mtu = 9000'")
+    _ = succeed("start --for 1m 'dns = far' 'mtu = 9100'")
+    main_host().kill()
+    wait(2m)
+    held = run_command("confirm 2")
+    expect held.exit_code == 3
+      and held.stdout.lines()[2..5]
+        == ["But change 3 has since set mtu = 9000.", "But change 3 has since removed import.", ""]
+
+    expect summaries(held.stdout) == ["4. Survived: 1, 2, 3."]
+  })
+}
