@@ -1,4 +1,6 @@
+import random
 import ./examples { at, ledger_of, statuses }
+import ./hand_edits
 
 fn trial_of(requests: [Text], needs: [Id] = []) -> Trial {
   Trial { author: "ann", requests, length: 5m, needs }
@@ -52,5 +54,59 @@ test "a confirmation in time is lost if what it relies on has expired" {
     lines: ["Too late: change 2 was undone, because it relied on 1."],
     outcome: :lost,
     about_rollback: 0,
+  }
+}
+
+// The model watches the settings, and keeps the changes that it saw alter each.
+test "a confirmation tells of just the settings that no longer stand, and who altered each" (
+  seed: u32,
+) {
+  var rng = random.new(seed), ledger = ledger_of(["a = 0", "b = 0"])
+  var left: List<Map<Text, Text?>> = [Map()], alterers = Map<Text, List<Id>>()
+  for _ in 0..16 {
+    var names: List<Text> = ["a", "b", "c"], requests = List<Text>(), wanted = copy ledger.settings
+    rng.shuffle(edit names)
+    for name in names[..=rng.below(3)] {
+      value: Text? = if rng.below(4) == 0 { none } else { "{rng.below(2)}" }
+      requests.push(if value is some(text) { "{name} = {text}" } else { "no {name}" })
+      config.set(edit wanted, name, value)
+    }
+
+    before = copy ledger.settings
+    picked = rng.below(ledger.changes.size)
+    match rng.below(6) {
+      0..=2 => _ = start(edit ledger, trial_of(requests), at(0s)) catch _ { continue }
+      3 => hand_edits.take_in(edit ledger, wanted, at(0s).date)
+      4 => ledger.confirm(picked, at(0s))
+      else => ledger.roll_back(at(0s), canceled: picked)
+    }
+
+    for id in left.size..ledger.changes.size {
+      left.push(Map())
+      for name, _ in ledger.changes[id].edits {
+        left[id][name] = wanted.get(name)
+        if wanted.get(name) != before.get(name) { alterers.get_or_insert(name, []).push(id) }
+      }
+    }
+
+    for id in 1..ledger.changes.size {
+      var expected = List<Text>(), confirmed = copy ledger
+      for name, value in left[id] {
+        if ledger.changes[id].is_undone() or ledger.settings.get(name) == value { continue }
+        by = alterers[name].last_where(other => not ledger.changes[other].is_undone())
+          else panic("something altered it")
+        expected.push(
+          if ledger.settings.get(name) is some(now) {
+            "But change {by} has since set {name} = {now}."
+          } else {
+            "But change {by} has since removed {name}."
+          }
+        )
+      }
+
+      lines = confirm(edit confirmed, id, at(0s)).lines
+      expect lines.filter(line => line.starts_with("But")) == expected
+      expect lines.last_items(expected.size) == expected
+    }
   }
 }
