@@ -20,13 +20,15 @@
 5. When my confirmation races with expiry, exactly one wins, I'm told which, and that's never reversed.
 6. A crash never leaves half a change, or a trial in the configuration that the program has forgotten.
 7. My change never becomes permanent while it uses an address that's still on trial, with or without a port. Only my own `--ignore` overrules that.
+8. When I'm told that my change is permanent or held, I'm also told of each of its settings that no longer stands.
 
 ## Other rules
 - A confirmation counts from when it gets its turn, which is the lock on `.trial-lock`, even if it then waits for an edit by hand. A trial's time starts after that wait. At the deadline itself it's too late.
 - Deadlines go by the time since boot, so setting the date doesn't move them. Across a restart the date decides, and a date before the trial's start ends it.
 - A trial doesn't start unless its watcher has. A watcher that can't undo its trial, as on a full disk, tries again every second, and the trial can't be confirmed meanwhile.
 - A trial is refused whole if it names a setting twice, gives an empty value, removes a setting that isn't there, or changes nothing. Repeating a permanent value isn't part of a trial, but repeating a pending one relies on it.
-- `confirm` and `undo` can be repeated, and give the same answer once it's final. A held change can be undone, and a permanent one can't.
+- `confirm` and `undo` can be repeated, and give the same outcome once it's final. A held change can be undone, and a permanent one can't.
+- Each time that `confirm` answers permanent or held, it adds a line for each setting that isn't as the change left it, in the order of its edits and ahead of any rollback's report. That names the latest change that altered the setting and isn't undone, so not one that only repeated its value. A setting that a writer may just not have written yet still stands.
 - Anyone who can write the folder may confirm or undo any trial. The author's name, from `SUDO_USER` or `USER`, is only a label.
 - A line that isn't `name = value` is left alone. If a name has several lines, the last counts. A value is the rest of its line, including any `#`. New settings go at the end.
 - Words are compared with their case. An IP address is the same word however it's spelled, and whatever its prefix length. With a zone, or after `root@` with no port or URL, it's a different word.

@@ -17,7 +17,7 @@ Run it in the folder that has the file `config`, whose lines are `name = value`.
 | Command | What it does |
 |-|-|
 | `start EDIT...` | Applies the edits, each `NAME = VALUE` or `no NAME`. `--for` sets the time to confirm, which is 10m by default. `--dry-run` only shows what it would rely on |
-| `confirm N` | Exits with 0 if the change is now permanent, with 3 if it's *held* until what it relies on is permanent, and with 4 if it's too late |
+| `confirm N` | Exits with 0 if the change is now permanent, with 3 if it's *held* until what it relies on is permanent, and with 4 if it's too late. If it's kept, it also names each setting that a later change has since altered |
 | `undo N` | Undoes it now, with all that relies on it |
 | `status`, `log` | Show what's pending and the latest rollback, or everything |
 
@@ -35,7 +35,7 @@ A change relies on a pending one if it:
 
 Descriptions, plain words such as `true` and `deny`, and a new number given to the same property (`mtu = 9000` on two interfaces) don't count. This goes by words, so it can be wrong either way. `start` prints what it found. Pass `--ignore WORD` for a coincidence, or `--needs N` for what words don't show, such as a next hop inside a new subnet, or a new list whose name something else already has. An IP address is defined by a setting whose name ends in the word `address`. An IPv4 address is also used, though not introduced, where it has a port (`192.0.2.9:514`) or is a URL's host (`tftp://192.0.2.9/boot`). Other values have no line that defines them, so a value only counts as introduced or given up if no other setting has it.
 
-You can still edit `config` by hand. An edit that relies on a trial is held, and any other is permanent. An editor that saves an out-of-date copy brings back whatever was in it, even an undone trial. It also wipes out any newer trial, and `confirm` won't warn of that. So edit under the folder's lock:
+You can still edit `config` by hand. An edit that relies on a trial is held, and any other is permanent. An editor that saves an out-of-date copy brings back whatever was in it, even an undone trial. It also wipes out any newer trial, and `confirm` then adds a line such as `But change 2 has since set interface eth0 mtu = 1500.` So edit under the folder's lock:
 
     flock . sed -i 's/9000/9100/' config
 
@@ -50,6 +50,7 @@ These are proved of the ledger, given which changes rely on which:
 - No change is permanent unless all that it relies on is, and none stays held once that's so.
 - A change relies on every pending earlier change to the same setting.
 - A late confirmation loses. One in time wins, unless the change, or something that it relies on, has been undone first. The outcome that `confirm` gives is the change's real one, and permanent and undone are both final.
+- When `confirm` answers permanent or held, its answer has a line for each of the change's settings that the ledger no longer has as the change left it. What that line says, and that other settings get none, is only tested.
 - `confirm` confirms nobody else's trial, and only undoes what's overdue or relies on an undone change.
 - Until the machine restarts, a deadline passes after just the time asked for, whatever the date is set to.
 - A rollback is recorded just when something is undone. Its record has exactly the changes that went, and as survivors those that are still pending, or are permanent and later than one that went.

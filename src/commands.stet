@@ -145,6 +145,13 @@ pub fn confirm(edit ledger: Ledger, id: Id, now: Instant) -> Answer {
     }
   }
 
+  // An engineer who's told that it's kept is also told of each setting that no longer stands.
+  claim if succeeds and result.outcome is not :lost {
+    every name, made in ledger.changes[id].edits {
+      ledger.settings.get(name) == made.after or result.lines.has(report.overwritten(ledger, name))
+    }
+  }
+
   // A late confirmation always loses, even if nobody has undone the trial yet.
   claim if succeeds and (old ledger.changes)[id].is_overdue(now) { result.outcome is :lost }
 
@@ -181,17 +188,16 @@ pub fn confirm(edit ledger: Ledger, id: Id, now: Instant) -> Answer {
         lines.push("No longer held, and now permanent: {report.numbers(freed)}.")
       }
 
-      Answer { lines }
+      Answer { lines: lines + no_longer_standing(ledger, id) }
     }
     :held => {
       awaited = report.numbers(change.needs.keys().filter(need => ledger.is_pending(need)).sorted())
-      Answer {
-        lines: [
-          "Held: change {id} needs no more confirming, but it relies on {awaited}.",
-          "It will be permanent once all that it relies on is, and undone if any of that is undone.",
-        ],
-        outcome: :held,
-      }
+      lines: List<Text> = [
+        "Held: change {id} needs no more confirming, but it relies on {awaited}.",
+        "It will be permanent once all that it relies on is, and undone if any of that is undone.",
+      ]
+
+      Answer { lines: lines + no_longer_standing(ledger, id), outcome: :held }
     }
     :undone(_) => Answer {
       lines: ["Too late: change {id} was {report.status(change.status, now)}."],
@@ -200,6 +206,21 @@ pub fn confirm(edit ledger: Ledger, id: Id, now: Instant) -> Answer {
     }
     :on_trial(_) => panic("a trial is either confirmed in time or already undone")
   }
+}
+
+// A line for each of the change's settings that isn't as it left it.
+fn no_longer_standing(ledger: Ledger, id: Id) -> List<Text> {
+  require id < ledger.changes.size
+  claim every name, made in ledger.changes[id].edits {
+    ledger.settings.get(name) == made.after or result.has(report.overwritten(ledger, name))
+  }
+
+  var lines = List<Text>()
+  for name, made in ledger.changes[id].edits {
+    if ledger.settings.get(name) != made.after { lines.push(report.overwritten(ledger, name)) }
+  }
+
+  lines
 }
 
 fn rollback_of(ledger: Ledger, id: Id) -> Size? {

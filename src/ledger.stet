@@ -42,6 +42,11 @@ pub fn Change.is_permanent(self) -> Bool { @status is :permanent }
 
 pub fn Change.is_undone(self) -> Bool { @status is :undone(_) }
 
+// A trial that repeats a pending value has an edit for it, but doesn't alter it.
+pub fn Change.alters(self, name: Str) -> Bool {
+  not @is_undone() and @edits.get(name) is some(made) and made.before != made.after
+}
+
 pub fn Change.is_overdue(self, now: Instant) -> Bool {
   @status is :on_trial(deadline) and deadline.has_passed(now)
 }

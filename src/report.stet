@@ -19,8 +19,23 @@ pub fn change(ledger: Ledger, id: Id, now: Instant) -> List<Text> {
     lines.push("  relies on {need}: {reason(made.needs[need], need)}")
   }
 
-  // Other people wrote these names and values.
-  lines.map(line => printf.replace_control_chars(line.replace("\t", " ")))
+  lines.map(line => printable(line))
+}
+
+// Other people wrote the names and values in a line.
+fn printable(line: Str) -> Text { printf.replace_control_chars(line.replace("\t", " ")) }
+
+// What has become of a setting that's no longer as an earlier change left it.
+pub fn overwritten(ledger: Ledger, name: Str) -> Text {
+  id = ledger.changes.find_last_where(later => later.alters(name))
+    else panic("only a change alters a setting, and an undo puts it back")
+  printable(
+    if ledger.settings.get(name) is some(value) {
+      "But change {id} has since set {name} = {value}."
+    } else {
+      "But change {id} has since removed {name}."
+    }
+  )
 }
 
 pub fn rollback_summary(rollback: Rollback) -> Text {

@@ -28,6 +28,13 @@ test "a value can't take over the reader's terminal" {
   expect change(ledger, id, at(0s))[1] == "  - banner = \u{fffd}[2J"
 }
 
+test "nor can a value that has overwritten a trial's" {
+  var ledger = ledger_of([]), proposal = trial([])
+  proposal.values["banner"] = "\u{1b}[2J"
+  _ = ledger.add(proposal)
+  expect overwritten(ledger, "banner") == "But change 1 has since set banner = \u{fffd}[2J."
+}
+
 type Number = Int where 1 <= it <= 12
 
 test "a report names just the changes in its record, each on the right side" (
