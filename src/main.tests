@@ -752,3 +752,147 @@ test "a held change is told what no longer stands, ahead of a rollback's report"
     expect summaries(held.stdout) == ["4. Survived: 1, 2, 3."]
   })
 }
+
+fn append(text: Str) { write_file("config", "{read_file("config") else ""}{text}") }
+
+test "an undo leaves the file as it was, though a line was appended for the trial's setting"
+    with scenarios {
+  in_folder(() => {
+    before = each("interface eth0 mtu = 1500\n", "interface eth0 mtu=1500\r\n# end\n")
+    write_file("config", before)
+    _ = succeed("start --for 1m '{each("interface eth0 mtu = 9000", "no interface eth0 mtu")}'")
+    append("interface eth0 mtu = {each("9100\n", "9000\n", "1500\n", "9100")}")
+    if each(true, false) { _ = succeed("undo 1") } else { wait(61s) }
+    expect read_file("config") == before
+  })
+}
+
+const two_servers = "ntp server = a\n# spare\nntp server = b\n"
+
+test "repeated lines from before a trial are all given back" with scenarios {
+  in_folder(() => {
+    write_file("config", two_servers)
+    _ = succeed("start '{each("ntp server = a", "ntp server = c", "no ntp server")}'")
+    append(each("", "ntp server = a\n", "ntp server = d\nntp server = c\n"))
+    _ = succeed("undo 1")
+    expect read_file("config") == two_servers
+  })
+}
+
+test "an undone value doesn't stay behind a removal's mark" with scenarios {
+  in_folder(() => {
+    _ = succeed("start 'no import'")
+    before = read_file("config")
+    if each(true, false) { _ = succeed("start 'import = NEW'") } else { append("import = NEW\n") }
+    _ = succeed("undo 2")
+    expect read_file("config") == before
+  })
+}
+
+test "an undo keeps an edit to the lines that don't count, but no copy of the trial's"
+    with scenarios {
+  in_folder(() => {
+    write_file("config", "ntp = a\nntp = b\n")
+    _ = succeed("start ntp=c")
+    _ = succeed("start ntp=d")
+    (edited, expected) = each(
+      ("ntp = d\n", "ntp = b\n"),
+      ("ntp = z\nntp = d\n", "ntp = z\nntp = b\n"),
+      ("ntp = a\nntp = z\nntp = d\n", "ntp = a\nntp = z\nntp = b\n"),
+      ("ntp = c\nntp = a\nntp = d\n", "ntp = a\nntp = b\n"),
+      ("ntp = a\nntp = d\nntp = z\nntp = d\n", "ntp = a\nntp = b\n"),
+    )
+
+    write_file("config", edited)
+    if each(false, true) { _ = succeed("status") }
+    _ = succeed("undo 1")
+    expect read_file("config") == expected
+  })
+}
+
+test "tidying away an appended copy doesn't cost a line from before the trial" with scenarios {
+  in_folder(() => {
+    write_file("config", "ntp = a\nntp = b\n")
+    _ = succeed("start ntp=a")
+    for count in [3, 2] {
+      write_file("config", "ntp = a\n".repeat(count))
+      _ = succeed("status")
+    }
+
+    _ = succeed("undo 1")
+    expect read_file("config") == "ntp = a\nntp = b\n"
+  })
+}
+
+test "repeated lines that a slow writer hadn't reached are still given back" with scenarios {
+  in_folder(() => {
+    write_file("config", "ntp = a\nntp = b\n")
+    _ = succeed("start ntp=a")
+    (first, rest) = each(("", "ntp = a\nntp = a\n"), ("ntp = a\n", "ntp = a\n"))
+    writer = stall_after(first)
+    _ = succeed("status")
+    type_into(writer, rest)
+    writer.close()
+    _ = succeed("undo 1")
+    expect read_file("config") == "ntp = a\nntp = b\n"
+  })
+}
+
+test "an overtaken editor can't save an undone trial's line back, even as one that's ignored"
+    with scenarios {
+  in_folder(() => {
+    write_file("config", "mtu = 1500\n")
+    _ = succeed("start --for 20s mtu=9000")
+    editor = lock_folder()
+    wait(1m)
+    (last, expected) = each((9000, 1500), (1500, 1500), (9100, 9100))
+    write_file("config", "mtu = 9000\nmtu = {last}\n")
+    _ = take editor
+    wait(2s)
+    expect read_file("config") == "mtu = {expected}\n"
+  })
+}
+
+test "wherever an undo that only drops a line is killed, the file and the ledger agree"
+    with scenarios {
+  set_time_limit(120s)
+  run_as_written()
+  in_folder(() => {
+    _ = succeed("start --for 1h mtu=9000")
+    append("mtu = 1500\n")
+    _ = succeed("status")
+    edited = read_file("config")
+    wait(2.5s)  // By now the watcher is idle, so the operations that are counted are the undo's.
+    undo = scenarios.start_command("undo 1")
+    operation = each(1..=150)
+    (_, killed) = sim.pause_at_file_operation(
+      operation,
+      1m,
+      () => undo.wait_for_exit(1m),
+      _ => undo.signal(:kill),
+    )
+    if operation == 1 { expect undo.exit_code() == 137 }
+    if operation == 150 { expect killed is none }  // So no operation was left out.
+    is_undone = succeed("status").starts_with("Nothing is on trial.")
+    expect read_file("config") == if is_undone { original } else { edited }
+  })
+}
+
+// An older build left this after `start ntp=a mtu=9000`, and then an edit by hand to the MTU.
+const older_ledger = `{"settings":{"ntp":"a","mtu":"9100"},"changes":[`
+  + `{"author":"","made_at":"2027-03-01T08:59:00Z","edits":{},"needs":[],"status":"permanent"},`
+  + `{"author":"ann","made_at":"2027-03-01T08:59:00Z","edits":{"ntp":{"before":"b","after":"a"},`
+  + `"mtu":{"before":"1500","after":"9000"}},"needs":[],"status":{"on_trial":{"start":`
+  + `{"date":"2027-03-01T08:59:00Z","boot":"earlier","uptime":0},"length":3600000}}},`
+  + `{"author":"hand","made_at":"2027-03-01T08:59:30Z","edits":{"mtu":{"before":"9000",`
+  + `"after":"9100"}},"needs":[[1,{"same_setting":"mtu"}]],"status":"held"}]}`
+
+test "a trial that an older build started is undone in the same way" with scenarios {
+  in_folder(() => {
+    write_file(".trial-ledger", older_ledger)
+    write_file("config", "ntp = a\nntp = a\nmtu = 9000\nmtu = 9100\n{each("", "ntp = c\n")}")
+    if each(false, true) { _ = succeed("status") }
+    _ = succeed("undo 1")
+    expect read_file("config") == "ntp = a\nntp = b\nmtu = 1500\n"
+  })
+}
