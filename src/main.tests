@@ -896,3 +896,60 @@ test "a trial that an older build started is undone in the same way" with scenar
     expect read_file("config") == "ntp = a\nntp = b\nmtu = 1500\n"
   })
 }
+
+// Value 0 is a name that's on trial, so an edit by hand to it is held for that reason alone.
+type Value = Int where 0 <= it <= 3
+type Pick = Int where 0 <= it <= 3
+type Values = List<Value> where it.size <= 3
+type LineStep = start(Value?) | append(Values) | replace_all(Values) | undo(Pick)
+type LineSteps = List<LineStep> where it.size <= 8
+
+fn ntp_lines(values: [Value]) -> Text { values.map(value => "ntp = N{value}\n").join("") }
+
+fn pending_ids() -> List<Int> {
+  succeed("log")
+    .lines()
+    .filter(line => line.ends_with(": held") or line.ends_with(" left"))
+    .filter_map(line => (try line.words().get(1)).to_int())
+}
+
+test "undoing any change gives back the file from just before it" (first: Values, steps: LineSteps)
+    with scenarios {
+  set_time_limit(120s)
+  run_as_written()
+  in_folder(() => {
+    top = "policy N0 = deny\n"
+    write_file("config", "")
+    _ = succeed("start --for 1h 'policy N0 = deny'")
+    append(ntp_lines(first.filter(value => value != 0)))
+    _ = succeed("status")
+
+    // Every pending change but the first is to `ntp`, so an undo takes all that came after it.
+    var files_before = List<(Int, Text)>()
+    for step in steps {
+      before = read_file("config") else ""
+      match step {
+        :start(value) => _ =
+          run_command("start --for 1h '{if value is some(n) { "ntp = N{n}" } else { "no ntp" }}'")
+        :append(values) => append(ntp_lines(values))
+        :replace_all(values) => {
+          // An edit to just the ignored lines isn't a change, and no undo takes it back.
+          replaced = "{top}{ntp_lines(values)}"
+          if config.parse(replaced) != config.parse(before) { write_file("config", replaced) }
+        }
+        :undo(pick) => if files_before.get(pick) is some((id, expected)) {
+          _ = succeed("undo {id}")
+          expect read_file("config") == expected
+          files_before.truncate(pick)
+        }
+      }
+
+      if pending_ids().get(files_before.size + 1) is some(id) { files_before.push((id, before)) }
+    }
+
+    for (id, expected) in reverse files_before {
+      _ = succeed("undo {id}")
+      expect read_file("config") == expected
+    }
+  })
+}
