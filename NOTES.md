@@ -21,6 +21,7 @@
 6. A crash never leaves half a change, or a trial in the configuration that the program has forgotten.
 7. My change never becomes permanent while it uses an address that's still on trial, with or without a port. Only my own `--ignore` overrules that.
 8. When I'm told that my change is permanent or held, I'm also told of each of its settings that no longer stands.
+9. An undone change leaves no line of its own behind, even one that's ignored.
 
 ## Other rules
 - A confirmation counts from when it gets its turn, which is the lock on `.trial-lock`, even if it then waits for an edit by hand. A trial's time starts after that wait. At the deadline itself it's too late.
@@ -31,6 +32,9 @@
 - Each time that `confirm` answers permanent or held, it adds a line for each setting that isn't as the change left it, in the order of its edits and ahead of any rollback's report. That names the latest change that altered the setting and isn't undone, so not one that only repeated its value. A setting that a writer may just not have written yet still stands.
 - Anyone who can write the folder may confirm or undo any trial. The author's name, from `SUDO_USER` or `USER`, is only a label.
 - A line that isn't `name = value` is left alone. If a name has several lines, the last counts. A value is the rest of its line, including any `#`. New settings go at the end.
+- An undo gives each setting the lines that it had before the earliest undone change to it, repeats and removal marks included. They take the places of the lines that it has, from the top.
+- An edit to just a setting's ignored lines isn't a change. An undo drops what it added below the change's own line, and any copy of that line. Other lines that it added or deleted stay that way, unless a writer had `config` open at the turn that found them.
+- For a change that an older build recorded, the lines from before it are guessed: a trial set the last line, and an edit by hand added whatever is below the last line with the earlier value.
 - Words are compared with their case. An IP address is the same word however it's spelled, and whatever its prefix length. With a zone, or after `root@` with no port or URL, it's a different word.
 - An IPv4 address with a port is used wherever it is in a word, as in `udp:192.0.2.9:161` or `192.0.2.9:514/udp`. The whole word counts too. `--ignore 192.0.2.9:514` ignores both, and `--ignore 192.0.2.9` only the address.
 - A change relies on the trial that defined an address that it uses, even if its setting already named that address, as when only the port changes. Any other word only counts if the setting didn't have it before.
@@ -40,7 +44,7 @@
 - A command waits up to 5 s for another program that has locked the folder, and up to 5 s for one that has `config` open for writing. After that no trial can start, but anything else goes ahead and replaces the file. Once one has waited in vain, the next only wait 0.1 s, until that program lets go.
 - While a program has `config` open for writing, a setting that's missing from it, or is on a last line that hasn't ended, may just not have been written yet. That isn't logged as an edit, and no trial starts, until the writer closes the file or the setting is put right. It's still put back if it would have relied on a change that's undone.
 - What a program writes to a file that was replaced under it is carried over once it closes that, except for blank lines and repeats of a comment.
-- If changes are undone while an editor has the folder's lock or the file open, then until it lets go, an edit that puts their values back is logged as an expired trial. It's undone within a second or so, with the edits that rely on it. Once the file has been replaced under a writer, that only goes for what's carried over, and not for anyone else's edits.
+- If changes are undone while an editor has the folder's lock or the file open, then until it lets go, an edit that puts their values back is logged as an expired trial. It's undone within a second or so, with the edits that rely on it. Such a value on an ignored line is just dropped. Once the file has been replaced under a writer, that only goes for what's carried over, and not for anyone else's edits.
 - If an edit lands during a command, the edit is kept and the command has to be run again.
 - `config` can't be a symbolic link. If it becomes one, every command fails and nothing is undone. Another hard link to it keeps the old contents.
 - Commands ignore Ctrl-Z.

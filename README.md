@@ -25,6 +25,8 @@ Any command exits with 1 if it's refused or fails, and with 2 for a wrong option
 
 Each trial leaves a watcher process, which holds a lock on `.trial-watcher-N` and outlives your connection. Every command also undoes what has expired and replaces dead watchers, so run `trial status` at boot, and from cron if logging out kills your processes. Everyone has to work on the same machine. To share the folder, make it and `config` writable by your group. `.trial-ledger` gets the same permissions as `config`. Commands take turns by a lock on `.trial-lock`, which is empty and readable by all. Expiry waits for whoever has that, even a command that's been stopped by SIGSTOP. Nothing is reloaded for you: whatever uses `config` has to notice when it's replaced.
 
+Upgrade when nothing is on trial. A new build reads an older ledger, but an older build refuses one that a new build has saved, and so do its watchers. If any are running, kill them and run `trial status`.
+
 ## What relies on what
 A change relies on a pending one if it:
 - changes the same setting;
@@ -38,6 +40,8 @@ Descriptions, plain words such as `true` and `deny`, and a new number given to t
 You can still edit `config` by hand. An edit that relies on a trial is held, and any other is permanent. An editor that saves an out-of-date copy brings back whatever was in it, even an undone trial. It also wipes out any newer trial, and `confirm` then adds a line such as `But change 2 has since set interface eth0 mtu = 1500.` So edit under the folder's lock:
 
     flock . sed -i 's/9000/9100/' config
+
+An undo gives a setting back the lines that it had before, so a line that was appended for it goes too, even one that's ignored.
 
 An editor that hangs with that lock, or a program that keeps `config` open for writing, is only waited for 5 s. No trial can start meanwhile, but expiry, `undo` and `confirm` go ahead. If it later saves an undone trial back, that's undone again. What it writes to the file that was replaced is kept in `.trial-displaced-N`, and a watcher carries it over once that's closed. Settings that it hasn't written yet only count as removed if it closes the file without them.
 
@@ -65,5 +69,5 @@ The proofs stop at the ledger and at each command's outcome. They don't cover th
 
 ## What's only tested
 - **Finding reliance, and splitting edits by hand.** Besides examples, the tests draw histories of trials, edits by hand, confirmations and undos, for three kinds of name and two lists with the same entry numbers. They undo every combination of the latest pending changes, and check that what survives has each name that it uses. They also check that changes to different names stay apart, that an undone value leaves no copy, and that an undo never puts an address on two interfaces, or leaves a route or a confirmed change using one that's gone, bare, with a port or in a URL.
-- **Reading a trial's edits, reading and rewriting the file, and putting a record into words.**
+- **Reading a trial's edits, reading and rewriting the file, and putting a record into words.** That includes which lines an undo leaves. The tests draw histories of trials, appended lines and rewrites by hand, and check that undoing a change gives back the file from just before it.
 - **The locks, the watchers, hung editors, half-written files, which time a turn goes by, and recovery from a crash.** The tests stall a writer at every byte, kill the program, cut the power and fail the disk on a simulated machine. The scripts in test/ use real hangups, races and hung editors, and a file of 100,000 settings. Sharing between different Unix users is tested only as far as the files' modes.

@@ -71,16 +71,74 @@ fn SettingLine.with_value(self, value: Str) -> Text {
   "{@text[..end - @value.size]}{value}{@text[end..]}"
 }
 
+// One of a setting's lines, whether or not it's the one that counts.
+pub data Entry { value: Text, is_removed: Bool = false }
+
+// The lines of some settings, in order, by their names.
+pub type Entries = Map<Text, List<Entry>>
+
+// `entries` only has the settings that have several lines, or one that's marked as removed.
+pub data Parsed { settings: Settings = Map(), entries: Entries = Map() }
+
 // If a name has several lines, the last one counts.
-pub fn parse(contents: [u8]) -> Settings {
-  var settings = Map<Text, Text>()
+pub fn Parsed.new(contents: [u8]) -> Parsed {
+  var parsed = Parsed {}
   for line in contents.split('\n') {
-    if parse_line(line) is some(found) and not found.is_removed {
-      settings[found.name] = found.value
+    SettingLine { name, value, is_removed, .. } = parse_line(line) else continue
+    earlier = parsed.settings.get(name)
+    if is_removed or earlier is not none or parsed.entries.has(name) {
+      edit lines = parsed.entries.get_or_insert(name, [])
+      if lines.is_empty() and earlier is some(first) { lines.push(Entry { value: first }) }
+      lines.push(Entry { value, is_removed })
+    }
+
+    if not is_removed { parsed.settings[name] = value }
+  }
+
+  parsed
+}
+
+pub fn parse(contents: [u8]) -> Settings { Parsed(contents).settings }
+
+// Returns the file with just the `wanted` lines for those settings. They take the places and the
+// spacing of the ones that are there, from the top, since people add theirs below.
+pub fn put_back(contents: [u8], wanted: Entries) -> List<u8> {
+  if wanted.is_empty() { return copy contents }
+  lines = contents.split('\n').list()
+  var places = Map<Text, Int>(), filled = Map<Text, Int>(), kept = List<List<u8>>()
+  for line in lines {
+    if parse_line(line) is some(found) and wanted.has(found.name) { places.increment(found.name) }
+  }
+
+  for at, line in lines {
+    if parse_line(line) is some(found) and wanted.get(found.name) is some(entries) {
+      filled.increment(found.name)
+      place = filled[found.name] - 1
+
+      // The last place takes all the lines that are left.
+      rest = entries[min(place, entries.size)..]
+      for entry in if place + 1 == places[found.name] { rest } else { rest.first_items(1) } {
+        kept.push(entry.line(found.with_value(entry.value)))
+      }
+
+      // The line break before a line that was appended stays.
+      if rest.is_empty() and place > 0 and at + 1 == lines.size { kept.push([]) }
+    } else {
+      kept.push(copy line)
     }
   }
 
-  settings
+  var added = List<List<u8>>()
+  for name, entries in wanted {
+    if places.has(name) { continue }
+    for entry in entries { added.push(entry.line("{name} = {entry.value}")) }
+  }
+
+  joined(kept, added)
+}
+
+fn Entry.line(self, text: Str) -> List<u8> {
+  concat([if @is_removed { removed_mark } else { "" }, text])
 }
 
 // What follows the last line break.
@@ -106,13 +164,19 @@ pub fn rewrite(contents: [u8], wanted: Settings, unsettled: Set<Text>) -> List<u
     }
   }
 
-  // What follows a final line break isn't a line, so new lines go before it.
-  ends_in_break = kept.last()?.size == 0
-  if ends_in_break { _ = kept.pop() }
+  var added = List<List<u8>>()
   for name, value in wanted {
-    if not homes.has(name) { kept.push(concat(["{name} = {value}"])) }
+    if not homes.has(name) { added.push(concat(["{name} = {value}"])) }
   }
 
+  joined(kept, added)
+}
+
+// What follows a final line break isn't a line, so the `added` lines go before it.
+fn joined(take kept: List<List<u8>>, take added: List<List<u8>>) -> List<u8> {
+  ends_in_break = kept.last()?.size == 0
+  if ends_in_break { _ = kept.pop() }
+  kept.append(added)
   if ends_in_break { kept.push([]) }
   kept.join("\n".bytes)
 }

@@ -9,6 +9,8 @@ import ./ledger { Id, Ledger, Proposal }
 import ./reliance { Index }
 import ./terms { Term }
 
+pub const author = "hand"
+
 type Values = Map<Text, Text?>
 
 // Brings the ledger up to date with the settings that were `found` in the file.
@@ -23,7 +25,7 @@ pub fn take_in(edit ledger: Ledger, found: Settings, now: Moment) {
     needs = index.needs(ledger, part, [])
     key = needs.keys().sorted()
     edit proposal = proposals.get_or_insert(key, Proposal {
-      author: "hand",
+      author,
       made_at: now,
       values: Map(),
       needs,
@@ -52,7 +54,7 @@ pub fn take_in_stale(edit ledger: Ledger, found: Settings, first_missed: Size, n
 
   if values.is_empty() { return }
   deadline = Deadline { start: now, length: 0s }
-  _ = ledger.add(Proposal { author: "hand", made_at: now.date, values, deadline })
+  _ = ledger.add(Proposal { author, made_at: now.date, values, deadline })
 }
 
 // The edited settings that started or stopped offering or using one term.

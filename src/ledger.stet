@@ -4,6 +4,7 @@ part rollback
 import json { Json }
 import ./config { Settings, set }
 import ./deadline { Deadline, Instant }
+import ./layout { Layout }
 
 // A change's position in the ledger. Change 0 stands for the configuration as it was first found.
 pub type Id = Size
@@ -62,6 +63,8 @@ pub type Ledger {
 
   // Where the file differs from the settings because its writer may not have finished.
   pub readonly unfinished: Map<Text, Text?> = Map(),
+
+  pub readonly layout: Layout? = none,  // Older builds didn't keep this.
 }
   // A change only relies on earlier ones, so reliance never goes in a circle.
   claim every id, change in @changes {
@@ -162,6 +165,8 @@ pub fn Ledger.set_unfinished(edit self, take values: Map<Text, Text?>) {
   @unfinished = values
   @unfinished.retain((name, value) => @settings.get(name) != value)
 }
+
+pub fn Ledger.set_layout(edit self, take layout: Layout) { @layout = layout }
 
 // A change that hasn't been made yet.
 pub data Proposal {

@@ -7,8 +7,9 @@
 import io
 import json
 import tasks
-import ./config { Settings }
+import ./config { Parsed, Settings }
 import ./displaced
+import ./layout { Layout }
 import ./ledger { Ledger }
 import ./locks { Locks, full_patience }
 import ./overtaken
@@ -32,6 +33,7 @@ pub type Store {
   pub readonly ledger: Ledger,  // As it was last saved.
   pub readonly locks: Locks,
   contents: List<u8>,
+  parsed: Parsed,
   has_writer: Bool,  // Another program still has the configuration open, after the wait for it.
 }
 
@@ -44,8 +46,9 @@ pub fn Store.open() -> Store {
     fail Failure.no_config
   }
 
-  ledger = read_ledger(folder, ledger_name) else Ledger.new(config.parse(contents), Clock.now())
-  Store { folder, ledger, locks, contents, has_writer }
+  parsed = Parsed(contents)
+  ledger = read_ledger(folder, ledger_name) else Ledger.new(parsed.settings, Clock.now())
+  Store { folder, ledger, locks, contents, parsed, has_writer }
 }
 
 // Puts what was written to a displaced file in the configuration, as if by hand.
@@ -55,7 +58,7 @@ pub fn Store.carry_over(edit self, name: Str) {
 
   // The writer may have been working from a copy that has changes that were undone since.
   overtaken.mark(@folder, seen.rollbacks)
-  @commit(copy @ledger, merged)
+  @commit(copy @ledger, merged, Parsed(merged))
   displaced.discard(@folder, name)
 }
 
@@ -63,7 +66,7 @@ pub fn Store.carry_over(edit self, name: Str) {
 pub fn Store.is_being_edited(self) -> Bool { @has_writer or @locks.has_overtaken_an_editor() }
 
 // What the configuration file has, which differs from the ledger after an edit by hand.
-pub fn Store.settings(self) -> Settings { config.parse(@contents) }
+pub fn Store.settings(self) -> Settings { @parsed.settings }
 
 // The edits that are waiting for a writer, which may have the file or one that was displaced.
 pub fn Store.unfinished_edits(self, known: Settings) -> Map<Text, Text?> {
@@ -105,7 +108,9 @@ fn put_away_next_config(folder: io.Folder) {
 // replaced.
 fn is_still_waiting(folder: io.Folder, next: Ledger) -> Bool {
   beside = folder.read(next_config) catch io.Error { reason: :missing, .. } { return false }
-  matching(beside, next) == beside
+  if matching(beside, next) != beside { return false }
+  layout = next.layout else return true
+  layout.sighting(next, Parsed(beside).entries) == layout.seen
 }
 
 fn matching(contents: [u8], ledger: Ledger) -> List<u8> {
@@ -130,12 +135,26 @@ fn read_ledger(folder: io.Folder, name: Str) -> Ledger? {
 
 // Saves the ledger, and makes the configuration match it.
 pub fn Store.save(edit self, take ledger: Ledger) {
-  claim if succeeds { @ledger == old ledger }
+  claim if succeeds {
+    @ledger.settings == (old ledger).settings
+      and @ledger.changes == (old ledger).changes
+      and @ledger.rollbacks == (old ledger).rollbacks
+      and @ledger.unfinished == (old ledger).unfinished
+  }
 
-  if ledger != @ledger { @commit(ledger, matching(@contents, ledger)) }
+  found = @parsed.entries
+  var layout = @ledger.layout else Layout.guess(@ledger, found)
+  if ledger == @ledger and layout.sighting(ledger, found) == layout.seen { return }
+
+  wanted = layout.follow(@ledger, ledger, found, @has_writer, overtaken.first_missed(@folder))
+  contents = matching(config.put_back(@contents, wanted), ledger)
+  parsed = if contents == @contents { @parsed } else { Parsed(contents) }
+  layout.seen = layout.sighting(ledger, parsed.entries)
+  ledger.set_layout(layout)
+  @commit(ledger, contents, parsed)
 }
 
-fn Store.commit(edit self, take ledger: Ledger, take contents: List<u8>) {
+fn Store.commit(edit self, take ledger: Ledger, take contents: List<u8>, take parsed: Parsed) {
   // Staging a file as if it were the configuration gives it the same permissions. So the ledger is
   // shared by the same people, and its copies of their secrets are hidden from the same others.
   @folder.stage(config_name, json.encode(ledger), at: draft_ledger)
@@ -155,7 +174,7 @@ fn Store.commit(edit self, take ledger: Ledger, take contents: List<u8>) {
     @has_writer = false
   }
 
-  (@ledger, @contents) = (ledger, contents)
+  (@ledger, @contents, @parsed) = (ledger, contents, parsed)
 }
 
 // An editor doesn't take the lock, and may save just before the configuration is replaced. A swap
