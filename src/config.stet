@@ -46,7 +46,10 @@ pub fn parse_request(text: Str) -> Request? {
 }
 
 fn parse_name(text: Str) -> Text? {
-  name = text.words().list().join(" ")
+  // Every line is read at each turn, and nearly all are spaced like this already.
+  trimmed = text.trim()
+  is_spaced = not trimmed.contains("  ") and trimmed.bytes.all(byte => byte >= ' ')
+  name: Text = if is_spaced { trimmed } else { text.words().list().join(" ") }
   if name.is_empty() or name.starts_with("#") { none } else { name }
 }
 
