@@ -1,16 +1,7 @@
 # Notes
 
 ## Open questions about the spec
-- **When is a shared value a coincidence?** The spec says that a trial relies on "names or values that others introduced", and also that unrelated changes are never disturbed. Without a schema, the two can't always be told apart. Where it's in doubt, the program takes it as reliance, because losing a trial is safer than keeping half of a configuration. It says so when the trial starts, and the engineer can overrule it.
-- **What does confirming do while a trial relies on an unconfirmed one?** The spec only says that it can't become permanent. Here the confirmation is accepted and the change is *held*: its own deadline stops, and it shares the fate of what it relies on. Refusing would cost an engineer a good change just because a colleague's deadline is later.
-- **What is the configuration?** The spec gives no format. Here it's one file of `name = value` lines, and whatever uses it has to notice that it has changed. The program runs no reload command.
-- **How long may an edit by hand hold up an expiry?** The spec doesn't mention editors. Here it's 5 s for the folder's lock and 5 s for an open file, since the editor may belong to the engineer who's been cut off. The price is that `flock .` no longer keeps the file still for longer than that.
-- **Should a half-written file be completed at an expiry?** Here the trial is undone and the missing lines stay missing, since they may really have been removed. No trial starts until the writer has gone or they're back. The alternative is to put them all back.
-- **Who may hold up an expiry?** Here it's anyone who can read the folder, by locking `.trial-lock`, and any command that's stopped by SIGSTOP, for as long as they like. The alternative is to kill whoever keeps the turn too long, which would need root.
-- **Should a trial refuse a folder where writers can't be seen?** That's so for anyone but root and the last to replace `config`, and on NFS. Here it goes ahead without waiting. So it can take a half-written file for an edit, and lose what's written next.
-- **Does an edit rely on a trial that has already been undone?** Here it doesn't, unless it saves the trial's values back. So if a hung `cat >> config` later adds `import = NEW`, that's permanent even though `NEW` has gone.
-- **Should an undo remove a line that no longer counts?** If `mtu = 9100` is added by hand below a trial's `mtu = 9000`, an undo sets the last line back and leaves the first. Deleting the last line would then bring 9000 back. The alternative is to remove repeated lines, including those that were there before.
-- **Should every save by hand be noticed at once?** Here edits are only found at the next turn. So if a setting is edited twice and the second edit relies on a trial, an undo goes back to before both. The alternative is to watch the file, which would see more edits halfway.
+- **Should `confirm` mention a setting that a stalled writer hasn't reached?** Its lines name the change that altered a setting, and here there's none until the writer closes the file. So it says nothing, and a later `confirm` tells if the setting really has gone.
 
 ## Rules that must always hold
 1. If I don't confirm my trial in time, it's undone, even if I've been cut off.
@@ -24,6 +15,9 @@
 9. An undone change leaves no line of its own behind, even one that's ignored.
 
 ## Other rules
+- Reliance goes by words. Where a shared one may be a coincidence, it's taken as reliance, because losing a trial is safer than keeping half of a configuration.
+- A change that's confirmed while it relies on an unconfirmed one is held: its own deadline stops, and it shares the fate of what it relies on.
+- An edit doesn't rely on a trial that's already undone. So if a hung `cat >> config` later adds `import = NEW`, that's permanent even though `NEW` has gone.
 - A confirmation counts from when it gets its turn, which is the lock on `.trial-lock`, even if it then waits for an edit by hand. A trial's time starts after that wait. At the deadline itself it's too late.
 - Deadlines go by the time since boot, so setting the date doesn't move them. Across a restart the date decides, and a date before the trial's start ends it.
 - A trial doesn't start unless its watcher has. A watcher that can't undo its trial, as on a full disk, tries again every second, and the trial can't be confirmed meanwhile.
@@ -43,9 +37,17 @@
 - Edits by hand get change numbers too. Those that are found together share a fate only if one uses what another defines, or a name that's in use needs one of them to stay defined, or they rely on the same changes.
 - A command waits up to 5 s for another program that has locked the folder, and up to 5 s for one that has `config` open for writing. After that no trial can start, but anything else goes ahead and replaces the file. Once one has waited in vain, the next only wait 0.1 s, until that program lets go.
 - While a program has `config` open for writing, a setting that's missing from it, or is on a last line that hasn't ended, may just not have been written yet. That isn't logged as an edit, and no trial starts, until the writer closes the file or the setting is put right. It's still put back if it would have relied on a change that's undone.
+- An expiry doesn't complete a half-written file. The trial is undone, and the missing lines stay missing.
 - What a program writes to a file that was replaced under it is carried over once it closes that, except for blank lines and repeats of a comment.
 - If changes are undone while an editor has the folder's lock or the file open, then until it lets go, an edit that puts their values back is logged as an expired trial. It's undone within a second or so, with the edits that rely on it. Such a value on an ignored line is just dropped. Once the file has been replaced under a writer, that only goes for what's carried over, and not for anyone else's edits.
 - If an edit lands during a command, the edit is kept and the command has to be run again.
 - `config` can't be a symbolic link. If it becomes one, every command fails and nothing is undone. Another hard link to it keeps the old contents.
 - Commands ignore Ctrl-Z.
 - A damaged ledger stops every command, and nothing is touched. The ledger is never trimmed, and deleting it makes whatever is pending permanent.
+
+### Limits
+- The configuration is one file of `name = value` lines. No reload command is run yet.
+- `flock .` keeps the file still for only 5 s, since the editor may belong to an engineer who's been cut off.
+- Whoever has the turn holds up every expiry for as long as they keep it. That can be anyone who can read the folder, by locking `.trial-lock`, or a command that's stopped by SIGSTOP.
+- A trial goes ahead where writers can't be seen, which is on NFS, and for anyone but root and the last to replace `config`. It can then take a half-written file for an edit, and lose what's written next.
+- Edits by hand are only found at the next turn, so two saves between turns count as one.

@@ -40,6 +40,9 @@ Descriptions, plain words such as `true` and `deny`, and a new number given to t
 You can still edit `config` by hand. An edit that relies on a trial is held, and any other is permanent. An editor that saves an out-of-date copy brings back whatever was in it, even an undone trial. It also wipes out any newer trial, and `confirm` then adds a line such as `But change 2 has since set interface eth0 mtu = 1500.` So edit under the folder's lock:
 
     flock . sed -i 's/9000/9100/' config
+    trial status
+
+Run `trial status` after each save. Nothing watches the file, so an edit is only found when a command or a watcher next takes its turn, and all the saves since the last turn count as one. If you save a setting twice and the second value relies on a trial, an undo then goes back to before both, and you lose the first as well.
 
 An undo gives a setting back the lines that it had before, so a line that was appended for it goes too, even one that's ignored.
 
