@@ -1,7 +1,7 @@
 # Notes
 
 ## Open questions about the spec
-- **Should `confirm` mention a setting that a stalled writer hasn't reached?** Its lines name the change that altered a setting, and here there's none until the writer closes the file. So it says nothing, and a later `confirm` tells if the setting really has gone.
+- **Should a run that's still due outlive the script's removal?** "Without the script, all is as today" and "adding it runs nothing" say no, and rule 10 says yes. For now a turn that finds no `apply` forgets what was due, so removing it is the way to stop the retries, and it should be replaced by a rename.
 
 ## Rules that must always hold
 1. If I don't confirm my trial in time, it's undone, even if I've been cut off.
@@ -13,6 +13,10 @@
 7. My change never becomes permanent while it uses an address that's still on trial, with or without a port. Only my own `--ignore` overrules that.
 8. When I'm told that my change is permanent or held, I'm also told of each of its settings that no longer stands.
 9. An undone change leaves no line of its own behind, even one that's ignored.
+10. Once my trial is undone, the restored configuration is applied until that succeeds, even after a hangup or a crash.
+11. With the script in place, my trial never becomes permanent unless it has been applied.
+12. A script that hangs or fails never keeps a trial in `config` past its deadline.
+13. Runs never overlap, never load an older configuration after a newer one, and are never given a half-written one.
 
 ## Other rules
 - Reliance goes by words. Where a shared one may be a coincidence, it's taken as reliance, because losing a trial is safer than keeping half of a configuration.
@@ -23,7 +27,7 @@
 - A trial doesn't start unless its watcher has. A watcher that can't undo its trial, as on a full disk, tries again every second, and the trial can't be confirmed meanwhile.
 - A trial is refused whole if it names a setting twice, gives an empty value, removes a setting that isn't there, or changes nothing. Repeating a permanent value isn't part of a trial, but repeating a pending one relies on it.
 - `confirm` and `undo` can be repeated, and give the same outcome once it's final. A held change can be undone, and a permanent one can't.
-- Each time that `confirm` answers permanent or held, it adds a line for each setting that isn't as the change left it, in the order of its edits and ahead of any rollback's report. That names the latest change that altered the setting and isn't undone, so not one that only repeated its value. A setting that a writer may just not have written yet still stands.
+- Each time that `confirm` answers permanent or held, it adds a line for each setting that isn't as the change left it, in the order of its edits and ahead of any rollback's report. That names the latest change that altered the setting and isn't undone, so not one that only repeated its value. A setting that a writer may just not have written yet still stands, and isn't mentioned.
 - Anyone who can write the folder may confirm or undo any trial. The author's name, from `SUDO_USER` or `USER`, is only a label.
 - A line that isn't `name = value` is left alone. If a name has several lines, the last counts. A value is the rest of its line, including any `#`. New settings go at the end.
 - An undo gives each setting the lines that it had before the earliest undone change to it, repeats and removal marks included. They take the places of the lines that it has, from the top.
@@ -45,8 +49,22 @@
 - Commands ignore Ctrl-Z.
 - A damaged ledger stops every command, and nothing is touched. The ledger is never trimmed, and deleting it makes whatever is pending permanent.
 
+### Applying
+- Every change and every rollback makes a run due, even one that leaves the values as they were. An edit to just comments or ignored lines doesn't.
+- `start` also waits for a run that's due and hasn't been tried, such as the one that restores the system, but not for the next retry of one that failed. `--dry-run` waits for nothing.
+- A trial's run is made as its author, unless a crash cuts it short. A trial that's undone meanwhile doesn't stop its run, and `start` exits with 4 without waiting for it.
+- A repeated `undo` adds `Applied.` if a run has loaded that undo, and otherwise waits for the next try.
+- The 5 s before a retry count from the end of the run that failed. A new change is run at once.
+- A run that fails or is cut short has its process group killed. What a daemon prints after a successful run is thrown away.
+- A script's last 20 lines are those of its output and its errors together, and at most 64 KiB of them are kept.
+- If the script is removed while `start` or `undo` waits, that exits with 0 and doesn't add `Applied.`
+- If a waiting command can't take its turn or start the run, it exits with 1. Its change stands, and the run stays due.
+- With the script in place, `config` counts as being written until it has stayed the same for 10 ms.
+- A stalled writer's unended line is left out of the copy. The settings that it hasn't reached go at the end, and the comments that it hasn't reached are missing.
+
 ### Limits
-- The configuration is one file of `name = value` lines. No reload command is run yet.
+- The configuration is one file of `name = value` lines.
+- A process of a run that can't be killed, as under sudo, or that had left the run's process group when all of this program was killed, only holds up the next run for 30 s. Rule 10 then comes before rule 13.
 - `flock .` keeps the file still for only 5 s, since the editor may belong to an engineer who's been cut off.
 - Whoever has the turn holds up every expiry for as long as they keep it. That can be anyone who can read the folder, by locking `.trial-lock`, or a command that's stopped by SIGSTOP.
 - A trial goes ahead where writers can't be seen, which is on NFS, and for anyone but root and the last to replace `config`. It can then take a half-written file for an edit, and lose what's written next.
