@@ -134,7 +134,10 @@ fn check_exists(ledger: Ledger, id: Id) {
 
 // Asking again is harmless, and tells an engineer who missed the answer what it was.
 pub fn confirm(edit ledger: Ledger, id: Id, now: Instant) -> Answer {
-  claim fails == (id >= (old ledger.changes).size)
+  // It's only refused if there's no such change, or that's still on trial and hasn't been applied.
+  claim fails
+    == (id >= (old ledger.changes).size
+      or (ledger.changes[id].status is :on_trial(_) and not (old ledger).is_applied(id)))
 
   // The engineer is told what became of the change.
   claim if succeeds {
@@ -177,6 +180,10 @@ pub fn confirm(edit ledger: Ledger, id: Id, now: Instant) -> Answer {
 
   check_exists(ledger, id)
   ledger.roll_back(now)
+  if ledger.changes[id].status is :on_trial(_) and not ledger.is_applied(id) {
+    fail Refusal { message: "change {id} hasn't been applied yet, so it can't be confirmed" }
+  }
+
   was_pending = ledger.pending()
   ledger.confirm(id, now)
   change = ledger.changes[id]

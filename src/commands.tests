@@ -110,3 +110,12 @@ test "a confirmation tells of just the settings that no longer stand, and who al
     }
   }
 }
+
+test "a trial can't be confirmed until it has been applied, but can be too late" {
+  var ledger = two_trials()
+  ledger.notice_script(true)
+  _ = start(edit ledger, trial_of(["a = 1"]), at(1m))
+  expect confirm(edit ledger, 3, at(2m)) fails Refusal { .. }
+  expect confirm(edit ledger, 1, at(2m)).outcome == :done and statuses(ledger) == "PTT"
+  expect confirm(edit ledger, 3, at(6m)).outcome == :lost
+}

@@ -1,5 +1,5 @@
 // The record of every change, and the rules for when one is kept and when it's undone.
-part rollback
+part rollback, runs
 
 import json { Json }
 import ./config { Settings, set }
@@ -15,7 +15,7 @@ pub type Status =
   | permanent
   | undone(Cause)
 
-pub type Cause = expired | canceled | relied_on(Id)
+pub type Cause = expired | canceled | relied_on(Id) | not_applied(Fault)
 
 // Why a change relies on an earlier one.
 pub type Reason =
@@ -65,6 +65,7 @@ pub type Ledger {
   pub readonly unfinished: Map<Text, Text?> = Map(),
 
   pub readonly layout: Layout? = none,  // Older builds didn't keep this.
+  pub readonly runs: Runs? = none,      // Only while the folder has a script.
 }
   // A change only relies on earlier ones, so reliance never goes in a circle.
   claim every id, change in @changes {
@@ -283,13 +284,16 @@ fn shared_setting(edits: Map<Text, Edit>, values: Map<Text, Text?>) -> Text? {
   none
 }
 
-// Confirms a trial if there's still time, and makes permanent whatever was only waiting for that.
+// Confirms a trial if it has been applied and there's still time, and makes permanent whatever was
+// only waiting for that.
 pub fn Ledger.confirm(edit self, id: Id, now: Instant) {
   require id < @changes.size
   claim identical(@settings, old @settings) and @changes.size == (old @changes).size
 
-  // A confirmation in time always wins, and any other changes nothing.
-  claim if (old @changes)[id].status is :on_trial(deadline) and not deadline.has_passed(now) {
+  // A confirmation in time of an applied trial always wins, and any other changes nothing.
+  claim if (old @changes)[id].status is :on_trial(deadline)
+      and not deadline.has_passed(now)
+      and (old self).is_applied(id) {
     @changes[id].status is :held | :permanent
   } else {
     identical(self, old self)
@@ -302,7 +306,12 @@ pub fn Ledger.confirm(edit self, id: Id, now: Instant) {
       or (was.status is :held and @changes[other].is_permanent())
   }
 
-  if @changes[id].status is not :on_trial(_) or @changes[id].is_overdue(now) { return }
+  if @changes[id].status is not :on_trial(_)
+      or @changes[id].is_overdue(now)
+      or not @is_applied(id) {
+    return
+  }
+
   @changes[id].status = :held
   release_held(edit @changes)
 }

@@ -155,3 +155,71 @@ test "the configuration is as if the undone changes had never been made" (steps:
     expect statuses(ledger) == letters[1..].join("") and ledger.settings == expected
   }
 }
+
+const unreachable = Fault { reason: "unreachable" }
+
+// Trial 1 is from before the script, and trial 2 is waiting for its run.
+fn awaiting_run() -> Ledger {
+  var ledger = ledger_of([])
+  _ = ledger.add(trial(["a = 1"]))
+  ledger.notice_script(true)
+  expect not ledger.is_run_due()
+  _ = ledger.add(trial(["b = 1"]))
+  ledger
+}
+
+fn Ledger.begin_run(self, time: Duration) -> Run { @next_run(at(time)) else panic("a run is due") }
+
+test "a trial is confirmed once its run has succeeded, or the script has gone" {
+  var ledger = awaiting_run()
+  for id in [1, 2] { ledger.confirm(id, at(1s)) }
+  expect statuses(ledger) == "PT"
+  if each(true, false) {
+    ledger.end_run(ledger.begin_run(1s), none, at(2s))
+  } else {
+    ledger.notice_script(false)
+  }
+
+  ledger.confirm(2, at(3s))
+  expect statuses(ledger) == "PP" and not ledger.is_run_due()
+}
+
+test "a trial whose run fails is undone with what relies on it, and another run is due at once" {
+  var ledger = awaiting_run()
+  run = ledger.begin_run(0s)
+  _ = ledger.add(Proposal { ..trial(["b = 2"]), deadline: none })
+  ledger.end_run(run, unreachable, at(1s))
+  expect statuses(ledger) == "TUU"
+    and ledger.changes[2].status == :undone(:not_applied(unreachable))
+  expect ledger.begin_run(1s).trial is none and ledger.setback() is none
+}
+
+test "a run that isn't a trial's undoes nothing, and is tried again after 5 s or a change" {
+  var ledger = awaiting_run()
+  ledger.roll_back(at(0s), canceled: 2)
+  ledger.end_run(ledger.begin_run(0s), unreachable, at(1s))
+  expect statuses(ledger) == "TU" and ledger.is_run_due() and ledger.next_run(at(5999ms)) is none
+  ledger.end_run(ledger.begin_run(6s), unreachable, at(7s))
+  ledger.roll_back(at(7s), canceled: 1)
+  expect ledger.setback()?.fault == unreachable
+  ledger.end_run(ledger.begin_run(7s), none, at(8s))
+  expect ledger.setback() is none and not ledger.is_run_due()
+}
+
+test "a change during a run isn't loaded by it" {
+  var ledger = awaiting_run()
+  run = ledger.begin_run(0s)
+  ledger.roll_back(at(1s), canceled: 2)
+  ledger.end_run(run, each(none, unreachable), at(2s))
+  expect ledger.changes[2].status == :undone(:canceled) and ledger.begin_run(2s).trial is none
+}
+
+test "a run counts for nothing once the script has been removed, or the ledger deleted" {
+  var ledger = awaiting_run()
+  run = ledger.begin_run(0s)
+  if each(true, false) { ledger.notice_script(false) } else { ledger = ledger_of([]) }
+  ledger.notice_script(each(true, false))
+  before = copy ledger
+  ledger.end_run(run, each(none, unreachable), at(1s))
+  expect ledger == before
+}

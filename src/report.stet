@@ -62,6 +62,7 @@ pub fn status(of: Status, now: Instant) -> Text {
     :permanent => "permanent"
     :undone(:expired) => "undone, because it wasn't confirmed in time"
     :undone(:canceled) => "undone on request"
+    :undone(:not_applied(_)) => "undone, because it couldn't be applied"
     :undone(:relied_on(id)) => "undone, because it relied on {id}"
   }
 }

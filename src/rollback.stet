@@ -2,8 +2,8 @@
 part of ledger
 
 // Undoes every trial whose time is up, the `canceled` change if it's pending, and all that relies
-// on any of those.
-pub fn Ledger.roll_back(edit self, now: Instant, canceled: Id? = none) {
+// on any of those. `why` is recorded for the canceled one.
+pub fn Ledger.roll_back(edit self, now: Instant, canceled: Id? = none, why: Cause = :canceled) {
   claim @changes.size == (old @changes).size
 
   // Exactly those are undone, and every other change stays as it was.
@@ -55,7 +55,7 @@ pub fn Ledger.roll_back(edit self, now: Instant, canceled: Id? = none) {
     @rollbacks == old @rollbacks
   }
 
-  undone = mark_undone(edit @changes, now, canceled)
+  undone = mark_undone(edit @changes, now, canceled, why)
   restore_all(edit @settings, @changes, undone)
   if record_of(@changes, undone, now.date) is some(record) { @rollbacks.push(record) }
 }
@@ -97,7 +97,7 @@ spec fn is_judged(
 }
 
 // Returns the changes that it has marked, in order.
-fn mark_undone(edit changes: List<Change>, now: Instant, canceled: Id?) -> Set<Id> {
+fn mark_undone(edit changes: List<Change>, now: Instant, canceled: Id?, why: Cause) -> Set<Id> {
   proved require needs_are_earlier(changes)
   claim changes.size == (old changes).size
   claim every id, was in old changes {
@@ -114,7 +114,7 @@ fn mark_undone(edit changes: List<Change>, now: Instant, canceled: Id?) -> Set<I
       is_judged((old changes)[other], now, canceled == other, changes, changes[other])
     }
 
-    if cause_to_undo(changes, id, now, canceled) is some(cause) {
+    if cause_to_undo(changes, id, now, canceled, why) is some(cause) {
       changes[id].status = :undone(cause)
       undone.add(id)
     }
@@ -123,14 +123,14 @@ fn mark_undone(edit changes: List<Change>, now: Instant, canceled: Id?) -> Set<I
   undone
 }
 
-fn cause_to_undo(changes: [Change], id: Id, now: Instant, canceled: Id?) -> Cause? {
+fn cause_to_undo(changes: [Change], id: Id, now: Instant, canceled: Id?, why: Cause) -> Cause? {
   require id < changes.size
   claim (result is not none) == has_to_go(changes[id], now, canceled == id, changes)
 
   change = changes[id]
   if not change.is_pending() { return none }
   if change.is_overdue(now) { return :expired }
-  if canceled == id { return :canceled }
+  if canceled == id { return why }
   for need, _ in change.needs {
     if changes[need].is_undone() { return :relied_on(need) }
   }

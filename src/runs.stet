@@ -1,0 +1,79 @@
+// Which changes the script has loaded into the running system, and what follows from a run's end.
+part of ledger
+
+const retry_after = 5s
+
+// A point in the ledger's history. Both counts only grow, and the settings only change with one.
+pub data Revision { changes: Size, rollbacks: Size }
+
+pub fn Revision.includes(self, other: Revision) -> Bool {
+  @changes >= other.changes and @rollbacks >= other.rollbacks
+}
+
+// Why a run failed, and the last lines that the script printed.
+pub data Fault { reason: Text, printed: List<Text> = [] }
+
+// The failure of a run that wasn't a trial's.
+pub data Setback { revision: Revision, fault: Fault, retry: Deadline }
+
+// A run is only recorded when it ends, so one that a crash cuts short is still due.
+pub data Runs {
+  loaded: Revision,  // By the latest run to succeed. Until one has, it's where the script came in.
+  has_succeeded: Bool = false,
+  setback: Setback? = none,  // The latest, until a run succeeds.
+}
+
+// A run to be made. It's a trial's own if that's waiting for one.
+pub data Run { revision: Revision, trial: Id? }
+
+pub fn Ledger.revision(self) -> Revision {
+  Revision { changes: @changes.size, rollbacks: @rollbacks.size }
+}
+
+// All that came before the script counts as applied.
+pub fn Ledger.notice_script(edit self, exists: Bool) {
+  if not exists { @runs = none } else if @runs is none { @runs = Runs { loaded: @revision() } }
+}
+
+pub fn Ledger.is_applied(self, id: Int) -> Bool {
+  @runs is not some(runs) or id < runs.loaded.changes
+}
+
+pub fn Ledger.is_run_due(self) -> Bool { @runs is some(runs) and runs.loaded != @revision() }
+
+pub fn Ledger.setback(self) -> Setback? { (try @runs).setback }
+
+// Returns none unless a run should begin now.
+pub fn Ledger.next_run(self, now: Instant) -> Run? {
+  if not @is_run_due() { return none }
+  if @setback() is some(last) and last.revision == @revision() and not last.retry.has_passed(now) {
+    return none
+  }
+
+  Run { revision: @revision(), trial: @unapplied_trial() }
+}
+
+// There's at most one, since a trial only starts once those before it have had their runs.
+fn Ledger.unapplied_trial(self) -> Id? {
+  for id, change in @changes {
+    if change.status is :on_trial(_) and not @is_applied(id) { return id }
+  }
+
+  none
+}
+
+// The run succeeded unless it has a fault.
+pub fn Ledger.end_run(edit self, run: Run, fault: Fault?, now: Instant) {
+  // The script may have been removed during the run, or the ledger deleted.
+  runs = @runs else return
+  if not @revision().includes(run.revision) or runs.loaded.includes(run.revision) { return }
+
+  if fault is not some(cause) {
+    @runs = Runs { loaded: run.revision, has_succeeded: true }
+  } else if run.trial is some(id) {
+    @roll_back(now, canceled: id, why: :not_applied(cause))
+  } else {
+    retry = Deadline { start: now, length: retry_after }
+    @runs = Runs { ..runs, setback: Setback { revision: run.revision, fault: cause, retry } }
+  }
+}
