@@ -4,4 +4,5 @@ stet 55 sha384:26ddffcae810c9e652173bd82c143449b901fbec22662ef3d37be99e9c436ea6b
 limits src/main.stet
   may read /proc/sys/kernel/random/boot_id
   may edit .
-  may run /proc/self/exe watch *
+  may run /proc/self/exe watch *, /proc/self/exe run, /bin/sh -c *
+  only src/script may use exec.any_program

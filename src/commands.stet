@@ -10,12 +10,14 @@ pub data Answer {
   lines: List<Text>,
   outcome: Outcome = :done,
   about_rollback: Size? = none,  // An earlier rollback that should be reported too.
+  complaints: List<Text> = [],   // For standard error.
 }
 
 pub table Outcome | exit_code: u8 {
   done            | 0
   held            | 3
   lost            | 4
+  not_applied     | 5
 }
 
 // The command can't be carried out, and has changed nothing.
@@ -145,6 +147,7 @@ pub fn confirm(edit ledger: Ledger, id: Id, now: Instant) -> Answer {
       :done => ledger.changes[id].is_permanent()
       :held => ledger.changes[id].status is :held
       :lost => ledger.changes[id].is_undone()
+      :not_applied => false
     }
   }
 
@@ -273,7 +276,10 @@ pub fn undo(edit ledger: Ledger, id: Id, now: Instant) -> Answer {
 pub fn status(ledger: Ledger, now: Instant) -> Answer {
   var lines = ledger.pending().flat_map(id => report.change(ledger, id, now))
   if lines.is_empty() { lines.push("Nothing is on trial.") }
-  Answer { lines, about_rollback: Size.of(ledger.rollbacks.size - 1) }
+  if ledger.is_run_due() { lines.insert(0, "Not applied yet.") }
+  answer = Answer { lines, about_rollback: Size.of(ledger.rollbacks.size - 1) }
+  setback = ledger.setback() else return answer
+  Answer { ..answer, outcome: :not_applied, complaints: [report.setback(setback)] }
 }
 
 pub fn log(ledger: Ledger, now: Instant) -> Answer {

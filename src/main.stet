@@ -7,6 +7,7 @@ import ./commands { Answer, Refusal, Trial }
 import ./deadline { Instant }
 import ./ledger { Id, Ledger }
 import ./report
+import ./runner
 import ./session { Session, Timing }
 import ./store
 import ./watch
@@ -21,6 +22,7 @@ type Command =
   | status                      // show what's pending, and the latest rollback
   | log                         // show every change and rollback
   | watch(change: Id)           // be a trial's watcher. The other commands run this for you
+  | run                         // make a run of the script. The other commands do this for you too
 
 data Start {
   length: Length = 10m,  // how long you have to confirm it
@@ -58,7 +60,7 @@ fn start(edit ledger: Ledger, edits: Edits, options: Start, now: Instant) -> Ans
   }
 }
 
-type Output { lines: List<Text> = [], warnings: List<Text> = [] }
+type Output { lines: List<Text> = [], warnings: List<Text> = [], complaints: List<Text> = [] }
 
 // Takes a turn at the folder, and saves what the command does to the ledger before it's reported.
 //
@@ -80,6 +82,7 @@ fn in_session(
   output = Output {
     lines: answer.lines + rollback_reports(session, answer.about_rollback),
     warnings: session.warnings,
+    complaints: answer.complaints,
   }
 
   answer.outcome.exit_code
@@ -114,6 +117,10 @@ fn run(command: Command, edit output: Output) -> u8 {
       watch.run(id)
       0
     }
+    :run => {
+      runner.run()
+      0
+    }
   }
 }
 
@@ -138,12 +145,14 @@ fn main() -> u8 {
     complain(match e {
       Refusal(refusal) => refusal.message
       store.Failure(failure) => explain(failure)
-      NotStarted(_) => "its watcher didn't start, so neither has the trial"
+      NotStarted(:watcher(_)) => "its watcher didn't start, so neither has the trial"
+      NotStarted(:runner) => "the run of the script didn't start, so check `trial status`"
       io.Error(error) => "{error}"
     })
   }
 
   for warning in output.warnings { _ = complain(warning) }
+  for complaint in output.complaints { io.print_error("trial: {complaint}") }
   io.write_stdout(output.lines.map(line => "{line}\n").join("")) catch e {
     return complain("the answer was lost, so check `trial log`: {e}")
   }

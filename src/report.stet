@@ -1,7 +1,7 @@
 // Puts the ledger into words.
 import printf
 import ./deadline { Instant }
-import ./ledger { Id, Ledger, Reason, Rollback, Status }
+import ./ledger { Fault, Id, Ledger, Reason, Rollback, Setback, Status }
 
 // A change's status, its edits in the style of a diff, and what it relies on.
 pub fn change(ledger: Ledger, id: Id, now: Instant) -> List<Text> {
@@ -76,6 +76,19 @@ fn reason(why: Reason, need: Id) -> Text {
     :kept_defined(term) => "leaves {term} in use, and only {need} keeps it defined"
     :declared => "its author said so"
   }
+}
+
+pub fn setback(last: Setback) -> Text {
+  fault(
+    "applying the configuration failed, and is tried every {length(last.retry.length)}",
+    last.fault,
+  )
+}
+
+// Why a run failed, with what it printed on the lines below.
+pub fn fault(headline: Str, cause: Fault) -> Text {
+  first: List<Text> = ["{headline}: {cause.reason}"]
+  (first + cause.printed).map(line => printable(line)).join("\n")
 }
 
 pub fn numbers(ids: [Id]) -> Text { ids.map(id => "{id}").join(", ") }

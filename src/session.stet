@@ -17,6 +17,7 @@ pub type Session {
 
   pub readonly earlier_rollbacks: Size,  // How many there were before this turn.
   pub readonly warnings: List<Text> = [],
+  is_run_unattended: Bool = false,  // A run is due, but its runner or its watcher didn't start.
 }
 
 // Which time a turn goes by. The two differ if it has to wait for someone's edit by hand.
@@ -58,6 +59,7 @@ pub fn Session.begin(timing: Timing = :when_ready) -> Session {
 // `missed` is the first rollback that an overtaken editor has missed.
 fn Session.ledger_with_edits(self, missed: Size?) -> Ledger {
   var ledger = copy @store.ledger
+  ledger.notice_script(@store.has_script)
   found = @store.settings()
   if missed is some(first) { hand_edits.take_in_stale(edit ledger, found, first, @now) }
   unfinished.take_in_others(edit ledger, found, @store.unfinished_edits(ledger.settings), @now.date)
@@ -94,8 +96,37 @@ fn Session.record(edit self, take ledger: Ledger) {
     watchers.launch(@store.folder, id)
   }
 
+  @arrange_run(ledger)
   if @store.is_being_edited() { overtaken.mark(@store.folder, @store.ledger.rollbacks.size) }
   @store.save(ledger)
+}
+
+// This comes before the ledger is saved, so that a hangup can't leave a run due with nobody to make
+// it. But a failure here mustn't hold up an undo.
+fn Session.arrange_run(edit self, ledger: Ledger) {
+  @is_run_unattended = false
+  if not ledger.is_run_due() { return }
+  {
+    if ledger.next_run(@now) is not none or not watchers.has_runner_file(@store.folder) {
+      watchers.keep_runner(@store.folder)
+    }
+
+    watchers.keep_running(@store.folder, watchers.of_folder)
+  } catch _ {
+    @is_run_unattended = true
+    @warnings.push_unique("the configuration may only be applied by a later command")
+  }
+}
+
+pub fn Session.check_runner(self) {
+  if @is_run_unattended { fail watchers.NotStarted.runner }
+}
+
+// A runner lets go during its last turn, so that no turn counts on one that's about to exit.
+pub fn Session.retire_runner(edit self, post: watchers.Post) {
+  post.leave()
+  @arrange_run(@store.ledger)
+  @update_watchers()
 }
 
 // The change has been made by now, so nothing here may pass for its failure.
@@ -105,9 +136,16 @@ fn Session.update_watchers(edit self) {
     true
   }
 
-  watchers.dismiss_idle(@store.folder, id => {
-    if id == watchers.of_edits { awaits_edit } else { @store.ledger.deadline(id) is not none }
-  }) catch e {
+  // Until a run has been arranged, any watcher may be the only one that's left to try again.
+  if @is_run_unattended { return }
+  is_run_due = @store.ledger.is_run_due()
+  {
+    if not is_run_due { watchers.dismiss_runner(@store.folder) }
+    watchers.dismiss_idle(@store.folder, id => {
+      @store.ledger.deadline(id) is not none
+        or (id == watchers.of_folder and (awaits_edit or is_run_due))
+    })
+  } catch e {
     @warnings.push("a watcher's lock file is left over: {e}")
   }
 }
@@ -118,7 +156,7 @@ fn Session.watch_edits(self) -> Bool {
     return false
   }
 
-  watchers.keep_running(@store.folder, watchers.of_edits)
+  watchers.keep_running(@store.folder, watchers.of_folder)
   true
 }
 

@@ -13,6 +13,7 @@ import ./layout { Layout }
 import ./ledger { Ledger }
 import ./locks { Locks, full_patience }
 import ./overtaken
+import ./script
 import ./unfinished
 
 pub const config_name = "config"
@@ -32,6 +33,7 @@ pub type Store {
   pub readonly folder: io.Folder,
   pub readonly ledger: Ledger,  // As it was last saved.
   pub readonly locks: Locks,
+  pub readonly has_script: Bool,
   contents: List<u8>,
   parsed: Parsed,
   has_writer: Bool,  // Another program still has the configuration open, after the wait for it.
@@ -41,6 +43,7 @@ pub fn Store.open() -> Store {
   folder = io.Folder.open_to_edit(".")
   locks = Locks.take_both(folder)
   recover(folder)
+  has_script = script.exists(folder)
   has_writer = stays_open(folder, config_name, locks.patience)
   contents = folder.read(config_name) catch io.Error { reason: :missing, .. } {
     fail Failure.no_config
@@ -48,7 +51,7 @@ pub fn Store.open() -> Store {
 
   parsed = Parsed(contents)
   ledger = read_ledger(folder, ledger_name) else Ledger.new(parsed.settings, Clock.now())
-  Store { folder, ledger, locks, contents, parsed, has_writer }
+  Store { folder, ledger, locks, has_script, contents, parsed, has_writer }
 }
 
 // Puts what was written to a displaced file in the configuration, as if by hand.
@@ -67,6 +70,9 @@ pub fn Store.is_being_edited(self) -> Bool { @has_writer or @locks.has_overtaken
 
 // What the configuration file has, which differs from the ledger after an edit by hand.
 pub fn Store.settings(self) -> Settings { @parsed.settings }
+
+// What the script is given.
+pub fn Store.whole_contents(self) -> List<u8> { @contents }
 
 // The edits that are waiting for a writer, which may have the file or one that was displaced.
 pub fn Store.unfinished_edits(self, known: Settings) -> Map<Text, Text?> {
@@ -140,6 +146,7 @@ pub fn Store.save(edit self, take ledger: Ledger) {
       and @ledger.changes == (old ledger).changes
       and @ledger.rollbacks == (old ledger).rollbacks
       and @ledger.unfinished == (old ledger).unfinished
+      and @ledger.runs == (old ledger).runs
   }
 
   found = @parsed.entries

@@ -13,20 +13,27 @@ const check_every = 1s
 
 pub fn run(id: Id) {
   folder = io.Folder.open_to_edit(".")
-  _lock = watchers.take_lock(folder, id)
-  if id == watchers.of_edits { watch_edits(folder) } else { watch_trial(folder, id) }
+  post = watchers.take_lock(folder, id)
+  if id == watchers.of_folder { watch_folder(folder, post) } else { watch_trial(folder, id) }
 }
 
-// Takes in an edit by hand that a turn couldn't wait for, as soon as it's finished.
-fn watch_edits(folder: io.Folder) {
-  while tasks.sleep(check_every) is :woke and is_wanted(folder, watchers.of_edits) {
+// Takes in an edit by hand that a turn couldn't wait for, as soon as it's finished. A turn also
+// launches the runner, so one is taken when that has died, or a failed run is to be tried again.
+fn watch_folder(folder: io.Folder, post: watchers.Post) {
+  var retry: Deadline? = none
+  while tasks.sleep(min(time_to(retry) else check_every, check_every)) is :woke
+      and (post.is_current(folder) catch _ { true }) {
     {
-      if overtaken.first_missed(folder) is not none or not displaced.closed(folder).is_empty() {
-        _ = take_turn(watchers.of_edits)
+      if overtaken.first_missed(folder) is not none
+          or not displaced.closed(folder).is_empty()
+          or (time_to(retry) is none and watchers.lacks_runner(folder)) {
+        retry = Session.begin().store.ledger.setback()?.retry
       }
     } catch _ {}  // It's tried again in a moment.
   }
 }
+
+fn time_to(retry: Deadline?) -> Duration? { time_left(try retry) }
 
 // Returns once the change is no longer on trial, or the folder has been removed.
 fn watch_trial(folder: io.Folder, id: Id) {
@@ -43,7 +50,12 @@ fn watch_trial(folder: io.Folder, id: Id) {
   }
 }
 
-fn take_turn(id: Id) -> Deadline? { Session.begin().store.ledger.deadline(id) }
+fn take_turn(id: Id) -> Deadline? {
+  session = Session.begin()
+  deadline = session.store.ledger.deadline(id)
+  if deadline is none { session.check_runner() }
+  deadline
+}
 
 // Waits for the deadline, or for a sign that the trial has been settled.
 fn wait_for(deadline: Deadline, folder: io.Folder, id: Id) {

@@ -10,47 +10,90 @@ import ./store { config_name }
 const lock_prefix = ".trial-watcher-"
 const startup_limit = 10s
 
-// Change 0 is never on trial, so its number is free for the watcher of unfinished edits by hand.
-pub const of_edits: Id = 0
+// The runner, which makes a run of the script, is kept in the same way. Its file stays for as long
+// as a run is due.
+const runner_lock = ".trial-runner"
 
-pub data NotStarted { id: Id }
+// Change 0 is never on trial, so its number is free for the watcher of unfinished edits by hand and
+// of runs that are due.
+pub const of_folder: Id = 0
+
+pub type NotStarted = watcher(Id) | runner
 
 fn lock_name(id: Id) -> Text { "{lock_prefix}{id}" }
 
 pub fn has_lock_file(folder: io.Folder, id: Id) -> Bool { folder.exists(lock_name(id)) }
 
-// For the watcher itself, which keeps the file open for as long as it runs.
-pub fn take_lock(folder: io.Folder, id: Id) -> io.File {
-  file = folder.open_to_write(lock_name(id), create: false, durable: false)
-  file.lock(wait: 1s)  // `is_running` holds it for a moment.
-  file
+// A watcher or a runner keeps this for as long as it runs.
+pub type Post { name: Text, file: io.File }
+
+pub fn take_lock(folder: io.Folder, id: Id) -> Post { hold(folder, lock_name(id)) }
+
+pub fn take_runner_lock(folder: io.Folder) -> Post { hold(folder, runner_lock) }
+
+fn hold(folder: io.Folder, name: Str) -> Post {
+  file = folder.open_to_write(name, create: false, durable: false)
+  file.lock(wait: 1s)  // `is_held` holds it for a moment.
+  Post { name, file }
 }
 
-fn is_running(folder: io.Folder, id: Id) -> Bool {
-  file = folder.open(lock_name(id)) catch io.Error { reason: :missing, .. } { return false }
+// Whether its file hasn't been removed or replaced.
+pub fn Post.is_current(self, folder: io.Folder) -> Bool {
+  folder.stat(@name) is some(found) and found.is_same_file(@file.stat())
+}
+
+pub fn Post.leave(self) { @file.unlock() }
+
+fn is_held(folder: io.Folder, name: Str) -> Bool {
+  file = folder.open(name) catch io.Error { reason: :missing, .. } { return false }
   file.lock(wait: 0s, shared: true) catch io.Error { reason: :busy, .. } { return true }
   false
 }
 
 // Returns once the watcher has its lock. The caller has the turn at the folder.
 pub fn launch(folder: io.Folder, id: Id) {
+  if not starts(folder, lock_name(id), "/proc/self/exe watch {id}") { fail NotStarted.watcher(id) }
+}
+
+// Returns whether the command has started, and taken the lock on the file `name`.
+fn starts(folder: io.Folder, name: Str, command: exec.Command) -> Bool {
   // The file gets the configuration's permissions, so that colleagues can test its lock.
-  folder.remove(lock_name(id), durable: false)
-  folder.stage(config_name, [], at: lock_name(id), durable: false)
+  folder.remove(name, durable: false)
+  folder.stage(config_name, [], at: name, durable: false)
 
   // In a session of its own, and with none of the engineer's streams, it outlives their connection.
   options = exec.Start { group: :new_session, argv0: "trial" }
-  :started(_) = exec.start_detached("/proc/self/exe watch {id}", options)
-    else fail NotStarted { id }
+  :started(_) = exec.start_detached(command, options) else return false
 
   give_up = Clock.monotonic() + startup_limit
-  while not is_running(folder, id) {
-    if Clock.monotonic() > give_up or tasks.sleep(2ms) is not :woke { fail NotStarted { id } }
+  while not is_held(folder, name) {
+    if Clock.monotonic() > give_up or tasks.sleep(2ms) is not :woke { return false }
   }
+
+  true
 }
 
 pub fn keep_running(folder: io.Folder, id: Id) {
-  if not is_running(folder, id) { launch(folder, id) }
+  if not is_held(folder, lock_name(id)) { launch(folder, id) }
+}
+
+pub fn has_runner_file(folder: io.Folder) -> Bool { folder.exists(runner_lock) }
+
+pub fn has_runner(folder: io.Folder) -> Bool { is_held(folder, runner_lock) }
+
+// Whether a run is due, but its runner has ended or died.
+pub fn lacks_runner(folder: io.Folder) -> Bool {
+  has_runner_file(folder) and not has_runner(folder)
+}
+
+pub fn keep_runner(folder: io.Folder) {
+  if not has_runner(folder) and not starts(folder, runner_lock, "/proc/self/exe run") {
+    fail NotStarted.runner
+  }
+}
+
+pub fn dismiss_runner(folder: io.Folder) {
+  if lacks_runner(folder) { folder.remove(runner_lock, durable: false) }
 }
 
 // Removes the lock file of each watcher that isn't needed, which tells it to look again.

@@ -1,0 +1,47 @@
+// What a runner does: it makes one run of the script, between two turns. It's a process of its own,
+// so the run holds up nobody's turn, and goes on if the engineer is cut off.
+import io
+import tasks
+import ./ledger { Fault, Run }
+import ./script
+import ./session { Session }
+import ./watchers { Post }
+
+pub fn run() {
+  folder = io.Folder.open_to_edit(".")
+  post = watchers.take_runner_lock(folder)
+  script.outlast_last_run(folder)
+  (due, contents) = begin(post) else return
+  fault = script.run(folder, contents)
+
+  // As a watcher does, it keeps trying while the disk is full or the file has been moved aside.
+  while (post.is_current(folder) catch _ { true }) {
+    end(post, due, fault) catch _ {
+      if tasks.sleep(1s) is :woke { continue }
+    }
+
+    return
+  }
+}
+
+// Returns the run that's due, and the configuration as of that.
+fn begin(post: Post) -> (Run, List<u8>)? {
+  var session = Session.begin()
+
+  // If whoever launched this was killed before it had its lock, another may have taken its place.
+  if not post.is_current(session.store.folder) { return none }
+  due = session.store.ledger.next_run(session.now) else {
+    session.retire_runner(post)
+    return none
+  }
+
+  (due, session.store.whole_contents())
+}
+
+fn end(post: Post, due: Run, fault: Fault?) {
+  var session = Session.begin()
+  var ledger = copy session.store.ledger
+  ledger.end_run(due, fault, session.now)
+  session.save(ledger)
+  session.retire_runner(post)
+}
