@@ -4,6 +4,7 @@ import ./deadline { Deadline, Instant }
 import ./ledger { Id, Ledger, Proposal, Reason, has_to_go, is_record_of }
 import ./reliance
 import ./report
+import ./verdict { Awaited }
 
 // What a command has to say, besides the rollbacks that it made itself.
 pub data Answer {
@@ -11,6 +12,7 @@ pub data Answer {
   outcome: Outcome = :done,
   about_rollback: Size? = none,  // An earlier rollback that should be reported too.
   complaints: List<Text> = [],   // For standard error.
+  awaited: Awaited? = none,      // The run that the command goes on to wait for.
 }
 
 pub table Outcome | exit_code: u8 {
@@ -67,7 +69,10 @@ pub fn start(edit ledger: Ledger, trial: Trial, now: Instant) -> Answer {
   deadline = Deadline { start: now, length: trial.length }
   id = ledger.add(Proposal { author: trial.author, made_at: now.date, values, needs, deadline })
   headline = "Trial {id} has started. Confirm it within {report.length(trial.length)}, or lose it."
-  Answer { lines: [headline] + report.change(ledger, id, now) }
+  Answer {
+    lines: [headline] + report.change(ledger, id, now),
+    awaited: if ledger.runs is none { none } else { :trial(id) },
+  }
 }
 
 spec fn can_rely_on(ledger: Ledger, ids: [Id]) -> Bool {
@@ -104,7 +109,7 @@ fn with_declared(ledger: Ledger, found: Map<Id, Reason>, declared: [Id]) -> Map<
 pub fn preview(take ledger: Ledger, trial: Trial, now: Instant) -> Answer {
   var answer = start(edit ledger, trial, now)
   answer.lines[0] = "Nothing has started. The trial would be:"
-  answer
+  Answer { ..answer, awaited: none }
 }
 
 fn values_to_set(ledger: Ledger, requests: [Text]) -> Map<Text, Text?> {
@@ -233,7 +238,7 @@ fn no_longer_standing(ledger: Ledger, id: Id) -> List<Text> {
   lines
 }
 
-fn rollback_of(ledger: Ledger, id: Id) -> Size? {
+pub fn rollback_of(ledger: Ledger, id: Id) -> Size? {
   ledger.rollbacks.find_last_where(rollback => rollback.undone.has(id))
 }
 
@@ -270,6 +275,7 @@ pub fn undo(edit ledger: Ledger, id: Id, now: Instant) -> Answer {
   Answer {
     lines: ["Change {id} was {report.status(ledger.changes[id].status, now)}."],
     about_rollback: rollback_of(ledger, id),
+    awaited: if ledger.runs is none { none } else { :undo(id, ledger.setback()) },
   }
 }
 
@@ -279,7 +285,11 @@ pub fn status(ledger: Ledger, now: Instant) -> Answer {
   if ledger.is_run_due() { lines.insert(0, "Not applied yet.") }
   answer = Answer { lines, about_rollback: Size.of(ledger.rollbacks.size - 1) }
   setback = ledger.setback() else return answer
-  Answer { ..answer, outcome: :not_applied, complaints: [report.setback(setback)] }
+  Answer {
+    ..answer,
+    outcome: :not_applied,
+    complaints: [report.setback("applying the configuration", setback)],
+  }
 }
 
 pub fn log(ledger: Ledger, now: Instant) -> Answer {

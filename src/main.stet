@@ -1,4 +1,5 @@
 // trial COMMAND, run in the folder that has the shared configuration. README.md describes it.
+import backoff
 import cli
 import io
 import sockets
@@ -8,8 +9,9 @@ import ./deadline { Instant }
 import ./ledger { Id, Ledger }
 import ./report
 import ./runner
-import ./session { Session, Timing }
+import ./session { Session }
 import ./store
+import ./verdict { Awaited }
 import ./watch
 import ./watchers { NotStarted }
 
@@ -51,41 +53,97 @@ fn trial_of(edits: Edits, options: Start) -> Trial {
   }
 }
 
-fn start(edit ledger: Ledger, edits: Edits, options: Start, now: Instant) -> Answer {
-  trial = trial_of(edits, options)
-  if options.dry_run {
-    commands.preview(ledger, trial, now)
-  } else {
-    commands.start(edit ledger, trial, now)
-  }
-}
-
 type Output { lines: List<Text> = [], warnings: List<Text> = [], complaints: List<Text> = [] }
 
-// Takes a turn at the folder, and saves what the command does to the ledger before it's reported.
+// Prints what has been collected, and returns false if it's lost.
+fn Output.flush(edit self) -> Bool {
+  Output { lines, warnings, complaints } = replace(edit self, Output {})
+  for warning in warnings { _ = complain(warning) }
+  for complaint in complaints { io.print_error("trial: {complaint}") }
+  io.write_stdout(lines.map(line => "{line}\n").join("")) catch e {
+    _ = complain("the answer was lost, so check `trial log`: {e}")
+    return false
+  }
+
+  true
+}
+
+fn Output.add_turn(edit self, session: Session, about: Size? = none) {
+  @lines.append(rollback_reports(session, about))
+  for warning in session.warnings { @warnings.push_unique(warning) }
+}
+
+// Uses a turn at the folder, and saves what the command does to the ledger before it's reported.
 //
 // Output is only collected here. If it were printed under the lock, one engineer's frozen terminal
 // would keep everyone's trials from being undone.
 fn in_session(
   edit output: Output,
-  timing: Timing = :when_ready,
+  take session: Session,
   command: fn(edit Ledger, Instant) -> Answer fails Refusal,
-) -> u8 {
-  var session = Session.begin(timing)
-
-  // This much is reported even if the command fails.
-  output = Output { lines: rollback_reports(session, none), warnings: session.warnings }
+) -> Answer {
+  earlier = copy output.lines
+  output.add_turn(session)  // This much is reported even if the command fails.
 
   var ledger = copy session.store.ledger
   answer = command(edit ledger, session.now)
   session.save(ledger)
-  output = Output {
-    lines: answer.lines + rollback_reports(session, answer.about_rollback),
-    warnings: session.warnings,
-    complaints: answer.complaints,
+  output.lines = answer.lines + earlier
+  output.complaints = answer.complaints
+  output.add_turn(session, answer.about_rollback)
+  answer
+}
+
+// One runner after another has ended with nothing saved, so waiting might never end.
+type RunnersLost {}
+
+const max_lost_runners = 3
+
+// Gives up the turn, and takes another whenever there's news, until it has one that's ready.
+fn wait_until(
+  edit output: Output,
+  take session: Session,
+  is_ready: fn(Session) -> Bool fails io.Error,
+) -> Session {
+  var lost_runners = 0
+  while not is_ready(session) {
+    output.add_turn(session)
+    if lost_runners > max_lost_runners { fail RunnersLost {} }
+    lost_runners = if session.wait_for_news() { 0 } else { lost_runners + 1 }
+    session = later_turn()
   }
 
-  answer.outcome.exit_code
+  session
+}
+
+// A command that's waiting doesn't give up just because someone saves the file during its turn.
+fn later_turn() -> Session {
+  backoff.retry_any_failure(() => Session.begin(), max_attempts: 6)
+}
+
+fn start(edit output: Output, trial: Trial, is_dry_run: Bool) -> Answer {
+  if is_dry_run {
+    return in_session(
+      edit output,
+      Session.begin(),
+      (edit ledger, now) => commands.preview(ledger, trial, now),
+    )
+  }
+
+  // The trial gets a run to itself, so that it isn't lost for a colleague's bad one.
+  session = wait_until(edit output, Session.begin(), turn => turn.is_clear_of_runs())
+  in_session(edit output, session, (edit ledger, now) => commands.start(edit ledger, trial, now))
+}
+
+fn await_run(edit output: Output, awaited: Awaited) -> Answer {
+  session = wait_until(
+    edit output,
+    later_turn(),
+    turn => verdict.of(awaited, turn.store.ledger, turn.now) is not none,
+  )
+  in_session(edit output, session, (edit ledger, now) => {
+    verdict.of(awaited, ledger, now) else panic("that's what was waited for")
+  })
 }
 
 // The rollbacks that this run made, and the one that its answer is about.
@@ -102,26 +160,35 @@ fn rollback_reports(session: Session, about: Size?) -> List<Text> {
 }
 
 fn run(command: Command, edit output: Output) -> u8 {
-  match command {
-    :start(edits, options) =>
-      in_session(edit output, (edit ledger, now) => start(edit ledger, edits, options, now))
+  answer = match command {
+    :start(edits, options) => start(edit output, trial_of(edits, options), options.dry_run)
     :confirm(id) => in_session(
       edit output,
-      :on_arrival,
+      Session.begin(:on_arrival),
       (edit ledger, now) => commands.confirm(edit ledger, id, now),
     )
-    :undo(id) => in_session(edit output, (edit ledger, now) => commands.undo(edit ledger, id, now))
-    :status => in_session(edit output, (edit ledger, now) => commands.status(ledger, now))
-    :log => in_session(edit output, (edit ledger, now) => commands.log(ledger, now))
+    :undo(id) => in_session(
+      edit output,
+      Session.begin(),
+      (edit ledger, now) => commands.undo(edit ledger, id, now),
+    )
+    :status =>
+      in_session(edit output, Session.begin(), (edit ledger, now) => commands.status(ledger, now))
+    :log =>
+      in_session(edit output, Session.begin(), (edit ledger, now) => commands.log(ledger, now))
     :watch(id) => {
       watch.run(id)
-      0
+      return 0
     }
     :run => {
       runner.run()
-      0
+      return 0
     }
   }
+
+  awaited = answer.awaited else return answer.outcome.exit_code
+  if not output.flush() { return 1 }
+  await_run(edit output, awaited).outcome.exit_code
 }
 
 fn explain(failure: store.Failure) -> Text {
@@ -147,15 +214,11 @@ fn main() -> u8 {
       store.Failure(failure) => explain(failure)
       NotStarted(:watcher(_)) => "its watcher didn't start, so neither has the trial"
       NotStarted(:runner) => "the run of the script didn't start, so check `trial status`"
+      RunnersLost(_) =>
+        "runs of the script keep being cut short, as on a full disk, so check `trial status`"
       io.Error(error) => "{error}"
     })
   }
 
-  for warning in output.warnings { _ = complain(warning) }
-  for complaint in output.complaints { io.print_error("trial: {complaint}") }
-  io.write_stdout(output.lines.map(line => "{line}\n").join("")) catch e {
-    return complain("the answer was lost, so check `trial log`: {e}")
-  }
-
-  exit_code
+  if output.flush() { exit_code } else { 1 }
 }

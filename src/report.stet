@@ -78,11 +78,8 @@ fn reason(why: Reason, need: Id) -> Text {
   }
 }
 
-pub fn setback(last: Setback) -> Text {
-  fault(
-    "applying the configuration failed, and is tried every {length(last.retry.length)}",
-    last.fault,
-  )
+pub fn setback(job: Str, last: Setback) -> Text {
+  fault("{job} failed, and is tried every {length(last.retry.length)}", last.fault)
 }
 
 // Why a run failed, with what it printed on the lines below.

@@ -1,7 +1,7 @@
 // What a runner does: it makes one run of the script, between two turns. It's a process of its own,
 // so the run holds up nobody's turn, and goes on if the engineer is cut off.
+import backoff
 import io
-import tasks
 import ./ledger { Fault, Run }
 import ./script
 import ./session { Session }
@@ -14,14 +14,8 @@ pub fn run() {
   (due, contents) = begin(post) else return
   fault = script.run(folder, contents)
 
-  // As a watcher does, it keeps trying while the disk is full or the file has been moved aside.
-  while (post.is_current(folder) catch _ { true }) {
-    end(post, due, fault) catch _ {
-      if tasks.sleep(1s) is :woke { continue }
-    }
-
-    return
-  }
+  // If this can't be saved, as on a full disk, the run stays due like one that was cut short.
+  backoff.retry_any_failure(() => end(post, due, fault), max_attempts: 6)
 }
 
 // Returns the run that's due, and the configuration as of that.

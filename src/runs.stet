@@ -43,13 +43,15 @@ pub fn Ledger.is_run_due(self) -> Bool { @runs is some(runs) and runs.loaded != 
 
 pub fn Ledger.setback(self) -> Setback? { (try @runs).setback }
 
+// How long it is until a failed run is tried again. A change since then doesn't wait for that.
+pub fn Ledger.time_to_retry(self, now: Instant) -> Duration? {
+  last = try @setback()
+  if last.revision == @revision() { last.retry.time_left(now) } else { none }
+}
+
 // Returns none unless a run should begin now.
 pub fn Ledger.next_run(self, now: Instant) -> Run? {
-  if not @is_run_due() { return none }
-  if @setback() is some(last) and last.revision == @revision() and not last.retry.has_passed(now) {
-    return none
-  }
-
+  if not @is_run_due() or @time_to_retry(now) is not none { return none }
   Run { revision: @revision(), trial: @unapplied_trial() }
 }
 
@@ -76,4 +78,17 @@ pub fn Ledger.end_run(edit self, run: Run, fault: Fault?, now: Instant) {
     retry = Deadline { start: now, length: retry_after }
     @runs = Runs { ..runs, setback: Setback { revision: run.revision, fault: cause, retry } }
   }
+}
+
+// `not_wanted` is for what came before the script, or if there's none.
+pub type Progress = due | loaded | failed(Setback) | not_wanted
+
+// What has come of the runs that had this revision, or a later one.
+pub fn Ledger.progress(self, revision: Revision) -> Progress {
+  runs = @runs else return :not_wanted
+  if runs.loaded.includes(revision) {
+    return if runs.has_succeeded { :loaded } else { :not_wanted }
+  }
+
+  if runs.setback is some(last) and last.revision.includes(revision) { :failed(last) } else { :due }
 }

@@ -1,4 +1,6 @@
 // One turn at the shared folder. Every command has one, and first catches up on what's overdue.
+import io
+import tasks
 import ./deadline { Instant }
 import ./displaced
 import ./hand_edits
@@ -120,6 +122,28 @@ fn Session.arrange_run(edit self, ledger: Ledger) {
 
 pub fn Session.check_runner(self) {
   if @is_run_unattended { fail watchers.NotStarted.runner }
+}
+
+// A run that's due has its runner by now, unless it's waiting to be tried again.
+pub fn Session.is_clear_of_runs(self) -> Bool {
+  not @store.ledger.is_run_due() or not (@is_run_unattended or watchers.has_runner(@store.folder))
+}
+
+// Ends the turn, and waits until another is worth taking. Returns true if that's because the ledger
+// has been saved again, and false if a run needs a runner.
+pub fn Session.wait_for_news(take self) -> Bool {
+  @check_runner()
+  folder = io.Folder.open_to_edit(".")
+  seen = folder.stat(store.ledger_name)
+  retry_at = Clock.monotonic() + (@store.ledger.time_to_retry(@now) else 0s)
+  _ = take self
+  while tasks.sleep(20ms) is :woke {
+    needs_runner = Clock.monotonic() >= retry_at and not watchers.has_runner(folder)
+    if folder.stat(store.ledger_name) != seen { return true }
+    if needs_runner { break }
+  }
+
+  false
 }
 
 // A runner lets go during its last turn, so that no turn counts on one that's about to exit.

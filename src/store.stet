@@ -17,7 +17,7 @@ import ./script
 import ./unfinished
 
 pub const config_name = "config"
-const ledger_name = ".trial-ledger"
+pub const ledger_name = ".trial-ledger"
 const next_config = ".trial-next-config"
 const next_ledger = ".trial-next-ledger"
 const draft_ledger = ".trial-draft-ledger"  // This one may be incomplete.
