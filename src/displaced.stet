@@ -53,6 +53,13 @@ pub fn read_seen(folder: io.Folder, file: Str) -> Seen {
     else fail folder.error(seen_name(file), :invalid)
 }
 
+// What had been read of each displaced file.
+pub fn all_seen(folder: io.Folder) -> List<List<u8>> {
+  folder.list_names()
+    .filter(name => name.starts_with(file_prefix))
+    .map(name => read_seen(folder, name).contents)
+}
+
 pub fn discard(folder: io.Folder, file: Str) {
   folder.remove(file)
   folder.remove(seen_name(file))

@@ -28,6 +28,16 @@ pub fn Layout.sighting(self, ledger: Ledger, take found: Entries) -> Entries {
   found
 }
 
+// The settings that have fewer lines than were last seen. A writer that's stalled may only have got
+// as far as one that's ignored.
+pub fn Layout.short_of_lines(self, found: Entries) -> List<Text> {
+  @seen.keys().filter(name => line_count(found, name) < line_count(@seen, name))
+}
+
+fn line_count(entries: Entries, name: Str) -> Int {
+  (entries.get(name) else return 1).count(line => not line.is_removed)
+}
+
 // Follows the ledger from `was` to `ledger`, and returns the lines that have to replace those that
 // were `found`. `missed` is the first rollback that an overtaken editor has missed.
 pub fn Layout.follow(

@@ -4,6 +4,7 @@ import tasks
 import server/scenarios {
   CommandResult, main_host, read_file, run_command, start_command, wait, write_file,
 }
+import ./config
 import ./main as program
 
 const original = "mtu = 1500\nimport = OLD\n"
@@ -51,9 +52,9 @@ fn in_folder(scene: fn()) {
 
 // What each run so far was given.
 fn given() -> List<Text> {
-  (read_file("given") else "").split_text("--\n")
-    .map(contents => copy contents)
-    .filter(it => it != "")
+  var copies = (read_file("given") else "").split_text("--\n").map(contents => copy contents)
+  _ = copies.pop()
+  copies
 }
 
 // Runs a command that has to succeed, and returns what it prints.
@@ -375,5 +376,82 @@ test "an author isn't kept waiting by a full disk, and the trial isn't kept unap
     expect run_command("confirm 1").stdout.contains("undone, because it couldn't be applied")
     expect (read_file(".trial-ledger") else "").contains("apply couldn't be run")
     expect read_file("config") == original and read_file("running") == original
+  })
+}
+
+// Begins to write the file afresh, as `generate > config` does, and stalls.
+fn stall_after(text: Str) -> io.File {
+  main_host().run_function(() => {
+    writer = io.open_to_write("config")
+    writer.resize(0)
+    writer.add(text)
+    writer
+  })
+}
+
+test "wherever a writer stalls, the script is given every setting, and no half line"
+    with scenarios {
+  set_time_limit(120s)
+  run_as_written()
+  in_folder(() => {
+    before = "mtu = 1500\nntp = a\n# spare\nntp = b\nlog = far\n"
+    write_file("config", before)
+    start("--for 1h mtu=9000")
+    start("--for 1h log=near")
+    written = read_file("config") else ""
+    cut = each(0..written.size)
+    writer = stall_after(written[..cut])
+    for id in 1..=2 { expect succeed("undo {id}").ends_with("\nApplied.\n") }
+    main_host().run_function(() => writer.add(written[cut..]))
+    writer.close()
+    wait(3s)
+    for at, contents in given()[2..] {
+      expected = if at == 0 { before.replace("far", "near") } else { before }
+      expect config.parse(contents) == config.parse(expected) and contents.ends_with("\n")
+
+      // An undo keeps the spacing of a line that's cut short, as in `mtu =`.
+      whole_lines = expected.replace(" ", "")
+      expect contents.replace(" ", "").lines().all(line => whole_lines.lines().has(line))
+    }
+  })
+}
+
+test "a save in place at any point of an undo and its run never gets an empty file loaded"
+    with scenarios {
+  set_time_limit(120s)
+  run_as_written()
+  in_folder(() => {
+    start("--for 1h mtu=9000")
+    wait(2.5s)
+    undo = start_command("undo 1")
+    operation = each(1..=700)
+    (_, saving) = sim.pause_at_file_operation(
+      operation,
+      1m,
+      () => undo.wait_for_exit(1s),
+      _ => (read_file("config") else "", stall_after("")),
+    )
+
+    (contents, writer) = take saving else return
+    expect operation < 700  // So no operation was left out.
+    main_host().run_function(() => writer.add(contents))
+    writer.close()
+    _ = succeed("undo 1")
+    wait(2s)
+    expect given().all(it => it == original or it == with_mtu(9000))
+    expect read_file("running") == original
+  })
+}
+
+test "the first ledger isn't made of a half-written file" with scenarios {
+  in_folder(() => {
+    writer = stall_after("")
+    for line in original.lines() {
+      _ = succeed("status")
+      main_host().run_function(() => writer.add("{line}\n"))
+    }
+
+    wait(2s)
+    expect given().is_empty()
   })
 }

@@ -22,6 +22,9 @@ const next_config = ".trial-next-config"
 const next_ledger = ".trial-next-ledger"
 const draft_ledger = ".trial-draft-ledger"  // This one may be incomplete.
 
+// Two saves that are closer than this may give the file the same time.
+const disk_clock_tick = 10ms
+
 pub type Failure =
   | no_config
   | damaged(Text)
@@ -44,14 +47,38 @@ pub fn Store.open() -> Store {
   locks = Locks.take_both(folder)
   recover(folder)
   has_script = script.exists(folder)
-  has_writer = stays_open(folder, config_name, locks.patience)
-  contents = folder.read(config_name) catch io.Error { reason: :missing, .. } {
-    fail Failure.no_config
+  (contents, has_writer) = if has_script {
+    read_when_still(folder, locks.patience)
+  } else {
+    stays = stays_open(folder, config_name, locks.patience)
+    (read_config(folder), stays)
   }
 
   parsed = Parsed(contents)
-  ledger = read_ledger(folder, ledger_name) else Ledger.new(parsed.settings, Clock.now())
-  Store { folder, ledger, locks, has_script, contents, parsed, has_writer }
+  saved = read_ledger(folder, ledger_name)
+
+  // Noticing the script would save the first ledger, which mustn't be made of a half-written file.
+  uses_script = has_script and (saved is not none or not has_writer)
+  ledger = saved else Ledger.new(parsed.settings, Clock.now())
+  Store { folder, ledger, locks, has_script: uses_script, contents, parsed, has_writer }
+}
+
+fn read_config(folder: io.Folder) -> List<u8> {
+  folder.read(config_name) catch io.Error { reason: :missing, .. } { fail Failure.no_config }
+}
+
+// Returns the configuration, and whether it may be half written. A save in place can empty it just
+// after it was seen to have no writer, and the script would then be given nothing.
+fn read_when_still(folder: io.Folder, patience: Duration) -> (List<u8>, Bool) {
+  give_up = Clock.monotonic() + patience
+  loop {
+    before = folder.stat(config_name)
+    _ = tasks.sleep(disk_clock_tick)
+    has_writer = stays_open(folder, config_name, give_up - Clock.monotonic())
+    contents = read_config(folder)
+    if not has_writer and folder.stat(config_name) == before { return (contents, false) }
+    if Clock.monotonic() >= give_up or tasks.is_canceled() { return (contents, true) }
+  }
 }
 
 // Puts what was written to a displaced file in the configuration, as if by hand.
@@ -71,14 +98,24 @@ pub fn Store.is_being_edited(self) -> Bool { @has_writer or @locks.has_overtaken
 // What the configuration file has, which differs from the ledger after an edit by hand.
 pub fn Store.settings(self) -> Settings { @parsed.settings }
 
-// What the script is given.
-pub fn Store.whole_contents(self) -> List<u8> { @contents }
+// What the script is given, which has all of the ledger's settings even if a writer has stalled.
+pub fn Store.whole_contents(self) -> List<u8> {
+  var written = displaced.all_seen(@folder)
+  if @has_writer { written.push(@contents) }
+  if written.is_empty() and @ledger.unfinished.is_empty() { return @contents }
+  unfinished.completed(@contents, written, @ledger)
+}
 
 // The edits that are waiting for a writer, which may have the file or one that was displaced.
 pub fn Store.unfinished_edits(self, known: Settings) -> Map<Text, Text?> {
   var values = if displaced.exists(@folder) { copy @ledger.unfinished } else { Map<Text, Text?>() }
   if @has_writer {
     for name, value in unfinished.find(known, @contents) { values[name] = value }
+    if @has_script and @ledger.layout is some(layout) {
+      for name in layout.short_of_lines(@parsed.entries) {
+        values[name] = @parsed.settings.get(name)
+      }
+    }
   }
 
   values

@@ -16,6 +16,21 @@ pub fn find(known: Settings, contents: [u8]) -> Map<Text, Text?> {
   values
 }
 
+// Returns the file with just the ledger's settings, and without the line that any writer was in the
+// middle of. `written` has what each had written.
+pub fn completed(contents: [u8], written: [List<u8>], ledger: Ledger) -> List<u8> {
+  var lines = contents.split('\n').map(line => copy line)
+  if not config.unended_line(contents).is_empty() { lines.push([]) }
+  for text in written {
+    half = config.unended_line(text)
+    if not half.is_empty() and lines.find_last_where(line => line == half) is some(at) {
+      _ = lines.remove(at)
+    }
+  }
+
+  config.rewrite(lines.join("\n".bytes), ledger.settings, ledger.unsettled())
+}
+
 // Takes in the edits that were `found` in the file, except for those that are `unfinished`.
 pub fn take_in_others(
   edit ledger: Ledger,
