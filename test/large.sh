@@ -1,5 +1,6 @@
 #!/bin/sh
-# Runs each command on a configuration of 100,000 settings, with changes of 10,000.
+# Runs each command on a configuration of 100,000 settings, with changes of 10,000, and then
+# applies a trial and its undo.
 set -eu
 
 awk 'BEGIN { for (n = 0; n < 100000; n++) print "neighbor peer" n " import = OLD" }' > config
@@ -22,3 +23,10 @@ flock . sed -i -E 's/^(neighbor peer([0-9]{0,3}[02468]) import) = OLD/\1 = LIST\
 "$PROGRAM" undo 1 > out
 "$PROGRAM" log > out
 sed -E 's/^(neighbor peer[0-9]{0,3}[13579] import) = OLD/\1 = OTHER/' original | cmp - config
+
+echo 'cp "$1" running' > apply
+chmod 644 apply
+"$PROGRAM" start --for 1h "$@" > out
+cmp config running
+"$PROGRAM" undo 5 > out
+cmp config running
