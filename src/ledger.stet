@@ -110,6 +110,20 @@ pub type Ledger {
       and every id in rollback.survivors { id < @changes.size }
   }
 
+  // No change counts as loaded before it has been made.
+  claim if @runs is some(runs) {
+    runs.loaded.changes <= @changes.size and runs.loaded.rollbacks <= @rollbacks.size
+  }
+
+  // A trial that hasn't been applied stays on trial, or is undone.
+  claim every method {
+    every id, was in (old self).changes {
+      if was.status is :on_trial(_) and not (old self).is_applied(id) {
+        @changes[id].status is :on_trial(_) | :undone(_)
+      }
+    }
+  }
+
   // A change that's permanent or undone stays so, and the rest only ever change their status.
   claim every method { continues((old self).changes, @changes) }
 
@@ -190,6 +204,10 @@ pub fn Ledger.add(edit self, proposal: Proposal) -> Id {
   }
 
   claim if proposal.deadline is some(deadline) { @changes[result].status == :on_trial(deadline) }
+
+  // With a script, it has yet to be applied.
+  claim @runs == old @runs
+  claim if @runs is not none { @is_run_due() and not @is_applied(result) }
 
   // It sets just the values that it's given, and remembers what each was before.
   claim every name: Text {
@@ -298,6 +316,8 @@ pub fn Ledger.confirm(edit self, id: Id, now: Instant) {
   } else {
     identical(self, old self)
   }
+
+  claim @runs == old @runs and @rollbacks == old @rollbacks
 
   // It doesn't confirm anyone else's trial, and undoes nothing.
   claim every other, was in old @changes {

@@ -55,6 +55,12 @@ pub fn Ledger.roll_back(edit self, now: Instant, canceled: Id? = none, why: Caus
     @rollbacks == old @rollbacks
   }
 
+  // With a script, whatever is undone makes a run due.
+  claim @runs == old @runs
+  claim if @runs is not none and any id, was in old @changes { went(was, @changes[id]) } {
+    @is_run_due()
+  }
+
   undone = mark_undone(edit @changes, now, canceled, why)
   restore_all(edit @settings, @changes, undone)
   if record_of(@changes, undone, now.date) is some(record) { @rollbacks.push(record) }

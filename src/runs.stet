@@ -32,6 +32,13 @@ pub fn Ledger.revision(self) -> Revision {
 
 // All that came before the script counts as applied.
 pub fn Ledger.notice_script(edit self, exists: Bool) {
+  claim (@runs is not none) == exists
+  claim if exists and (old @runs) is not none {
+    identical(self, old self)
+  } else {
+    not @is_run_due()
+  }
+
   if not exists { @runs = none } else if @runs is none { @runs = Runs { loaded: @revision() } }
 }
 
@@ -51,8 +58,29 @@ pub fn Ledger.time_to_retry(self, now: Instant) -> Duration? {
 
 // Returns none unless a run should begin now.
 pub fn Ledger.next_run(self, now: Instant) -> Run? {
+  // A run that's due is only put off after a failure with the same configuration.
+  claim (result is not none)
+    == (@is_run_due()
+      and not (@setback() is some(last)
+        and last.revision == @revision()
+        and not last.retry.has_passed(now)))
+
+  // It's of the latest configuration, and is only a trial's if that hasn't been applied.
+  claim if result is some(run) {
+    run.revision == @revision()
+      and if run.trial is some(id) {
+        @awaits_run(id)
+      } else {
+        every id in 0..@changes.size { not @awaits_run(id) }
+      }
+  }
+
   if not @is_run_due() or @time_to_retry(now) is not none { return none }
   Run { revision: @revision(), trial: @unapplied_trial() }
+}
+
+spec fn Ledger.awaits_run(self, id: Id) -> Bool {
+  id < @changes.size and @changes[id].status is :on_trial(_) and not @is_applied(id)
 }
 
 // There's at most one, since a trial only starts once those before it have had their runs.
@@ -66,6 +94,38 @@ fn Ledger.unapplied_trial(self) -> Id? {
 
 // The run succeeded unless it has a fault.
 pub fn Ledger.end_run(edit self, run: Run, fault: Fault?, now: Instant) {
+  claim @changes.size == (old @changes).size and (@runs is none) == ((old @runs) is none)
+
+  // A change only comes to count as applied by a run that had it, and succeeded.
+  claim every id in 0..@changes.size {
+    if @is_applied(id) {
+      (old self).is_applied(id) or (fault is none and id < run.revision.changes)
+    }
+  }
+
+  // A run stays due until one succeeds with the latest configuration.
+  claim if (old self).is_run_due() {
+    @is_run_due() == (fault is not none or run.revision != (old self).revision())
+  }
+
+  // Nothing is undone or brought back unless a trial's own run has failed.
+  claim if fault is none or run.trial is none {
+    identical(@changes, old @changes) and identical(@settings, old @settings)
+  }
+
+  // Then that trial goes, and besides it only what's overdue or relies on an undone change.
+  claim if fault is not none
+      and run.trial is some(id)
+      and (old self).awaits_run(id)
+      and id < run.revision.changes
+      and (old self).revision().includes(run.revision) {
+    @changes[id].is_undone()
+  }
+
+  claim every id, was in old @changes {
+    @changes[id].status == was.status or has_to_go(was, now, run.trial == id, @changes)
+  }
+
   // The script may have been removed during the run, or the ledger deleted.
   runs = @runs else return
   if not @revision().includes(run.revision) or runs.loaded.includes(run.revision) { return }

@@ -42,6 +42,9 @@ pub fn outlast_last_run(folder: io.Folder) {
 
 // Returns none if the script has loaded these contents.
 pub fn run(folder: io.Folder, contents: [u8]) -> Fault? {
+  claim before run_shell(_, _, _) { open_if_trusted returned _ }
+  claim if result is none { run_shell returned :exited(0) }
+
   var printed = List<u8>()
   status = {
     script = open_if_trusted(folder)
