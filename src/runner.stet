@@ -2,12 +2,16 @@
 // so the run holds up nobody's turn, and goes on if the engineer is cut off.
 import backoff
 import io
-import ./ledger { Fault, Run }
+import ./ledger { Fault, Ledger, Run }
 import ./script
 import ./session { Session }
 import ./watchers { Post }
 
 pub fn run() {
+  // What's recorded is how the script's one run ended.
+  claim before Ledger.end_run(_, _, recorded, _) { script.run returned recorded }
+  claim script.run.calls.size <= 1
+
   folder = io.Folder.open_to_edit(".")
   post = watchers.take_runner_lock(folder)
   script.outlast_last_run(folder)
