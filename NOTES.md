@@ -53,19 +53,22 @@
 - Every change and every rollback makes a run due, even one that leaves the values as they were. An edit to just comments or ignored lines doesn't.
 - `start` also waits for a run that's due and hasn't been tried, such as the one that restores the system, but not for the next retry of one that failed. `--dry-run` waits for nothing.
 - A trial's run is made as its author, unless a crash cuts it short. A trial that's undone meanwhile doesn't stop its run, and `start` exits with 4 without waiting for it.
+- A run has the configuration as of when it begins. So a trial's run includes an edit by hand that's found before then, as after a crash, and the trial counts as applied even if that edit overwrote it.
 - A repeated `undo` adds `Applied.` if a run has loaded that undo, and otherwise waits for the next try.
 - The 5 s before a retry count from the end of the run that failed. A new change is run at once.
 - A run that fails or is cut short has its process group killed. What a daemon prints after a successful run is thrown away.
 - A script's last 20 lines are those of its output and its errors together, and at most 64 KiB of them are kept.
 - If the script is removed while `start` or `undo` waits, that exits with 0 and doesn't add `Applied.`
-- If a waiting command can't take its turn or start the run, it exits with 1. Its change stands, and the run stays due.
-- With the script in place, `config` counts as being written until it has stayed the same for 10 ms.
+- A waiting command exits with 1 if it can't take its turn for about 3 s, if it can't start the run, or if four runs in a row are cut short. Its change stands, and the run stays due.
+- A run whose end can't be saved within about 3 s counts as cut short. One that has no room for its copy, or whose script is killed by a signal, has failed.
+- With the script in place, `config` counts as being written until it has stayed the same for 10 ms. And while it has a writer, a setting with fewer lines than before may just not have been written yet.
 - A stalled writer's unended line is left out of the copy. The settings that it hasn't reached go at the end, and the comments that it hasn't reached are missing.
 
 ### Limits
 - The configuration is one file of `name = value` lines.
-- A process of a run that can't be killed, as under sudo, or that had left the run's process group when all of this program was killed, only holds up the next run for 30 s. Rule 10 then comes before rule 13.
+- A process of a run that can't be killed, as under sudo, or that had left the run's process group when all of this program was killed, only holds up the next run for 30 s. Rule 10 then comes before rule 13. One that's left when the script exits doesn't hold it up.
+- A script that locks the folder, or keeps `config` open for writing, holds up an expiry for 5 s as any editor does.
 - `flock .` keeps the file still for only 5 s, since the editor may belong to an engineer who's been cut off.
 - Whoever has the turn holds up every expiry for as long as they keep it. That can be anyone who can read the folder, by locking `.trial-lock`, or a command that's stopped by SIGSTOP.
-- A trial goes ahead where writers can't be seen, which is on NFS, and for anyone but root and the last to replace `config`. It can then take a half-written file for an edit, and lose what's written next.
+- A trial goes ahead where writers can't be seen, which is on NFS, and for anyone but root and the last to replace `config`. It can then take a half-written file for an edit, which the script is given, and lose what's written next.
 - Edits by hand are only found at the next turn, so two saves between turns count as one.

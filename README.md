@@ -21,11 +21,40 @@ Run it in the folder that has the file `config`, whose lines are `name = value`.
 | `undo N` | Undoes it now, with all that relies on it |
 | `status`, `log` | Show what's pending and the latest rollback, or everything |
 
-Any command exits with 1 if it's refused or fails, and with 2 for a wrong option.
+Any command exits with 1 if it's refused or fails, and with 2 for a wrong option. A script adds to these, as described below.
 
-Each trial leaves a watcher process, which holds a lock on `.trial-watcher-N` and outlives your connection. Every command also undoes what has expired and replaces dead watchers, so run `trial status` at boot, and from cron if logging out kills your processes. Everyone has to work on the same machine. To share the folder, make it and `config` writable by your group. `.trial-ledger` gets the same permissions as `config`. Commands take turns by a lock on `.trial-lock`, which is empty and readable by all. Expiry waits for whoever has that, even a command that's been stopped by SIGSTOP. Nothing is reloaded for you: whatever uses `config` has to notice when it's replaced.
+Each trial leaves a watcher process, which holds a lock on `.trial-watcher-N` and outlives your connection. Every command also undoes what has expired and replaces dead watchers, so run `trial status` at boot, and from cron if logging out kills your processes. Everyone has to work on the same machine. To share the folder, make it and `config` writable by your group. `.trial-ledger` gets the same permissions as `config`. Commands take turns by a lock on `.trial-lock`, which is empty and readable by all. Expiry waits for whoever has that, even a command that's been stopped by SIGSTOP. Without a script nothing is reloaded for you, so whatever uses `config` has to notice when it's replaced.
 
 Upgrade when nothing is on trial. A new build reads an older ledger, but an older build refuses one that a new build has saved, and so do its watchers. If any are running, kill them and run `trial status`.
+
+## Applying changes to the running system
+If the folder has a shell script called `apply`, it's run there by `sh`, with no input, for each new trial, undo and expiry, and for each edit by hand once that's found. Its one argument names a copy of `config`, which is as private as that and stays still during the run. Exit code 0 means loaded. This one checks the copy and then installs it as `running`, and yours would go on to reload your daemon:
+
+    cat > apply << 'END'
+    set -e
+    if grep -E 'mtu *= *[0-9]{5}' "$1"; then echo 'mtu out of range' >&2; exit 1; fi
+    cp -p "$1" running.new
+    mv running.new running
+    END
+    chmod 644 apply
+    trial start 'interface eth1 mtu = 9000'    # ends with "Applied."
+    trial start 'interface eth2 mtu = 99999'   # is undone, and exits with 5
+
+- **It must be safe to repeat.** A run is made again if it fails or a crash cuts it short, and may be given what's already loaded.
+- **A bad edit by hand keeps undos from loading until it's put right.** Every run has the whole configuration, so `config` is restored but the running system isn't. New trials fail too, unless they mend it.
+- It runs as whoever's command or watcher starts it. So it must be a plain file, owned by root or that user, and writable by nobody else, or the run fails. In a shared folder, have root own it.
+- After 30 s it's killed, with what it started, and has failed. A daemon that a successful run leaves is left alone.
+- It should read its argument and leave `config` alone. If it locks the folder or opens `config` for writing, it's waited for like any editor.
+- Adding it runs nothing until the next change. To change it, rename a new one over it, since a turn that finds it missing forgets any run that's due.
+
+| Command | With the script |
+|-|-|
+| `start` | Waits until no run is under way, and only then begins the trial and its clock. It answers at once, waits for the trial's own run, and adds `Applied.` If that fails, the trial is undone with all that relies on it, and `start` waits for the run that restores the system and exits with 5. If the trial is undone meanwhile for another reason, it exits with 4 |
+| `confirm` | Is refused, with 1, until the trial has been applied |
+| `undo` | Changes `config` at once, waits for the run, and adds `Applied.` or exits with 5 |
+| `status` | Begins with `Not applied yet.` while a run is due or under way, and exits with 5 from when one that isn't a trial's has failed until one succeeds |
+
+With exit code 5, standard error has the reason and the last 20 lines that the script printed. A failed run that isn't a trial's undoes nothing, and is tried again every 5 s. Runs are made one at a time, by a process that holds a lock on `.trial-runner` and outlives your connection, so none holds up `confirm`, `status`, `log` or an expiry.
 
 ## What relies on what
 A change relies on a pending one if it:
@@ -48,7 +77,7 @@ An undo gives a setting back the lines that it had before, so a line that was ap
 
 An editor that hangs with that lock, or a program that keeps `config` open for writing, is only waited for 5 s. No trial can start meanwhile, but expiry, `undo` and `confirm` go ahead. If it later saves an undone trial back, that's undone again. What it writes to the file that was replaced is kept in `.trial-displaced-N`, and a watcher carries it over once that's closed. Settings that it hasn't written yet only count as removed if it closes the file without them.
 
-Linux only tells a file's owner, or root, that it's open for writing, and tells nobody on NFS. So on a shared folder a writer can go unseen. Its half-written file can then be taken for an edit, and it loses what it writes after the file is replaced, as it does on any disk that can't swap two files. There, write a new file and rename it to `config` under the lock.
+Linux only tells a file's owner, or root, that it's open for writing, and tells nobody on NFS. So on a shared folder a writer can go unseen. Its half-written file can then be taken for an edit, and so be given to the script, and it loses what it writes after the file is replaced, as it does on any disk that can't swap two files. There, write a new file and rename it to `config` under the lock.
 
 ## What's proved
 These are proved of the ledger, given which changes rely on which:
@@ -56,21 +85,26 @@ These are proved of the ledger, given which changes rely on which:
 - The settings that they changed go back to what they were before the earliest of them. No other setting changes, and undoing a change never disturbs a setting of a later one that survives.
 - No change is permanent unless all that it relies on is, and none stays held once that's so.
 - A change relies on every pending earlier change to the same setting.
-- A late confirmation loses. One in time wins, unless the change, or something that it relies on, has been undone first. The outcome that `confirm` gives is the change's real one, and permanent and undone are both final.
+- A late confirmation loses. One in time wins, unless the change, or something that it relies on, has been undone first. It's refused only if the change doesn't exist, or is a trial that hasn't been applied. The outcome that `confirm` gives is the change's real one, and permanent and undone are both final.
 - When `confirm` answers permanent or held, its answer has a line for each of the change's settings that the ledger no longer has as the change left it. What that line says, and that other settings get none, is only tested.
 - `confirm` confirms nobody else's trial, and only undoes what's overdue or relies on an undone change.
 - Until the machine restarts, a deadline passes after just the time asked for, whatever the date is set to.
 - A rollback is recorded just when something is undone. Its record has exactly the changes that went, and as survivors those that are still pending, or are permanent and later than one that went.
 - `undo` is refused only for a change that's permanent or doesn't exist, and then changes nothing. Otherwise the change is undone, and no other is touched unless it's overdue or relies on an undone one. If the change was pending, the rollback that `undo` picks to report is the one that it made.
 - Once its edits have been read and accepted, `start` is refused only if `--needs` names a change that's undone or doesn't exist. Otherwise it adds one trial, with those values and the time asked for. That relies on exactly the changes that were found and the pending ones that `--needs` names.
+- While the ledger knows of a script, a new trial isn't applied, and can't become held or permanent until it is. The end of a run only makes it so if that run had it and succeeded.
+- With a script, each new change and each rollback makes a run due. The end of a run leaves that so unless it succeeded with the latest revision of the ledger. A run that's due is only put off until the time to retry a failure with that same revision.
+- When a trial's own run fails, the trial is undone, and no other change is touched unless it's overdue or relies on an undone one. The end of any other run changes no setting and no change's fate.
 
-These are proved of a turn at the folder:
+These are proved of a turn at the folder, and of a run:
 - A new trial is saved only after the call that starts its watcher has succeeded.
 - A command only runs on a ledger that has no overdue trial, as of the time that the turn goes by.
+- The shell is only started after the check of the script's owner and mode has passed, and a run only succeeds if that exited with 0. What's recorded of a run is what it returned. The check itself is only tested.
 
-The proofs stop at the ledger and at each command's outcome. They don't cover the text that's printed or the files that are saved. Two things are checked at run time: a ledger that's read has to keep the rules above on what's permanent, held, undone and relied on, and a new change may only rely on pending ones.
+The proofs stop at the ledger and at each command's outcome. They don't cover the text that's printed or the files that are saved. Two things are checked at run time: a ledger that's read has to keep the rules above on what's permanent, held, undone and relied on, and not count a change as loaded before it's made, and a new change may only rely on pending ones.
 
 ## What's only tested
 - **Finding reliance, and splitting edits by hand.** Besides examples, the tests draw histories of trials, edits by hand, confirmations and undos, for three kinds of name and two lists with the same entry numbers. They undo every combination of the latest pending changes, and check that what survives has each name that it uses. They also check that changes to different names stay apart, that an undone value leaves no copy, and that an undo never puts an address on two interfaces, or leaves a route or a confirmed change using one that's gone, bare, with a port or in a URL.
 - **Reading a trial's edits, reading and rewriting the file, and putting a record into words.** That includes which lines an undo leaves. The tests draw histories of trials, appended lines and rewrites by hand, and check that undoing a change gives back the file from just before it.
 - **The locks, the watchers, hung editors, half-written files, which time a turn goes by, and recovery from a crash.** The tests stall a writer at every byte, kill the program, cut the power and fail the disk on a simulated machine. The scripts in test/ use real hangups, races and hung editors, and a file of 100,000 settings. Sharing between different Unix users is tested only as far as the files' modes.
+- **That runs are really made, one at a time and in order, what the script is given, and what `start`, `undo` and `status` wait for and say.** So is noticing that the script has come or gone. The simulated tests use a stand-in for the script, with engineers who start at once, faults during a start and an expiry, a writer that stalls at every byte, and a save in place at every file operation. test/apply.sh uses real scripts, with a hang, a daemon, a hangup and a kill of all the program's processes. No test runs as a second user.
