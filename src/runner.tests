@@ -22,7 +22,8 @@ fn apply() -> u8 {
     seconds = daemon.to_int() else return io.report(1, "the daemon is unreachable")
     _ = tasks.sleep(1s * seconds)
     if contents.contains("mtu = 99999") { return io.report(1, "mtu out of range") }
-    expect io.read_text(".trial-copy") == contents
+    by_now = io.read_text(".trial-copy")
+    expect by_now == contents
     io.save("running", contents)
     0
   } catch _ {
