@@ -1,7 +1,7 @@
 # Notes
 
 ## Open questions about the spec
-- **Should a run that's still due outlive the script's removal?** "Without the script, all is as today" and "adding it runs nothing" say no, and rule 10 says yes. For now a turn that finds no `apply` forgets what was due, so removing it is the way to stop the retries, and it should be replaced by a rename.
+None.
 
 ## Rules that must always hold
 1. If I don't confirm my trial in time, it's undone, even if I've been cut off.
@@ -14,21 +14,26 @@
 8. When I'm told that my change is permanent or held, I'm also told of each of its settings that no longer stands.
 9. An undone change leaves no line of its own behind, even one that's ignored.
 10. Once my trial is undone, the restored configuration is applied until that succeeds, even after a hangup or a crash.
-11. With the script in place, my trial never becomes permanent unless it has been applied.
+11. With the script in place, my trial never becomes permanent unless it has been applied. One from before the script was added, or came back, counts as applied.
 12. A script that hangs or fails never keeps a trial in `config` past its deadline.
 13. Runs never overlap, never load an older configuration after a newer one, and are never given a half-written one.
+14. Once I'm told of a new deadline, my trial never expires before it, even after a crash, unless it's given another.
+15. Moving the script aside and back never leaves an undo unapplied.
 
 ## Other rules
 - Reliance goes by words. Where a shared one may be a coincidence, it's taken as reliance, because losing a trial is safer than keeping half of a configuration.
 - A change that's confirmed while it relies on an unconfirmed one is held: its own deadline stops, and it shares the fate of what it relies on.
 - An edit doesn't rely on a trial that's already undone. So if a hung `cat >> config` later adds `import = NEW`, that's permanent even though `NEW` has gone.
 - A confirmation counts from when it gets its turn, which is the lock on `.trial-lock`, even if it then waits for an edit by hand. A trial's time starts after that wait. At the deadline itself it's too late.
-- Deadlines go by the time since boot, so setting the date doesn't move them. Across a restart the date decides, and a date before the trial's start ends it.
+- Deadlines go by the time since boot, so setting the date doesn't move them. Across a restart the date decides, and a date before the trial's start, or its latest extension, ends it. Nobody can then tell how long it has had, so rule 1 comes before rule 14.
 - A trial doesn't start unless its watcher has. A watcher that can't undo its trial, as on a full disk, tries again every second, and the trial can't be confirmed meanwhile.
+- An extension races with expiry as a confirmation does, so it counts from when it gets its turn. The new time starts after any wait for an edit by hand.
+- An extension may shorten a trial. That takes a new watcher, and if one doesn't start, the trial keeps the deadline that it had.
+- A trial can be extended before it has been applied, and while someone is editing `config`.
 - A trial is refused whole if it names a setting twice, gives an empty value, removes a setting that isn't there, or changes nothing. Repeating a permanent value isn't part of a trial, but repeating a pending one relies on it.
 - `confirm` and `undo` can be repeated, and give the same outcome once it's final. A held change can be undone, and a permanent one can't.
 - Each time that `confirm` answers permanent or held, it adds a line for each setting that isn't as the change left it, in the order of its edits and ahead of any rollback's report. That names the latest change that altered the setting and isn't undone, so not one that only repeated its value. A setting that a writer may just not have written yet still stands, and isn't mentioned.
-- Anyone who can write the folder may confirm or undo any trial. The author's name, from `SUDO_USER` or `USER`, is only a label.
+- Anyone who can write the folder may confirm, extend or undo any trial. The author's name, from `SUDO_USER` or `USER`, is only a label.
 - A line that isn't `name = value` is left alone. If a name has several lines, the last counts. A value is the rest of its line, including any `#`. New settings go at the end.
 - An undo gives each setting the lines that it had before the earliest undone change to it, repeats and removal marks included. They take the places of the lines that it has, from the top.
 - An edit to just a setting's ignored lines isn't a change. An undo drops what it added below the change's own line, and any copy of that line. Other lines that it added or deleted stay that way, unless a writer had `config` open at the turn that found them.
@@ -59,6 +64,8 @@
 - A run that fails or is cut short has its process group killed. What a daemon prints after a successful run is thrown away.
 - A script's last 20 lines are those of its output and its errors together, and at most 64 KiB of them are kept.
 - If the script is removed while `start` or `undo` waits, that exits with 0 and doesn't add `Applied.`
+- The run for a script that has come back is made at once. If a run that wasn't a trial's had failed before it went, `status` exits with 5 again until one succeeds.
+- A run that was under way when the script was found missing counts for nothing, however it ends.
 - A waiting command exits with 1 if it can't take its turn for about 3 s, if it can't start the run, or if four runs in a row are cut short. Its change stands, and the run stays due.
 - A run whose end can't be saved within about 3 s counts as cut short. One that has no room for its copy, or whose script is killed by a signal, has failed.
 - With the script in place, `config` counts as being written until it has stayed the same for 10 ms. And while it has a writer, a setting with fewer lines than before may just not have been written yet.
@@ -72,3 +79,4 @@
 - Whoever has the turn holds up every expiry for as long as they keep it. That can be anyone who can read the folder, by locking `.trial-lock`, or a command that's stopped by SIGSTOP.
 - A trial goes ahead where writers can't be seen, which is on NFS, and for anyone but root and the last to replace `config`. It can then take a half-written file for an edit, which the script is given, and lose what's written next.
 - Edits by hand are only found at the next turn, so two saves between turns count as one.
+- Nothing watches for the script while it's away, so its return is only found at the next turn. If an older build found it missing, it counts as newly added.
