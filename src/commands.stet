@@ -214,12 +214,16 @@ pub fn confirm(edit ledger: Ledger, id: Id, now: Instant) -> Answer {
 
       Answer { lines: lines + no_longer_standing(ledger, id), outcome: :held }
     }
-    :undone(_) => Answer {
-      lines: ["Too late: change {id} was {report.status(change.status, now)}."],
-      outcome: :lost,
-      about_rollback: rollback_of(ledger, id),
-    }
+    :undone(_) => too_late(ledger, id, now)
     :on_trial(_) => panic("a trial is either confirmed in time or already undone")
+  }
+}
+
+fn too_late(ledger: Ledger, id: Id, now: Instant) -> Answer {
+  Answer {
+    lines: ["Too late: change {id} was {report.status(ledger.changes[id].status, now)}."],
+    outcome: :lost,
+    about_rollback: rollback_of(ledger, id),
   }
 }
 
@@ -240,6 +244,22 @@ fn no_longer_standing(ledger: Ledger, id: Id) -> List<Text> {
 
 pub fn rollback_of(ledger: Ledger, id: Id) -> Size? {
   ledger.rollbacks.find_last_where(rollback => rollback.undone.has(id))
+}
+
+// Whether that's in time goes by `now`, which may be earlier than the start of the new deadline.
+pub fn extend(edit ledger: Ledger, id: Id, deadline: Deadline, now: Instant) -> Answer {
+  check_exists(ledger, id)
+  ledger.roll_back(now)
+  match ledger.changes[id].status {
+    :permanent => fail Refusal { message: "change {id} is permanent, so it has no deadline" }
+    :held => fail Refusal { message: "change {id} is held, so it has no deadline of its own" }
+    :undone(_) => too_late(ledger, id, now)
+    :on_trial(_) => {
+      ledger.extend(id, deadline, now)
+      length = report.length(deadline.length)
+      Answer { lines: ["Trial {id} has a new deadline. Confirm it within {length}, or lose it."] }
+    }
+  }
 }
 
 pub fn undo(edit ledger: Ledger, id: Id, now: Instant) -> Answer {

@@ -119,3 +119,28 @@ test "a trial can't be confirmed until it has been applied, but can be too late"
   expect confirm(edit ledger, 1, at(2m)).outcome == :done and statuses(ledger) == "PTT"
   expect confirm(edit ledger, 3, at(6m)).outcome == :lost
 }
+
+fn from(start: Duration, length: Duration) -> Deadline { Deadline { start: at(start), length } }
+
+test "an extension changes one trial's deadline, and nothing else" {
+  var ledger = two_trials(), expected = copy two_trials().changes
+  expect extend(edit ledger, 1, from(4m, 20m), at(4m))
+    == Answer { lines: ["Trial 1 has a new deadline. Confirm it within 20m, or lose it."] }
+  expected[1].status = :on_trial(from(4m, 20m))
+  expect ledger.changes == expected and ledger.settings == two_trials().settings
+}
+
+test "an extension that's too late is answered as a confirmation is" {
+  var extended = two_trials(), confirmed = two_trials()
+  id = each(1, 2)  // The second has time left, but relies on the first.
+  answer = extend(edit extended, id, from(5m, 1h), at(5m))
+  expect answer.outcome == :lost and answer == confirm(edit confirmed, id, at(5m))
+  expect extended == confirmed
+}
+
+test "an extended trial still goes with what it relies on" {
+  var ledger = two_trials()
+  _ = extend(edit ledger, 2, from(2m, 1h), at(2m))
+  ledger.roll_back(at(5m))
+  expect statuses(ledger) == "UU"
+}

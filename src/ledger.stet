@@ -336,6 +336,15 @@ pub fn Ledger.confirm(edit self, id: Id, now: Instant) {
   release_held(edit @changes)
 }
 
+// Gives a trial a new deadline, if there's still time.
+pub fn Ledger.extend(edit self, id: Id, deadline: Deadline, now: Instant) {
+  require id < @changes.size
+
+  if @changes[id].status is :on_trial(_) and not @changes[id].is_overdue(now) {
+    @changes[id].status = :on_trial(deadline)
+  }
+}
+
 spec fn needs_are_earlier(changes: [Change]) -> Bool {
   every id, change in changes {
     every need, _ in change.needs { need < id }

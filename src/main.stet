@@ -5,7 +5,7 @@ import io
 import sockets
 import system
 import ./commands { Answer, Refusal, Trial }
-import ./deadline { Instant }
+import ./deadline { Deadline, Instant }
 import ./ledger { Id, Ledger }
 import ./report
 import ./runner
@@ -19,12 +19,13 @@ import ./watchers { NotStarted }
 // time, along with any later changes that rely on it.
 type Command =
   | start(edits: Edits, Start)  // start a trial. Each edit is "NAME = VALUE" or "no NAME"
-  | confirm(change: Number)     // keep a trial. Exits with 0 if permanent, 3 if held, 4 if too late
-  | undo(change: Number)        // undo a trial now, with all that relies on it
-  | status                      // show what's pending, and the latest rollback
-  | log                         // show every change and rollback
-  | watch(change: Id)           // be a trial's watcher. The other commands run this for you
-  | run                         // make a run of the script. The other commands do this for you too
+  | confirm(change: Number)  // keep a trial. Exits with 0 if permanent, 3 if held, 4 if too late
+  | extend(change: Number, duration: Length)  // give a trial that long from now, such as 20m
+  | undo(change: Number)  // undo a trial now, with all that relies on it
+  | status  // show what's pending, and the latest rollback
+  | log  // show every change and rollback
+  | watch(change: Id)  // be a trial's watcher. The other commands run this for you
+  | run  // make a run of the script. The other commands do this for you too
 
 data Start {
   length: Length = 10m,  // how long you have to confirm it
@@ -135,6 +136,17 @@ fn start(edit output: Output, trial: Trial, is_dry_run: Bool) -> Answer {
   in_session(edit output, session, (edit ledger, now) => commands.start(edit ledger, trial, now))
 }
 
+// Waiting for an editor neither makes an extension late, nor comes out of the new time.
+fn extend(edit output: Output, id: Id, length: Length) -> Answer {
+  var session = Session.begin(:on_arrival)
+  arrival = copy session.now
+  session.update_time()
+  in_session(edit output, session, (edit ledger, now) => {
+    deadline = Deadline { start: now, length: length.round_down(1ms) }
+    commands.extend(edit ledger, id, deadline, arrival)
+  })
+}
+
 fn await_run(edit output: Output, awaited: Awaited) -> Answer {
   session = wait_until(
     edit output,
@@ -167,6 +179,7 @@ fn run(command: Command, edit output: Output) -> u8 {
       Session.begin(:on_arrival),
       (edit ledger, now) => commands.confirm(edit ledger, id, now),
     )
+    :extend(id, length) => extend(edit output, id, length)
     :undo(id) => in_session(
       edit output,
       Session.begin(),

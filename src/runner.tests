@@ -456,3 +456,26 @@ test "the first ledger isn't made of a half-written file" with scenarios {
     expect given().is_empty()
   })
 }
+
+test "a trial that couldn't be applied is too late to extend" with scenarios {
+  in_folder(() => {
+    failed = run_command("start 'interface eth0 mtu = 99999'")
+    expect failed.exit_code == 5 and failed.stderr.contains("range")
+    late = run_command("extend 1 2h")
+    expect late.exit_code == 4 and late == run_command("confirm 1")
+  })
+}
+
+test "an extension makes no run due, and doesn't wait for the trial's own" with scenarios {
+  in_folder(() => {
+    write_file("daemon", "10")
+    author = start_command("start --for 5s mtu=9000")
+    wait(1s)
+    expect start_command("extend 1 1m").wait_for_exit(500ms) == 0
+    expect run_command("confirm 1").exit_code == 1 and author.wait_for_exit(10s) == 0
+    _ = succeed("extend 1 1h")
+    expect succeed("status").starts_with("change 1 ")
+    wait(2m)
+    expect given() == [with_mtu(9000)]
+  })
+}

@@ -75,6 +75,9 @@ fn Session.carry_over(edit self, name: Str) {
   @store.carry_over(name)
 }
 
+// Goes by the present from here on, in a turn that began `on_arrival`.
+pub fn Session.update_time(edit self) { @now = Instant.now() }
+
 pub fn Session.save(edit self, take ledger: Ledger) {
   ledger.set_unfinished(unfinished.survivors(@store.ledger, ledger, @now))
   @record(ledger)
