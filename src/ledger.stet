@@ -156,6 +156,13 @@ pub fn Ledger.deadline(self, id: Int) -> Deadline? {
   if (try @changes.get(id)).status is :on_trial(deadline) { deadline } else { none }
 }
 
+// Whether the trial has less time left than it had in the `earlier` ledger.
+pub fn Ledger.ends_sooner(self, earlier: Ledger, id: Int, now: Instant) -> Bool {
+  @deadline(id) is some(deadline)
+    and earlier.deadline(id) is some(was)
+    and (deadline.time_left(now) else 0s) < (was.time_left(now) else 0s)
+}
+
 pub fn Ledger.pending(self) -> List<Id> {
   var ids = List<Id>()
   for id, change in @changes {

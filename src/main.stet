@@ -225,6 +225,8 @@ fn main() -> u8 {
     complain(match e {
       Refusal(refusal) => refusal.message
       store.Failure(failure) => explain(failure)
+      NotStarted(:watcher(_)) if command is :extend(_, _) =>
+        "a new watcher didn't start, so the trial has the deadline that it had"
       NotStarted(:watcher(_)) => "its watcher didn't start, so neither has the trial"
       NotStarted(:runner) => "the run of the script didn't start, so check `trial status`"
       RunnersLost(_) =>

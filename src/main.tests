@@ -1072,3 +1072,91 @@ test "an extension that stalls across the deadline either wins or is told that i
 
   expect outcomes == Set.of([0, 4])
 }
+
+type Tenths = Int where 1 <= it <= 60
+type Extensions = List<(Tenths, Tenths)> where it.size <= 6
+
+test "with nobody there, a trial is undone at its latest deadline, be it sooner or later" (
+  extensions: Extensions,
+) with scenarios {
+  run_as_written()
+  in_folder(() => {
+    _ = succeed(start_trial)
+    var deadline = Clock.monotonic() + 20s
+    for (pause, length) in extensions {
+      wait(min(100ms * pause, deadline - Clock.monotonic() - 50ms))
+      _ = succeed("extend 1 {100 * length}ms")
+      deadline = Clock.monotonic() + 100ms * length
+    }
+
+    wait(deadline - Clock.monotonic() - 50ms)
+    expect read_file("config") == on_trial
+    wait(100ms)
+    expect read_file("config") == original
+  })
+}
+
+test "wherever a shortening is killed, the trial is undone at the deadline that it's left with"
+    with scenarios {
+  set_time_limit(120s)
+  run_as_written()
+  in_folder(() => {
+    _ = succeed(start_trial)
+    wait(2.5s)  // By now the watcher is idle, so the operations that are counted are the command's.
+    command = scenarios.start_command("extend 1 5s")
+    operation = each(1..=200)
+    (_, killed) = sim.pause_at_file_operation(
+      operation,
+      1m,
+      () => command.wait_for_exit(1m),
+      _ => command.signal(:kill),
+    )
+    if operation == 1 { expect command.exit_code() == 137 }
+    if operation == 200 { expect killed is none }  // So no operation was left out.
+    wait(4s)
+    is_saved = (read_file(".trial-ledger") else "").contains(`"length":5000`)
+    expect read_file("config") == on_trial and (is_saved or command.exit_code() != 0)
+    wait(2s)
+    expect read_file("config") == if is_saved { original } else { on_trial }
+    wait(12s)
+    expect read_file("config") == original
+  })
+}
+
+test "a trial keeps its deadline and its watcher if a new watcher can't start" with scenarios {
+  files: [(Str, [u8])] = [("config", original), (boot_id, "first\n")]
+  scenarios.run(
+    main,
+    autostart: false,
+    files: files,
+    other_programs: _ => if (io.exists("no room") catch _ { true }) { 1 } else { main() },
+    () => {
+      _ = succeed(start_trial)
+      write_file("no room", "")
+      _ = succeed("extend 1 1m")
+      expect run_command("extend 1 1s") == CommandResult {
+        exit_code: 1,
+        stderr: "trial: a new watcher didn't start, so the trial has the deadline that it had\n",
+      }
+
+      wait(49s)  // The command waited 10 s for the watcher.
+      expect read_file("config") == on_trial
+      wait(2s)
+      expect read_file("config") == original
+    },
+  )
+}
+
+test "of engineers who extend a trial at once, the last to have a turn sets its deadline"
+    with scenarios {
+  in_folder(() => {
+    _ = succeed(start_trial)
+    sim.set_max_delay(20ms)
+    lengths = [10s, 30s, 50s]
+    _ = simulate(only: [], () => tasks.map(lengths, length => succeed("extend 1 {length}")))
+    saved = read_file(".trial-ledger") else ""
+    wait(lengths.first_where(it => saved.contains(`"length":` + "{it.ms()}")) else panic("one won"))
+    wait(1s)
+    expect read_file("config") == original
+  })
+}

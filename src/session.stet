@@ -101,6 +101,11 @@ fn Session.record(edit self, take ledger: Ledger) {
     watchers.launch(@store.folder, id)
   }
 
+  // A watcher sleeps until the deadline that it last saw, so an earlier one needs a new watcher.
+  for id in 0..@store.ledger.changes.size {
+    if ledger.ends_sooner(@store.ledger, id, @now) { watchers.launch(@store.folder, id) }
+  }
+
   @arrange_run(ledger)
   if @store.is_being_edited() { overtaken.mark(@store.folder, @store.ledger.rollbacks.size) }
   @store.save(ledger)

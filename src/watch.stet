@@ -14,7 +14,7 @@ const check_every = 1s
 pub fn run(id: Id) {
   folder = io.Folder.open_to_edit(".")
   post = watchers.take_lock(folder, id)
-  if id == watchers.of_folder { watch_folder(folder, post) } else { watch_trial(folder, id) }
+  if id == watchers.of_folder { watch_folder(folder, post) } else { watch_trial(folder, post, id) }
 }
 
 // Takes in an edit by hand that a turn couldn't wait for, as soon as it's finished. A turn also
@@ -35,9 +35,10 @@ fn watch_folder(folder: io.Folder, post: watchers.Post) {
 
 fn time_to(retry: Deadline?) -> Duration? { time_left(try retry) }
 
-// Returns once the change is no longer on trial, or the folder has been removed.
-fn watch_trial(folder: io.Folder, id: Id) {
-  while not tasks.is_canceled() {
+// Returns once the change is no longer on trial or has another watcher, or the folder has been
+// removed.
+fn watch_trial(folder: io.Folder, post: watchers.Post, id: Id) {
+  while not tasks.is_canceled() and not is_relieved(folder, post) {
     found = take_turn(id) catch _ {
       // The disk may be full, or an editor may have moved the file aside. Nobody is listening
       // here, and an engineer's next command will meet the same failure and report it.
@@ -46,7 +47,7 @@ fn watch_trial(folder: io.Folder, id: Id) {
       continue
     }
 
-    wait_for(found else return, folder, id)
+    wait_for(found else return, folder, post, id)
   }
 }
 
@@ -57,10 +58,11 @@ fn take_turn(id: Id) -> Deadline? {
   deadline
 }
 
-// Waits for the deadline, or for a sign that the trial has been settled.
-fn wait_for(deadline: Deadline, folder: io.Folder, id: Id) {
+// Waits for the deadline, or for a sign that the trial has been settled or has another watcher.
+fn wait_for(deadline: Deadline, folder: io.Folder, post: watchers.Post, id: Id) {
   while time_left(deadline) is some(left) {
     if tasks.sleep(min(left, check_every)) is not :woke or not is_wanted(folder, id) { return }
+    if is_relieved(folder, post) { return }
   }
 }
 
@@ -71,4 +73,8 @@ fn time_left(deadline: Deadline) -> Duration? {
 
 fn is_wanted(folder: io.Folder, id: Id) -> Bool {
   watchers.has_lock_file(folder, id) catch _ { true }
+}
+
+fn is_relieved(folder: io.Folder, post: watchers.Post) -> Bool {
+  post.is_relieved(folder) catch _ { false }
 }

@@ -42,6 +42,11 @@ pub fn Post.is_current(self, folder: io.Folder) -> Bool {
   folder.stat(@name) is some(found) and found.is_same_file(@file.stat())
 }
 
+// Whether another process has taken its place.
+pub fn Post.is_relieved(self, folder: io.Folder) -> Bool {
+  not @is_current(folder) and is_held(folder, @name)
+}
+
 pub fn Post.leave(self) { @file.unlock() }
 
 fn is_held(folder: io.Folder, name: Str) -> Bool {

@@ -111,6 +111,18 @@ bash -c 'set -m
   exec 3>&-
   wait $! || { kill -KILL $!; exit 1; }'
 
+echo "A trial outlives its first deadline, keeps one watcher, and is undone at an earlier one."
+has_one_watcher() { [ "$(watchers | wc -l)" = 1 ]; }
+expect_exit 0 trial start --for 3s 'mtu = 9000'
+id=$(awk 'NR == 1 { print $2 }' out)
+for length in 5h 4h 3h 2h; do expect_exit 0 trial extend "$id" $length; done
+sleep 3.5
+wait_for has_one_watcher
+grep -qx 'mtu=9000' config
+expect_exit 0 trial extend "$id" 1s
+wait_for cmp -s before config
+wait_for no_watchers
+
 echo "Twenty engineers confirm at about their deadlines, and each is told the truth."
 for n in $(seq 20); do
   (
