@@ -64,8 +64,10 @@ pub type Ledger {
   // Where the file differs from the settings because its writer may not have finished.
   pub readonly unfinished: Map<Text, Text?> = Map(),
 
-  pub readonly layout: Layout? = none,  // Older builds didn't keep this.
-  pub readonly runs: Runs? = none,      // Only while the folder has a script.
+  pub readonly layout: Layout? = none,   // Older builds didn't keep this.
+  pub readonly runs: Runs? = none,       // Only while the folder has a script.
+  pub readonly set_aside: Runs? = none,  // What `runs` was when the script went, until it's back.
+  pub readonly comebacks: Size = 0,      // How often the script has come back to find a run due.
 }
   // A change only relies on earlier ones, so reliance never goes in a circle.
   claim every id, change in @changes {
@@ -111,9 +113,8 @@ pub type Ledger {
   }
 
   // No change counts as loaded before it has been made.
-  claim if @runs is some(runs) {
-    runs.loaded.changes <= @changes.size and runs.loaded.rollbacks <= @rollbacks.size
-  }
+  claim if @runs is some(runs) { runs.is_within(@revision()) and @set_aside is none }
+  claim if @set_aside is some(runs) { runs.is_within(@revision()) }
 
   // A trial that hasn't been applied stays on trial, or is undone.
   claim every method {

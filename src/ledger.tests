@@ -223,3 +223,42 @@ test "a run counts for nothing once the script has been removed, or the ledger d
   ledger.end_run(run, each(none, unreachable), at(1s))
   expect ledger == before
 }
+
+type ScriptStep = start(Few) | undo(Pick) | move_script | begin_run | end_run(has_succeeded: Bool)
+type ScriptSteps = List<ScriptStep> where it.size <= 40
+
+// The model keeps what the running system has, and goes by the ticket's words for when a run is
+// due.
+test "however the script comes and goes, a run is due until the system has caught up" (
+  steps: ScriptSteps,
+) {
+  var ledger = ledger_of([]), time = 0s, has_script = false, has_had_script = false, is_due = false
+  var running = copy ledger.settings, under_way: (Run, Settings)? = none, is_run_current = false
+  for step in steps {
+    time += 5s
+    before = statuses(ledger)
+    match step {
+      :start(value) => _ = ledger.add(trial(["s{value} = {time}"], 1h))
+      :undo(id) => ledger.roll_back(at(time), canceled: id)
+      :move_script => {
+        has_script = not has_script
+        ledger.notice_script(has_script)
+        if not has_had_script { (running, is_due) = (ledger.settings, false) }
+        (has_had_script, is_run_current) = (true, false)
+        expect ledger.pending().all(id => ledger.is_applied(id))
+      }
+      :begin_run => if under_way is none and ledger.next_run(at(time)) is some(run) {
+        (under_way, is_run_current) = ((run, ledger.settings), true)
+      }
+      :end_run(has_succeeded) => if under_way.take() is some((run, settings)) {
+        ledger.end_run(run, if has_succeeded { none } else { unreachable }, at(time))
+        if has_succeeded { running = settings }
+        if has_succeeded and is_run_current { is_due = false }
+      }
+    }
+
+    if statuses(ledger) != before { (is_due, is_run_current) = (true, false) }
+    expect ledger.is_run_due() == (has_script and is_due)
+    if has_script and not ledger.is_run_due() { expect running == ledger.settings }
+  }
+}

@@ -3,11 +3,11 @@ part of ledger
 
 const retry_after = 5s
 
-// A point in the ledger's history. Both counts only grow, and the settings only change with one.
-pub data Revision { changes: Size, rollbacks: Size }
+// A point in the ledger's history. The counts only grow, and the settings only change with one.
+pub data Revision { changes: Size, rollbacks: Size, comebacks: Size = 0 }
 
 pub fn Revision.includes(self, other: Revision) -> Bool {
-  @changes >= other.changes and @rollbacks >= other.rollbacks
+  @changes >= other.changes and @rollbacks >= other.rollbacks and @comebacks >= other.comebacks
 }
 
 // Why a run failed, and the last lines that the script printed.
@@ -20,30 +20,50 @@ pub data Setback { revision: Revision, fault: Fault, retry: Deadline }
 pub data Runs {
   loaded: Revision,  // By the latest run to succeed. Until one has, it's where the script came in.
   has_succeeded: Bool = false,
-  setback: Setback? = none,  // The latest, until a run succeeds.
+  setback: Setback? = none,   // The latest, until a run succeeds.
+  before_comeback: Size = 0,  // This many changes count as applied, whether or not they're loaded.
+}
+
+fn Runs.is_within(self, revision: Revision) -> Bool {
+  revision.includes(@loaded) and @before_comeback <= revision.changes
 }
 
 // A run to be made. It's a trial's own if that's waiting for one.
 pub data Run { revision: Revision, trial: Id? }
 
 pub fn Ledger.revision(self) -> Revision {
-  Revision { changes: @changes.size, rollbacks: @rollbacks.size }
+  Revision { changes: @changes.size, rollbacks: @rollbacks.size, comebacks: @comebacks }
 }
 
-// All that came before the script counts as applied.
+// All that came before the script counts as applied. But one that comes back has to catch up.
 pub fn Ledger.notice_script(edit self, exists: Bool) {
   claim (@runs is not none) == exists
-  claim if exists and (old @runs) is not none {
-    identical(self, old self)
-  } else {
-    not @is_run_due()
+  claim if exists == ((old @runs) is not none) { identical(self, old self) }
+
+  // A run is due unless the script is new, or what it last loaded is still the latest.
+  claim @is_run_due()
+    == (exists and (old self).last_loaded() is some(loaded) and loaded != (old self).revision())
+
+  if exists == (@runs is not none) { return }
+  if not exists {
+    @set_aside = @runs.take()
+    return
   }
 
-  if not exists { @runs = none } else if @runs is none { @runs = Runs { loaded: @revision() } }
+  runs = @set_aside.take() else {
+    @runs = Runs { loaded: @revision() }
+    return
+  }
+
+  if runs.loaded != @revision() { @comebacks += 1 }
+  @runs = Runs { ..runs, before_comeback: @changes.size }
 }
 
+// Returns none if the folder has never had a script.
+spec fn Ledger.last_loaded(self) -> Revision? { (@runs else @set_aside)?.loaded }
+
 pub fn Ledger.is_applied(self, id: Int) -> Bool {
-  @runs is not some(runs) or id < runs.loaded.changes
+  @runs is not some(runs) or id < runs.loaded.changes or id < runs.before_comeback
 }
 
 pub fn Ledger.is_run_due(self) -> Bool { @runs is some(runs) and runs.loaded != @revision() }
@@ -118,7 +138,8 @@ pub fn Ledger.end_run(edit self, run: Run, fault: Fault?, now: Instant) {
       and run.trial is some(id)
       and (old self).awaits_run(id)
       and id < run.revision.changes
-      and (old self).revision().includes(run.revision) {
+      and (old self).revision().includes(run.revision)
+      and run.revision.comebacks == old @comebacks {
     @changes[id].is_undone()
   }
 
@@ -126,8 +147,9 @@ pub fn Ledger.end_run(edit self, run: Run, fault: Fault?, now: Instant) {
     @changes[id].status == was.status or has_to_go(was, now, run.trial == id, @changes)
   }
 
-  // The script may have been removed during the run, or the ledger deleted.
+  // The script may have been removed during the run, and even put back, or the ledger deleted.
   runs = @runs else return
+  if run.revision.comebacks != @comebacks { return }
   if not @revision().includes(run.revision) or runs.loaded.includes(run.revision) { return }
 
   if fault is not some(cause) {

@@ -184,6 +184,8 @@ pub fn Store.save(edit self, take ledger: Ledger) {
       and @ledger.rollbacks == (old ledger).rollbacks
       and @ledger.unfinished == (old ledger).unfinished
       and @ledger.runs == (old ledger).runs
+      and @ledger.set_aside == (old ledger).set_aside
+      and @ledger.comebacks == (old ledger).comebacks
   }
 
   found = @parsed.entries

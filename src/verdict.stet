@@ -19,8 +19,15 @@ pub fn of(awaited: Awaited, ledger: Ledger, now: Instant) -> Answer? {
 fn of_trial(ledger: Ledger, id: Id, now: Instant) -> Answer? {
   // The ledger may have been deleted meanwhile.
   status = (ledger.changes.get(id) else return Answer { lines: [] }).status
-  :undone(cause) =
-    status else return if_loaded(ledger.progress(Revision { changes: id + 1, rollbacks: 0 }))
+  :undone(cause) = status else {
+    progress = ledger.progress(Revision { changes: id + 1, rollbacks: 0 })
+
+    // If the script has been away meanwhile, the trial gets no run of its own.
+    return if_loaded(
+      if progress is not :loaded and ledger.is_applied(id) { :not_wanted } else { progress }
+    )
+  }
+
   answer = Answer {
     lines: ["Change {id} was {report.status(status, now)}."],
     outcome: :lost,

@@ -96,6 +96,23 @@ chmod g-w apply
 wait_for cmp -s original running
 wait_for is_idle
 
+echo "A script that's moved aside and back catches up with an undo."
+mkdir aside
+(
+  cd aside
+  trap crash EXIT
+  install -m 640 ../original config
+  cp ../apply apply
+  expect_exit 0 trial start 'mtu = 9000'
+  mv apply away
+  expect_exit 0 trial undo 1
+  mv away apply
+  expect_exit 0 trial status
+  test "$(head -n 1 out)" = 'Not applied yet.'
+  wait_for cmp -s ../original running
+  wait_for is_idle
+)
+
 echo "A successful run's daemon goes on and holds nothing up, but a failed run's is killed."
 cat > apply << 'END'
 if grep -q 9100 "$1"; then sleep 100 & echo $! > leftover; exit 1; fi
