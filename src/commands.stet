@@ -248,6 +248,44 @@ pub fn rollback_of(ledger: Ledger, id: Id) -> Size? {
 
 // Whether that's in time goes by `now`, which may be earlier than the start of the new deadline.
 pub fn extend(edit ledger: Ledger, id: Id, deadline: Deadline, now: Instant) -> Answer {
+  // It's refused just if there's no such change, or that's permanent or held.
+  claim fails
+    == (id >= (old ledger.changes).size or ledger.changes[id].status is :permanent | :held)
+
+  // The engineer is told what became of the change.
+  claim if succeeds {
+    match result.outcome {
+      :done => ledger.changes[id].status == :on_trial(deadline)
+      :lost => ledger.changes[id].is_undone()
+      :held | :not_applied => false
+    }
+  }
+
+  // It never saves a trial whose time is up, or brings one back.
+  claim if succeeds and result.outcome is :done {
+    (old ledger.changes)[id].status is :on_trial(was) and not was.has_passed(now)
+  }
+
+  // Any other change only alters by being undone, and none is undone unless it was bound to be.
+  claim if id < (old ledger.changes).size {
+    every other, was in old ledger.changes {
+      if has_to_go(was, now, false, ledger.changes) {
+        ledger.changes[other].is_undone()
+      } else {
+        ledger.changes[other].status == was.status
+          or (other == id and was.status is :on_trial(_) and ledger.deadline(id) == deadline)
+      }
+    }
+  }
+
+  // It waits for no run. Unless it finds something to undo, it changes no setting and makes none
+  // due.
+  claim if succeeds { result.awaited is none }
+  claim if ledger.rollbacks.size == (old ledger.rollbacks).size {
+    ledger.is_run_due() == (old ledger).is_run_due()
+      and every name: Text { ledger.settings.get(name) == (old ledger.settings).get(name) }
+  }
+
   check_exists(ledger, id)
   ledger.roll_back(now)
   match ledger.changes[id].status {

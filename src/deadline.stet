@@ -22,6 +22,11 @@ pub fn Deadline.time_left(self, now: Instant) -> Duration? {
     (result is none) == (now.uptime.micros() >= @start.uptime.micros() + @length.micros())
   }
 
+  // After a restart it lasts just as long by the date, unless that's now before the start.
+  claim if now.boot != @start.boot and @start.date <= now.date {
+    (result is none) == (now.date - @start.date >= @length)
+  }
+
   elapsed = if now.boot == @start.boot {
     now.uptime - @start.uptime
   } else {

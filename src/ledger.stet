@@ -113,8 +113,15 @@ pub type Ledger {
   }
 
   // No change counts as loaded before it has been made.
-  claim if @runs is some(runs) { runs.is_within(@revision()) and @set_aside is none }
-  claim if @set_aside is some(runs) { runs.is_within(@revision()) }
+  claim if (@runs else @set_aside) is some(runs) {
+    runs.loaded.changes <= @changes.size
+      and runs.loaded.rollbacks <= @rollbacks.size
+      and runs.loaded.comebacks <= @comebacks
+      and runs.before_comeback <= @changes.size
+  }
+
+  // The script is never both there and away.
+  claim @runs is none or @set_aside is none
 
   // A trial that hasn't been applied stays on trial, or is undone.
   claim every method {
@@ -122,6 +129,17 @@ pub type Ledger {
       if was.status is :on_trial(_) and not (old self).is_applied(id) {
         @changes[id].status is :on_trial(_) | :undone(_)
       }
+    }
+  }
+
+  // A script that has gone is remembered, with what it hadn't loaded and all that happens since.
+  claim every method {
+    if (old @runs else old @set_aside) is not none and @runs is none {
+      @set_aside is not none
+        and @is_behind()
+          == ((old self).is_behind()
+            or @changes.size != (old @changes).size
+            or @rollbacks.size != (old @rollbacks).size)
     }
   }
 
@@ -347,6 +365,17 @@ pub fn Ledger.confirm(edit self, id: Id, now: Instant) {
 // Gives a trial a new deadline, if there's still time.
 pub fn Ledger.extend(edit self, id: Id, deadline: Deadline, now: Instant) {
   require id < @changes.size
+
+  // In time, it replaces that one deadline. Otherwise it changes nothing.
+  claim if (old @changes)[id].status is :on_trial(was) and not was.has_passed(now) {
+    identical(@changes[id], Change { ..(old @changes)[id], status: :on_trial(deadline) })
+  } else {
+    identical(self, old self)
+  }
+
+  claim identical(self, Ledger { ..old self, changes: @changes })
+  claim @changes.size == (old @changes).size
+  claim every other, was in old @changes { other == id or identical(@changes[other], was) }
 
   if @changes[id].status is :on_trial(_) and not @changes[id].is_overdue(now) {
     @changes[id].status = :on_trial(deadline)

@@ -24,10 +24,6 @@ pub data Runs {
   before_comeback: Size = 0,  // This many changes count as applied, whether or not they're loaded.
 }
 
-fn Runs.is_within(self, revision: Revision) -> Bool {
-  revision.includes(@loaded) and @before_comeback <= revision.changes
-}
-
 // A run to be made. It's a trial's own if that's waiting for one.
 pub data Run { revision: Revision, trial: Id? }
 
@@ -41,8 +37,13 @@ pub fn Ledger.notice_script(edit self, exists: Bool) {
   claim if exists == ((old @runs) is not none) { identical(self, old self) }
 
   // A run is due unless the script is new, or what it last loaded is still the latest.
-  claim @is_run_due()
-    == (exists and (old self).last_loaded() is some(loaded) and loaded != (old self).revision())
+  claim @is_run_due() == (exists and (old self).is_behind())
+
+  // It changes no setting and no change's fate, and no earlier trial waits for a run of its own.
+  claim identical(@changes, old @changes) and identical(@settings, old @settings)
+  claim if (old @runs) is none {
+    every id in 0..@changes.size { @is_applied(id) }
+  }
 
   if exists == (@runs is not none) { return }
   if not exists {
@@ -59,8 +60,10 @@ pub fn Ledger.notice_script(edit self, exists: Bool) {
   @runs = Runs { ..runs, before_comeback: @changes.size }
 }
 
-// Returns none if the folder has never had a script.
-spec fn Ledger.last_loaded(self) -> Revision? { (@runs else @set_aside)?.loaded }
+// The folder has or has had a script, and there's something that it hasn't loaded.
+spec fn Ledger.is_behind(self) -> Bool {
+  (@runs else @set_aside) is some(runs) and runs.loaded != @revision()
+}
 
 pub fn Ledger.is_applied(self, id: Int) -> Bool {
   @runs is not some(runs) or id < runs.loaded.changes or id < runs.before_comeback

@@ -92,6 +92,17 @@ fn Session.record(edit self, take ledger: Ledger) {
     }
   }
 
+  // Nor is a deadline brought forward until there's a watcher that will see it.
+  claim before Store.save(_, saved) {
+    every id in 0..(old @store.ledger.changes).size {
+      if (old @store.ledger).deadline(id)?.time_left(old @now) is some(had)
+          and saved.deadline(id) is some(deadline)
+          and (deadline.time_left(old @now) else 0s) < had {
+        watchers.launch(_, id) returned _
+      }
+    }
+  }
+
   for id in @store.ledger.changes.size..ledger.changes.size {
     if ledger.deadline(id) is none { continue }
     if @store.is_being_edited() or not ledger.unfinished.is_empty() {
