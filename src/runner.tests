@@ -599,3 +599,23 @@ test "whatever fails as the script is found missing or back, an undo is applied"
     expect read_file("running") == original and read_file("config") == original
   })
 }
+
+// An older build left this after `start mtu=9000`, and an undo whose run was cut short.
+const older_ledger = `{"settings":{"mtu":"1500","import":"OLD"},"changes":[`
+  + `{"author":"","made_at":"2027-01-08T18:46:58Z","edits":{},"needs":[],"status":"permanent"},`
+  + `{"author":"ann","made_at":"2027-01-08T18:46:58Z","edits":{"mtu":{"before":"1500",`
+  + `"after":"9000"}},"needs":[],"status":{"undone":"canceled"}}],`
+  + `"rollbacks":[{"at":"2027-01-08T18:46:59Z","undone":[1],"survivors":[]}],`
+  + `"layout":{"seen":{},"before":[]},`
+  + `"runs":{"loaded":{"changes":2,"rollbacks":0},"has_succeeded":true,"setback":null}}`
+
+test "a run that an older build left due outlasts the script's absence" with scenarios {
+  in_folder(() => {
+    write_file(".trial-ledger", older_ledger)
+    set_script_aside()
+    write_file("apply", "")
+    expect succeed("status").starts_with("Not applied yet.\n")
+    wait(1m)
+    expect given() == [original]
+  })
+}

@@ -19,6 +19,8 @@ printf '%s\n' "$@" | sed '1~2s/$/:514/' >> config
 flock . sed -i -E 's/^(neighbor peer([0-9]{0,3}[02468]) import) = OLD/\1 = LIST\2/
   s/^(neighbor peer[0-9]{0,3}[13579] import) = OLD/\1 = OTHER/' config
 "$PROGRAM" status > out
+"$PROGRAM" extend 1 2h > out
+"$PROGRAM" extend 1 30m > out
 "$PROGRAM" confirm 2 > out || test $? = 3
 "$PROGRAM" undo 1 > out
 "$PROGRAM" log > out
