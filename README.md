@@ -18,6 +18,7 @@ Run it in the folder that has the file `config`, whose lines are `name = value`.
 |-|-|
 | `start EDIT...` | Applies the edits, each `NAME = VALUE` or `no NAME`. `--for` sets the time to confirm, which is 10m by default. `--dry-run` only shows what it would rely on |
 | `confirm N` | Exits with 0 if the change is now permanent, with 3 if it's *held* until what it relies on is permanent, and with 4 if it's too late. If it's kept, it also names each setting that a later change has since altered |
+| `extend N DURATION` | Gives the trial that long from now, such as `20m`, in place of what it had left, be that more or less. Exits with 4 if it's too late, and is refused for a change that's permanent or held. It still goes if a trial that it relies on expires, so extend that one too |
 | `undo N` | Undoes it now, with all that relies on it |
 | `status`, `log` | Show what's pending and the latest rollback, or everything |
 
@@ -45,16 +46,18 @@ If the folder has a shell script called `apply`, it's run there by `sh`, with no
 - It runs as whoever's command or watcher starts it. So it must be a plain file, owned by root or that user, and writable by nobody else, or the run fails. In a shared folder, have root own it.
 - After 30 s it's killed, with what it started, and has failed. A daemon that a successful run leaves is left alone.
 - It should read its argument and leave `config` alone. If it locks the folder or opens `config` for writing, it's waited for like any editor.
-- Adding it runs nothing until the next change. To change it, rename a new one over it, since a turn that finds it missing forgets any run that's due.
+- Adding it for the first time runs nothing until the next change.
+- If you move it aside, **run `trial status` once it, or a new one, is back.** The turn that finds it makes a run due if one was due when it went, or if anything has been changed or undone since. That run isn't a trial's, and earlier trials count as applied.
 
 | Command | With the script |
 |-|-|
 | `start` | Waits until no run is under way, and only then begins the trial and its clock. It answers at once, waits for the trial's own run, and adds `Applied.` If that fails, the trial is undone with all that relies on it, and `start` waits for the run that restores the system and exits with 5. If the trial is undone meanwhile for another reason, it exits with 4 |
 | `confirm` | Is refused, with 1, until the trial has been applied |
+| `extend` | Makes no run due, and waits for none |
 | `undo` | Changes `config` at once, waits for the run, and adds `Applied.` or exits with 5 |
 | `status` | Begins with `Not applied yet.` while a run is due or under way, and exits with 5 from when one that isn't a trial's has failed until one succeeds |
 
-With exit code 5, standard error has the reason and the last 20 lines that the script printed. A failed run that isn't a trial's undoes nothing, and is tried again every 5 s. Runs are made one at a time, by a process that holds a lock on `.trial-runner` and outlives your connection, so none holds up `confirm`, `status`, `log` or an expiry.
+With exit code 5, standard error has the reason and the last 20 lines that the script printed. A failed run that isn't a trial's undoes nothing, and is tried again every 5 s. Runs are made one at a time, by a process that holds a lock on `.trial-runner` and outlives your connection, so none holds up `confirm`, `extend`, `status`, `log` or an expiry.
 
 ## What relies on what
 A change relies on a pending one if it:
@@ -75,7 +78,7 @@ Run `trial status` after each save. Nothing watches the file, so an edit is only
 
 An undo gives a setting back the lines that it had before, so a line that was appended for it goes too, even one that's ignored.
 
-An editor that hangs with that lock, or a program that keeps `config` open for writing, is only waited for 5 s. No trial can start meanwhile, but expiry, `undo` and `confirm` go ahead. If it later saves an undone trial back, that's undone again. What it writes to the file that was replaced is kept in `.trial-displaced-N`, and a watcher carries it over once that's closed. Settings that it hasn't written yet only count as removed if it closes the file without them.
+An editor that hangs with that lock, or a program that keeps `config` open for writing, is only waited for 5 s. No trial can start meanwhile, but expiry, `undo`, `confirm` and `extend` go ahead. If it later saves an undone trial back, that's undone again. What it writes to the file that was replaced is kept in `.trial-displaced-N`, and a watcher carries it over once that's closed. Settings that it hasn't written yet only count as removed if it closes the file without them.
 
 Linux only tells a file's owner, or root, that it's open for writing, and tells nobody on NFS. So on a shared folder a writer can go unseen. Its half-written file can then be taken for an edit, and so be given to the script, and it loses what it writes after the file is replaced, as it does on any disk that can't swap two files. There, write a new file and rename it to `config` under the lock.
 
@@ -88,16 +91,18 @@ These are proved of the ledger, given which changes rely on which:
 - A late confirmation loses. One in time wins, unless the change, or something that it relies on, has been undone first. It's refused only if the change doesn't exist, or is a trial that hasn't been applied. The outcome that `confirm` gives is the change's real one, and permanent and undone are both final.
 - When `confirm` answers permanent or held, its answer has a line for each of the change's settings that the ledger no longer has as the change left it. What that line says, and that other settings get none, is only tested.
 - `confirm` confirms nobody else's trial, and only undoes what's overdue or relies on an undone change.
-- Until the machine restarts, a deadline passes after just the time asked for, whatever the date is set to.
+- Until the machine restarts, a deadline passes after just the time asked for, whatever the date is set to. After a restart it goes by the date, so long as that isn't before the time began.
+- `extend` is refused just for a change that's permanent, held or doesn't exist. Otherwise the trial gets the deadline that's passed in, unless it's undone, overdue or relies on an undone change, and the outcome says which. No other change is touched unless it's overdue or relies on an undone one. It waits for no run, and if it undoes nothing, it changes no setting and makes no run due.
 - A rollback is recorded just when something is undone. Its record has exactly the changes that went, and as survivors those that are still pending, or are permanent and later than one that went.
 - `undo` is refused only for a change that's permanent or doesn't exist, and then changes nothing. Otherwise the change is undone, and no other is touched unless it's overdue or relies on an undone one. If the change was pending, the rollback that `undo` picks to report is the one that it made.
 - Once its edits have been read and accepted, `start` is refused only if `--needs` names a change that's undone or doesn't exist. Otherwise it adds one trial, with those values and the time asked for. That relies on exactly the changes that were found and the pending ones that `--needs` names.
 - While the ledger knows of a script, a new trial isn't applied, and can't become held or permanent until it is. The end of a run only makes it so if that run had it and succeeded.
 - With a script, each new change and each rollback makes a run due. The end of a run leaves that so unless it succeeded with the latest revision of the ledger. A run that's due is only put off until the time to retry a failure with that same revision.
-- When a trial's own run fails, the trial is undone, and no other change is touched unless it's overdue or relies on an undone one. The end of any other run changes no setting and no change's fate.
+- The ledger keeps track of what a script hasn't loaded while that's away. When it's back, a run is due just if one was when it went, or there has been a change or a rollback since, and all earlier trials count as applied.
+- When a trial's own run fails, the trial is undone, unless the script has been away meanwhile, and no other change is touched unless it's overdue or relies on an undone one. The end of any other run changes no setting and no change's fate.
 
 These are proved of a turn at the folder, and of a run:
-- A new trial is saved only after the call that starts its watcher has succeeded.
+- A new trial is saved only after the call that starts its watcher has succeeded, and so is a deadline that has been brought forward.
 - A command only runs on a ledger that has no overdue trial, as of the time that the turn goes by.
 - The shell is only started after the check of the script's owner and mode has passed, and a run only succeeds if that exited with 0. What's recorded of a run is what it returned. The check itself is only tested.
 
@@ -106,5 +111,5 @@ The proofs stop at the ledger and at each command's outcome. They don't cover th
 ## What's only tested
 - **Finding reliance, and splitting edits by hand.** Besides examples, the tests draw histories of trials, edits by hand, confirmations and undos, for three kinds of name and two lists with the same entry numbers. They undo every combination of the latest pending changes, and check that what survives has each name that it uses. They also check that changes to different names stay apart, that an undone value leaves no copy, and that an undo never puts an address on two interfaces, or leaves a route or a confirmed change using one that's gone, bare, with a port or in a URL.
 - **Reading a trial's edits, reading and rewriting the file, and putting a record into words.** That includes which lines an undo leaves. The tests draw histories of trials, appended lines and rewrites by hand, and check that undoing a change gives back the file from just before it.
-- **The locks, the watchers, hung editors, half-written files, which time a turn goes by, and recovery from a crash.** The tests stall a writer at every byte, kill the program, cut the power and fail the disk on a simulated machine. The scripts in test/ use real hangups, races and hung editors, and a file of 100,000 settings. Sharing between different Unix users is tested only as far as the files' modes.
-- **That runs are really made, one at a time and in order, what the script is given, and what `start`, `undo` and `status` wait for and say.** So is noticing that the script has come or gone. The simulated tests use a stand-in for the script, with engineers who start at once, faults during a start and an expiry, a writer that stalls at every byte, and a save in place at every file operation. test/apply.sh uses real scripts, with a hang, a daemon, a hangup and a kill of all the program's processes. No test runs as a second user.
+- **The locks, the watchers, hung editors, half-written files, which time a turn goes by and a new deadline counts from, and recovery from a crash.** That includes that a new deadline is saved before it's told, and that a watcher keeps to it. The tests stall a writer at every byte, kill the program, cut the power and fail the disk on a simulated machine. The scripts in test/ use real hangups, races and hung editors, and a file of 100,000 settings. Sharing between different Unix users is tested only as far as the files' modes.
+- **That runs are really made, one at a time and in order, what the script is given, and what `start`, `undo` and `status` wait for and say.** So is noticing that the script has come, gone or come back. The simulated tests use a stand-in for the script, with engineers who start at once, faults during a start, an expiry and the script's going and return, a writer that stalls at every byte, and a save in place at every file operation. test/apply.sh uses real scripts, with a hang, a daemon, a hangup and a kill of all the program's processes. No test runs as a second user.
