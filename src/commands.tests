@@ -144,3 +144,11 @@ test "an extended trial still goes with what it relies on" {
   ledger.roll_back(at(5m))
   expect statuses(ledger) == "UU"
 }
+
+test "after a restart an extension holds, unless the date has gone back to before it" {
+  var ledger = two_trials()
+  _ = extend(edit ledger, 1, from(4m, 20m), at(4m))
+  (date, expected) = each((4m, "T"), (24m - 1ms, "T"), (24m, "U"), (3m, "U"))
+  ledger.roll_back(Instant { date: at(date).date, boot: "another", uptime: 10s })
+  expect statuses(ledger).starts_with(expected)
+}

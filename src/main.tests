@@ -1147,7 +1147,7 @@ test "a trial keeps its deadline and its watcher if a new watcher can't start" w
   )
 }
 
-test "of engineers who extend a trial at once, the last to have a turn sets its deadline"
+test "when engineers extend a trial at once, it's undone at the deadline that's saved"
     with scenarios {
   in_folder(() => {
     _ = succeed(start_trial)
@@ -1155,8 +1155,11 @@ test "of engineers who extend a trial at once, the last to have a turn sets its 
     lengths = [10s, 30s, 50s]
     _ = simulate(only: [], () => tasks.map(lengths, length => succeed("extend 1 {length}")))
     saved = read_file(".trial-ledger") else ""
-    wait(lengths.first_where(it => saved.contains(`"length":` + "{it.ms()}")) else panic("one won"))
-    wait(1s)
+    length = lengths.first_where(it => saved.contains(`"length":` + "{it.ms()}"))
+      else panic("one of them won")
+    wait(length - 2s)
+    expect read_file("config") == on_trial
+    wait(3s)
     expect read_file("config") == original
   })
 }
