@@ -83,30 +83,40 @@ An editor that hangs with that lock, or a program that keeps `config` open for w
 Linux only tells a file's owner, or root, that it's open for writing, and tells nobody on NFS. So on a shared folder a writer can go unseen. Its half-written file can then be taken for an edit, and so be given to the script, and it loses what it writes after the file is replaced, as it does on any disk that can't swap two files. There, write a new file and rename it to `config` under the lock.
 
 ## What's proved
-These are proved of the ledger, given which changes rely on which:
+The proofs are about the *ledger*, the program's record of the settings and changes, and about each command's outcome. A change is *pending* while it's on trial or held. These gaps apply to every rule below:
+- **Finding what a change relies on is only tested,** except that it always relies on each pending earlier change to the same setting, which is proved. A reliance that's missed protects nothing.
+- Reading the command line and `config`, saving the files and printing the answer are only tested. So any command can also fail for a reason that isn't given here, such as a full disk.
+- A command is in time or late as of when it gets its turn at the folder, and not when you typed it.
+
+Undoing:
 - A rollback undoes exactly the trials that are overdue or canceled, and all that relies on them.
 - The settings that they changed go back to what they were before the earliest of them. No other setting changes, and undoing a change never disturbs a setting of a later one that survives.
-- No change is permanent unless all that it relies on is, and none stays held once that's so.
-- A change relies on every pending earlier change to the same setting.
-- A late confirmation loses. One in time wins, unless the change, or something that it relies on, has been undone first. It's refused only if the change doesn't exist, or is a trial that hasn't been applied. The outcome that `confirm` gives is the change's real one, and permanent and undone are both final.
-- When `confirm` answers permanent or held, its answer has a line for each of the change's settings that the ledger no longer has as the change left it. What that line says, and that other settings get none, is only tested.
-- `confirm` confirms nobody else's trial, and only undoes what's overdue or relies on an undone change.
-- Until the machine restarts, a deadline passes after just the time asked for, whatever the date is set to. After a restart it goes by the date, so long as that isn't before the time began.
-- `extend` is refused just for a change that's permanent, held or doesn't exist. Otherwise the trial gets the deadline that's passed in, unless it's undone, overdue or relies on an undone change, and the outcome says which. No other change is touched unless it's overdue or relies on an undone one. It waits for no run, and if it undoes nothing, it changes no setting and makes no run due.
-- A rollback is recorded just when something is undone. Its record has exactly the changes that went, and as survivors those that are still pending, or are permanent and later than one that went.
-- `undo` is refused only for a change that's permanent or doesn't exist, and then changes nothing. Otherwise the change is undone, and no other is touched unless it's overdue or relies on an undone one. If the change was pending, the rollback that `undo` picks to report is the one that it made.
-- Once its edits have been read and accepted, `start` is refused only if `--needs` names a change that's undone or doesn't exist. Otherwise it adds one trial, with those values and the time asked for. That relies on exactly the changes that were found and the pending ones that `--needs` names.
-- While the ledger knows of a script, a new trial isn't applied, and can't become held or permanent until it is. The end of a run only makes it so if that run had it and succeeded.
-- With a script, each new change and each rollback makes a run due. The end of a run leaves that so unless it succeeded with the latest revision of the ledger. A run that's due is only put off until the time to retry a failure with that same revision.
-- The ledger keeps track of what a script hasn't loaded while that's away. When it's back, a run is due just if one was when it went, or there has been a change or a rollback since, and all earlier trials count as applied.
-- When a trial's own run fails, the trial is undone, unless the script has been away meanwhile, and no other change is touched unless it's overdue or relies on an undone one. The end of any other run changes no setting and no change's fate.
+- A rollback is recorded just when something is undone. Its record has exactly the changes that went. Its survivors are those that are still pending, or are permanent and later than one that went.
+- `undo` is refused only for a change that's permanent or doesn't exist, and then changes nothing. Otherwise the change is undone. If it was pending, the rollback that `undo` picks to report is the one that it made.
+- Besides the change that you name, `confirm`, `extend` and `undo` only undo what's overdue or relies on an undone change. The same goes for a trial's failed run.
 
-These are proved of a turn at the folder, and of a run:
-- A new trial is saved only after the call that starts its watcher has succeeded, and so is a deadline that has been brought forward.
-- A command only runs on a ledger that has no overdue trial, as of the time that the turn goes by.
-- The shell is only started after the check of the script's owner and mode has passed, and a run only succeeds if that exited with 0. What's recorded of a run is what it returned. The check itself is only tested.
+Starting and confirming:
+- Once its edits have been accepted, `start` is refused only if `--needs` names a change that's undone or doesn't exist. Otherwise it adds one trial, with those values and the time asked for. That relies on exactly the changes that were found and the pending ones that `--needs` names.
+- No change is permanent unless all that it relies on is, and none stays held once that's so. Permanent and undone are both final.
+- A late confirmation loses. One in time wins, unless the change, or something that it relies on, has been undone first. The outcome that `confirm` gives is the change's real one.
+- `confirm` is refused only if the change doesn't exist, or is a trial that hasn't been applied. It confirms no trial but the one that you name, whoever started that.
+- When `confirm` answers permanent or held, it has a line for each of the change's settings that has since been altered. What that line says, and that other settings get none, is only tested.
 
-The proofs stop at the ledger and at each command's outcome. They don't cover the text that's printed or the files that are saved. Two things are checked at run time: a ledger that's read has to keep the rules above on what's permanent, held, undone and relied on, and not count a change as loaded before it's made, and a new change may only rely on pending ones.
+Deadlines:
+- Until the machine restarts, a deadline passes after just the time asked for, whatever the date is set to. After a restart it goes by the date, so long as that isn't before the trial's start or its latest extension.
+- Whatever the command, each trial that's overdue is undone first. That a watcher does so on time, with nobody there, is only tested.
+- A new trial is saved only after starting its watcher has succeeded. So is a deadline that has been brought forward.
+- `extend` is refused just for a change that's permanent, held or doesn't exist. It's too late for one that's undone, overdue or relies on an undone change. Otherwise the trial gets the new deadline, and no other trial's moves. That the new deadline is DURATION from now, and outlasts a crash, is only tested.
+- `extend` waits for no run. If it undoes nothing, it changes no setting and makes no run due.
+
+With a script, what's proved is when a run is due and what follows from its end. That it's really made is only tested, and so is noticing that the script has come or gone.
+- Each new change and each rollback makes a run due. That stays so until a run that had all of them succeeds. It's only put off while it waits to retry a failure, with nothing changed since.
+- A new trial can't become held or permanent until it's applied. A run only applies it if that had the trial and succeeded. But once the script has been found missing, every trial so far counts as applied, even one whose run then fails.
+- When a trial's own run fails, the trial is undone, unless the script was found missing meanwhile. The end of any other run changes no setting and no change's fate.
+- When the script is found to be back, a run is due just if one was when it went, or there has been a change or a rollback since.
+- The script is only started after the check of its owner and mode has passed. A run only succeeds if the shell around the script exited with 0, and it's recorded as it ended. The check itself, and that the shell passes on the script's exit code, are only tested.
+
+Two things are checked at run time. A ledger that's read has to keep the rules above on what's permanent, held, undone and relied on, and not count a change as applied before it's made. And a new change may only rely on pending ones.
 
 ## What's only tested
 - **Finding reliance, and splitting edits by hand.** Besides examples, the tests draw histories of trials, edits by hand, confirmations and undos, for three kinds of name and two lists with the same entry numbers. They undo every combination of the latest pending changes, and check that what survives has each name that it uses. They also check that changes to different names stay apart, that an undone value leaves no copy, and that an undo never puts an address on two interfaces, or leaves a route or a confirmed change using one that's gone, bare, with a port or in a URL.
