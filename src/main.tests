@@ -1163,3 +1163,45 @@ test "when engineers extend a trial at once, it's undone at the deadline that's 
     expect read_file("config") == original
   })
 }
+
+const on_lo0 = "interface lo0 address = 192.0.2.9/32\n"
+const add_to_lo1 = "start 'interface lo1 address = 192.0.2.9/32'"
+
+fn expect_held(id: Id, by: Id) {
+  held = run_command("confirm {id}")
+  expect held.exit_code == 3
+    and held.stdout.lines() == [
+      "Held: change {id} needs no more confirming, but it relies on {by}.",
+      "It will be permanent once all that it relies on is, and undone if any of that is undone.",
+    ]
+}
+
+test "a use of an address that has been moved goes with the trial that has it now" with scenarios {
+  in_folder(() => {
+    write_file("config", on_lo0)
+    _ = succeed(add_to_lo1)
+    _ = succeed("start --for 1h 'no interface lo0 address'")
+    _ = succeed("start --for 1h 'syslog listen = 192.0.2.9:514'")
+    expect_held(3, by: 1)
+    wait(11m)
+    expect summaries(succeed("status")) == ["1, 3. Survived: 2."]
+  })
+}
+
+test "taking an address that's in use from its old place goes with the trial that has it now"
+    with scenarios {
+  in_folder(() => {
+    before = "{on_lo0}neighbor east source = 192.0.2.9\n"
+    write_file("config", before)
+    _ = succeed(add_to_lo1)
+    if each(true, false) {
+      _ = succeed("start --for 1h 'no interface lo0 address'")
+    } else {
+      write_file("config", (read_file("config") else "").replace(on_lo0, ""))
+    }
+
+    expect_held(2, by: 1)
+    wait(11m)
+    expect config.parse(read_file("config") else "") == config.parse(before)
+  })
+}
