@@ -289,13 +289,15 @@ table Form | before: Str     | after: Str {
 
 fn Form.of(self, host: Int) -> Text { "{@before}192.0.2.{host}{@after}" }
 
-// Each address is on one interface at most, and each route goes through one that is.
-fn is_routable(settings: Settings) -> Bool {
-  has_no_clash(settings) and settings.all((name, hop) => {
+fn has_every_hop(settings: Settings) -> Bool {
+  settings.all((name, hop) => {
     not name.starts_with("route")
       or settings.any((other, value) => other.ends_with("address") and hop.contains(value))
   })
 }
+
+// Each address is on one interface at most, and each route goes through one that is.
+fn is_routable(settings: Settings) -> Bool { has_no_clash(settings) and has_every_hop(settings) }
 
 test "whatever is undone, an address is in one place, and is there for its routes" (
   seed: u32,
@@ -365,5 +367,68 @@ test "a confirmed change never outlives an address that it uses, in whatever for
     var expired = copy ledger
     expired.roll_back(at(1h))
     expect expired.changes[id].is_undone() or expired.settings.has("lo{host} address")
+  }
+}
+
+// While an address is being moved, several interfaces have it. A route's form changes too.
+fn with_moves(settings: Settings, edit rng: random.Rng) -> Settings {
+  var after = copy settings
+  for _ in 0..=rng.below(3) {
+    (name, form): (Text, Form) = if rng.below(3) == 0 {
+      ("route to{rng.below(2)} via", Form.all[rng.below(Form.all.size)])
+    } else {
+      ("interface eth{rng.below(3)} address", :bare)
+    }
+
+    host = rng.below(3)
+    config.set(edit after, name, if host == 2 { none } else { form.of(host) })
+  }
+
+  after
+}
+
+fn make(edit ledger: Ledger, wanted: Settings, is_by_hand: Bool) {
+  if is_by_hand {
+    hand_edits.take_in(edit ledger, wanted, Moment.epoch())
+  } else {
+    start(edit ledger, wanted)
+  }
+}
+
+test "however addresses are moved, and whatever is undone, each route keeps its own" (seed: u32) {
+  original = config.parse("interface eth0 address = 192.0.2.0\ninterface eth1 address = 192.0.2.1")
+  var rng = random.new(seed), ledger = Ledger.new(original, Moment.epoch())
+  for _ in 0..30 {
+    wanted = with_moves(ledger.settings, edit rng)
+    if wanted == ledger.settings or not has_every_hop(wanted) { continue }
+    make(edit ledger, wanted, is_by_hand: rng.below(3) == 0)
+    expect stays_whole(ledger, ledger.pending().last_items(4), has_every_hop)
+    if ledger.pending().get(rng.below(6)) is some(id) {
+      if rng.below(3) > 0 {
+        ledger.confirm(id, at(0s))
+      } else {
+        ledger.roll_back(at(0s), canceled: id)
+      }
+    }
+
+    expect has_every_hop(ledger.settings)
+  }
+}
+
+// That would pass if every use of an address relied on every trial of it. This wouldn't.
+test "while an interface keeps an address for good, no change relies on another for it" (
+  seed: u32,
+) {
+  original = config.parse("interface lo0 address = 192.0.2.0\ninterface lo1 address = 192.0.2.1")
+  var rng = random.new(seed), ledger = Ledger.new(original, Moment.epoch())
+  for _ in 0..12 {
+    wanted = with_moves(ledger.settings, edit rng)
+    if wanted != ledger.settings { make(edit ledger, wanted, is_by_hand: rng.below(3) == 0) }
+  }
+
+  for change in ledger.changes {
+    expect change.needs.all((_, reason) => {
+      reason is not :uses("192.0.2.0" | "192.0.2.1") | :kept_defined("192.0.2.0" | "192.0.2.1")
+    })
   }
 }
