@@ -40,10 +40,10 @@ None.
 - For a change that an older build recorded, the lines from before it are guessed: a trial set the last line, and an edit by hand added whatever is below the last line with the earlier value.
 - Words are compared with their case. An IP address is the same word however it's spelled, and whatever its prefix length. With a zone, or after `root@` with no port or URL, it's a different word.
 - An IPv4 address with a port is used wherever it is in a word, as in `udp:192.0.2.9:161` or `192.0.2.9:514/udp`. The whole word counts too. `--ignore 192.0.2.9:514` ignores both, and `--ignore 192.0.2.9` only the address.
-- A change relies on the trial that defined an address that it uses, even if its setting already named that address, as when only the port changes. Any other word only counts if the setting didn't have it before.
+- A change relies on the trial that defined an address that it uses, or that alone keeps it defined, even if its setting already named that address, as when only the port changes. Any other word only counts if the setting didn't have it before.
 - Lower-case words in a name are taken as keywords and not as uses, except the second of three or more, and a pair such as `vrf red` that a trial introduced.
 - In a name, a number after `seq`, `sequence`, `permit` or `deny` is an entry of that one list. It has nothing to do with the same number in another list.
-- Edits by hand get change numbers too. Those that are found together share a fate only if one uses what another defines, or a name that's in use needs one of them to stay defined, or they rely on the same changes.
+- Edits by hand get change numbers too. Those that are found together share a fate only if one uses what another defines, or a name or an address that's in use needs one of them to stay defined, or they rely on the same changes.
 - A command waits up to 5 s for another program that has locked the folder, and up to 5 s for one that has `config` open for writing. After that no trial can start, but anything else goes ahead and replaces the file. Once one has waited in vain, the next only wait 0.1 s, until that program lets go.
 - While a program has `config` open for writing, a setting that's missing from it, or is on a last line that hasn't ended, may just not have been written yet. That isn't logged as an edit, and no trial starts, until the writer closes the file or the setting is put right. It's still put back if it would have relied on a change that's undone.
 - An expiry doesn't complete a half-written file. The trial is undone, and the missing lines stay missing.

@@ -1,5 +1,6 @@
-// A name can have several definitions, as a prefix list has a line for each entry. While it's in
-// use it has to keep one of them, whichever pending changes are undone.
+// A name can have several definitions, as a prefix list has a line for each entry, and so can an
+// address that's being moved. While it's in use it has to keep one of them, whichever pending
+// changes are undone.
 import ./ledger { Edit, Id, Ledger, Reason }
 import ./terms { Term }
 
@@ -16,10 +17,10 @@ type Turnover { added: List<Text> = [], removed: Set<Text> = Set() }
 fn turnovers(edits: Map<Text, Edit>) -> Map<Term, Turnover> {
   var found = Map<Term, Turnover>()
   for name, made in edits {
-    if (made.before is none) == (made.after is none) { continue }
-    for term in terms.defined(name) {
-      edit turnover = found.get_or_insert(term, Turnover {})
-      if made.before is none { turnover.added.push(name) } else { turnover.removed.add(name) }
+    (before, after) = (terms.defined(name, made.before), terms.defined(name, made.after))
+    for term in after.difference(before) { found.get_or_insert(term, Turnover {}).added.push(name) }
+    for term in before.difference(after) {
+      found.get_or_insert(term, Turnover {}).removed.add(name)
     }
   }
 
@@ -124,7 +125,9 @@ pub fn Definitions.add_needs(
   for name, made in edits {
     for term in terms.referred_to(name, made.after) {
       in_use.add(term)
-      if not terms.referred_to(name, made.before).has(term) {
+
+      // An address counts even if the setting had named it before.
+      if term is :address(_) or not terms.referred_to(name, made.before).has(term) {
         _ = affected.get_or_insert(term, Turnover {})
       }
     }

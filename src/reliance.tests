@@ -198,3 +198,21 @@ test "a setting that had an address with a port can still come to rely on it" {
   _ = ledger.add(trial([earlier]))
   expect find(ledger, trial([later]).values, []).get(1) == expected
 }
+
+test "an address that has been moved is owed to the trial that has it now, unless it's ignored" {
+  var ledger = ledger_of(["interface lo0 address = 192.0.2.9/32", "interface lo0 mtu = 1500"])
+  _ = ledger.add(trial([new_address]))
+  away = each("no interface lo0 address", "interface lo0 address = 192.0.2.1/32")
+  use = each("log to = 192.0.2.9:514", "peer 192.0.2.9 as = 7")
+  (earlier, later): (List<Str>, Str) =
+    each(([away], use), ([use], away), ([away, "log to = 192.0.2.9:601"], use))
+  for request in earlier { _ = ledger.add(trial([request])) }
+  expect find(ledger, trial([later]).values, []).get(1) == :kept_defined("192.0.2.9")
+  expect not find(ledger, trial([later]).values, ["192.0.2.9"]).has(1)
+}
+
+test "a trial that moves an address in one step hasn't introduced it" {
+  var ledger = ledger_of(["interface lo0 address = 192.0.2.9/32"])
+  _ = ledger.add(trial([new_address, "no interface lo0 address"]))
+  expect find(ledger, trial(["log to = 192.0.2.9:514"]).values, []).is_empty()
+}

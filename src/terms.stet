@@ -133,17 +133,17 @@ pub fn used(name: Str, value: Text?) -> Set<Term> {
   terms
 }
 
-// What a setting defines by existing, whatever its value.
-pub fn defined(name: Str) -> Set<Term> {
-  var terms = offered(name, "")
+// The names and addresses that a setting defines.
+pub fn defined(name: Str, value: Text?) -> Set<Term> {
+  var terms = offered(name, value)
   terms.retain(term => term is not :word(_))
   terms
 }
 
-// The names that a setting needs some other setting to define.
+// The names and addresses that a setting needs some other setting to define.
 pub fn referred_to(name: Str, value: Text?) -> Set<Term> {
-  var terms = used(name, value).difference(defined(name))
-  terms.retain(term => term is :name(_) | :thing(_, _))
+  var terms = used(name, value).difference(defined(name, value))
+  terms.retain(term => term is not :word(_))
   terms
 }
 
