@@ -7,10 +7,10 @@ None.
 1. If I don't confirm my trial in time, it's undone, even if I've been cut off.
 2. When a trial is undone, so is every change that relied on it, directly or not.
 3. Undoing a trial never disturbs an unrelated change made after it.
-4. A change never becomes permanent while it relies on an unconfirmed one.
+4. A change never becomes permanent while it relies on an unconfirmed one. It only relies on earlier ones, so a use that's made before its definition isn't protected, and the two belong in one trial.
 5. When my confirmation races with expiry, exactly one wins, I'm told which, and that's never reversed.
 6. A crash never leaves half a change, or a trial in the configuration that the program has forgotten.
-7. My change never becomes permanent while it uses an address that's still on trial, with or without a port. Only my own `--ignore` overrules that.
+7. My change never becomes permanent while an address that it uses, with or without a port, is only there by an earlier, unconfirmed change. Only my own `--ignore` overrules that.
 8. When I'm told that my change is permanent or held, I'm also told of each of its settings that no longer stands.
 9. An undone change leaves no line of its own behind, even one that's ignored.
 10. Once my trial is undone, the restored configuration is applied until that succeeds, even after a hangup or a crash.

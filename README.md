@@ -69,6 +69,10 @@ A change relies on a pending one if it:
 
 Descriptions, plain words such as `true` and `deny`, and a new number given to the same property (`mtu = 9000` on two interfaces) don't count. This goes by words, so it can be wrong either way. `start` prints what it found. Pass `--ignore WORD` for a coincidence, or `--needs N` for what words don't show, such as a next hop inside a new subnet, or a new list whose name something else already has. An IP address is defined by a setting whose name ends in the word `address`. An IPv4 address is also used, though not introduced, where it has a port (`192.0.2.9:514`) or is a URL's host (`tftp://192.0.2.9/boot`). Other values have no line that defines them, so a value only counts as introduced or given up if no other setting has it.
 
+A change only relies on earlier ones, so **a use that's made before its definition isn't protected.** If you start `syslog listen = 192.0.2.9:514` and only then put that address on an interface, the first can become permanent and outlive the second. The two belong in one trial:
+
+    trial start 'interface lo1 address = 192.0.2.9/32' 'syslog listen = 192.0.2.9:514'
+
 You can still edit `config` by hand. An edit that relies on a trial is held, and any other is permanent. An editor that saves an out-of-date copy brings back whatever was in it, even an undone trial. It also wipes out any newer trial, and `confirm` then adds a line such as `But change 2 has since set interface eth0 mtu = 1500.` So edit under the folder's lock:
 
     flock . sed -i 's/9000/9100/' config
