@@ -1205,3 +1205,23 @@ test "taking an address that's in use from its old place goes with the trial tha
     expect config.parse(read_file("config") else "") == config.parse(before)
   })
 }
+
+test "a comment that mentions an address doesn't hide that it's on trial" with scenarios {
+  in_folder(() => {
+    write_file("config", "interface lo0 address = 192.0.2.1/32  # was 192.0.2.9\n")
+    _ = succeed(add_to_lo1)
+    append("syslog listen = 192.0.2.9:514\n")
+    expect_held(2, by: 1)
+  })
+}
+
+test "two changes aren't related by each having a comment" with scenarios {
+  in_folder(() => {
+    write_file("config", "interface eth0 mtu = 1500\nntp server = a.example\n")
+    _ = succeed("start 'interface eth0 mtu = 9000  # jumbo'")
+    write_file("config", "interface eth0 mtu = 9000  # jumbo\nntp server = b.example  # moved\n")
+    expect succeed("confirm 2") == "Confirmed: change 2 is permanent.\n"
+    _ = succeed("undo 1")
+    expect read_file("config") == "interface eth0 mtu = 1500\nntp server = b.example  # moved\n"
+  })
+}
