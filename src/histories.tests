@@ -432,3 +432,57 @@ test "while an interface keeps an address for good, no change relies on another 
     })
   }
 }
+
+// Every kind of reliance, and of coincidence, comes up among these.
+const some_names: List<Text> = [
+  "interface lo0 address",
+  "interface lo1 address",
+  "interface eth0 mtu",
+  "interface eth1 mtu",
+  "prefix-list X seq 10",
+  "prefix-list X seq 20",
+  "vlan 300 name",
+  "neighbor east import",
+]
+
+const some_values: List<Text> = [
+  "192.0.2.9/32", "192.0.2.9:514", "9000", "300", "X", "vlan", "tftp://a", "a@192.0.2.9", "#",
+  "b#X",
+]
+
+fn drawn_value(edit rng: random.Rng) -> Text { some_values[rng.below(some_values.size)] }
+
+fn drawn_comment(edit rng: random.Rng) -> Text {
+  start = ["", " #", "  # ", "\t#"][rng.below(4)]
+  if start.is_empty() { "" } else { "{start}{drawn_value(edit rng)} {drawn_value(edit rng)}" }
+}
+
+test "with or without comments, a history has the same changes, which rely on the same" (
+  seed: u32,
+) {
+  var rng = random.new(seed), plain = Ledger.new(Map(), Moment.epoch()), commented = copy plain
+  for _ in 0..20 {
+    var wanted = copy plain.settings, with_comments = copy commented.settings
+    for _ in 0..=rng.below(3) {
+      name = some_names[rng.below(some_names.size)]
+      value = if rng.below(4) == 0 { none } else { drawn_value(edit rng) }
+
+      // An edit to just a comment is a change too, which the plain history wouldn't have.
+      if value == plain.settings.get(name) { continue }
+      comment = drawn_comment(edit rng)
+      config.set(edit wanted, name, value)
+      config.set(edit with_comments, name, value.map(text => "{text}{comment}"))
+    }
+
+    if wanted == plain.settings { continue }
+    is_by_hand = rng.below(2) == 0
+    make(edit plain, wanted, is_by_hand)
+    make(edit commented, with_comments, is_by_hand)
+    expect commented.changes.map(change => (change.edits.keys(), change.needs))
+      == plain.changes.map(change => (change.edits.keys(), change.needs))
+    if plain.pending().get(rng.below(3)) is some(id) {
+      plain.confirm(id, at(0s))
+      commented.confirm(id, at(0s))
+    }
+  }
+}
