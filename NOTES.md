@@ -19,6 +19,7 @@ None.
 13. Runs never overlap, never load an older configuration after a newer one, and are never given a half-written one.
 14. Once I'm told of a new deadline, my trial never expires before it, even after a crash, unless it's given another.
 15. Moving the script aside and back never leaves an undo unapplied.
+16. A comment's words never make or hide a reliance.
 
 ## Other rules
 - Reliance goes by words. Where a shared one may be a coincidence, it's taken as reliance, because losing a trial is safer than keeping half of a configuration.

@@ -69,6 +69,8 @@ A change relies on a pending one if it:
 
 Descriptions, plain words such as `true` and `deny`, and a new number given to the same property (`mtu = 9000` on two interfaces) don't count. This goes by words, so it can be wrong either way. `start` prints what it found. Pass `--ignore WORD` for a coincidence, or `--needs N` for what words don't show, such as a next hop inside a new subnet, or a new list whose name something else already has. An IP address is defined by a setting whose name ends in the word `address`. An IPv4 address is also used, though not introduced, where it has a port (`192.0.2.9:514`) or is a URL's host (`tftp://192.0.2.9/boot`). Other values have no line that defines them, so a value only counts as introduced or given up if no other setting has it.
 
+Within a value, a `#` after a space or tab begins a comment, whose words count for nothing in finding reliance. That goes inside quotes too. A `#` that begins the value, or is inside a word, doesn't begin one. For everything else the comment is still part of the value, so editing it is a change, and an undo puts it back.
+
 A change only relies on earlier ones, so **a use that's made before its definition isn't protected.** If you start `syslog listen = 192.0.2.9:514` and only then put that address on an interface, the first can become permanent and outlive the second. The two belong in one trial:
 
     trial start 'interface lo1 address = 192.0.2.9/32' 'syslog listen = 192.0.2.9:514'
@@ -123,7 +125,7 @@ With a script, what's proved is when a run is due and what follows from its end.
 Two things are checked at run time. A ledger that's read has to keep the rules above on what's permanent, held, undone and relied on, and not count a change as applied before it's made. And a new change may only rely on pending ones.
 
 ## What's only tested
-- **Finding reliance, and splitting edits by hand.** Besides examples, the tests draw histories of trials, edits by hand, confirmations and undos, for three kinds of name and two lists with the same entry numbers. They undo every combination of the latest pending changes, and check that what survives has each name that it uses. They also check that changes to different names stay apart, that an undone value leaves no copy, and that an undo never puts an address on two interfaces, or leaves a route or a confirmed change using one that's gone, bare, with a port or in a URL. Other histories move addresses by way of having them on several interfaces.
+- **Finding reliance, and splitting edits by hand.** Besides examples, the tests draw histories of trials, edits by hand, confirmations and undos, for three kinds of name and two lists with the same entry numbers. They undo every combination of the latest pending changes, and check that what survives has each name that it uses. They also check that changes to different names stay apart, that an undone value leaves no copy, and that an undo never puts an address on two interfaces, or leaves a route or a confirmed change using one that's gone, bare, with a port or in a URL. Other histories move addresses by way of having them on several interfaces, or are run twice to check that comments make no difference.
 - **Reading a trial's edits, reading and rewriting the file, and putting a record into words.** That includes which lines an undo leaves. The tests draw histories of trials, appended lines and rewrites by hand, and check that undoing a change gives back the file from just before it.
 - **The locks, the watchers, hung editors, half-written files, which time a turn goes by and a new deadline counts from, and recovery from a crash.** That includes that a new deadline is saved before it's told, and that a watcher keeps to it. The tests stall a writer at every byte, kill the program, cut the power and fail the disk on a simulated machine. The scripts in test/ use real hangups, races and hung editors, and a file of 100,000 settings. Sharing between different Unix users is tested only as far as the files' modes.
 - **That runs are really made, one at a time and in order, what the script is given, and what `start`, `undo` and `status` wait for and say.** So is noticing that the script has come, gone or come back. The simulated tests use a stand-in for the script, with engineers who start at once, faults during a start, an expiry and the script's going and return, a writer that stalls at every byte, and a save in place at every file operation. test/apply.sh uses real scripts, with a hang, a daemon, a hangup and a kill of all the program's processes. No test runs as a second user.

@@ -49,9 +49,8 @@ fn Index.step_back(edit self, id: Id, change: Change, edit counts: Map<Term, Int
       @dropped.get_or_insert(term, []).push_unique(id)
     }
 
-    if made.after is some(value) and terms.is_number(value) {
-      @numbers.add((id, copy terms.property(name), value))
-    }
+    value = terms.without_comment(made.after else continue)
+    if terms.is_number(value) { @numbers.add((id, copy terms.property(name), value)) }
   }
 
   for term, gain in gains {

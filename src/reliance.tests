@@ -216,3 +216,26 @@ test "a trial that moves an address in one step hasn't introduced it" {
   _ = ledger.add(trial([new_address, "no interface lo0 address"]))
   expect find(ledger, trial(["log to = 192.0.2.9:514"]).values, []).is_empty()
 }
+
+test "a # only begins a comment after a space or a tab" {
+  (value, is_used) = each(
+    ("a # NEW", false),
+    ("a\t#NEW b NEW", false),
+    ("\"a # NEW\"", false),
+    ("#a # NEW", false),
+    ("NEW # a", true),
+    ("# NEW", true),
+    ("a#b NEW", true),
+    ("a,# NEW", true),
+  )
+
+  expect (reason("policy NEW = deny", "neighbor east import = {value}") is not none) == is_used
+}
+
+test "a number with a comment is still a coincidence in the same property" {
+  expect reason("interface eth0 mtu = 9000  # jumbo", "interface eth1 mtu = 9000") is none
+}
+
+test "an edit to just a comment is a change to its setting" {
+  expect reason("ntp server = a  # old", "ntp server = a  # new") == :same_setting("ntp server")
+}

@@ -33,12 +33,16 @@ const plain_words: Set<Text> = Set.of([
 
 const separators = ascii_set(" \t,;\"'()[]\{}=")
 
-// A setting's words. `value` is empty if that's prose.
+// A `#` after a space or a tab begins a comment. A value has been trimmed, so one that begins it
+// doesn't.
+pub fn without_comment(value: Str) -> Str { value.cut_text(" #").0.cut_text("\t#").0.trim_end() }
+
+// A setting's words, apart from a comment's. `value` is empty if that's prose.
 type Words { name: List<Text>, value: List<Text> }
 
 fn Words.new(name: Str, value: Str) -> Words {
   is_prose = property(name) is "description" | "comment" | "remark"
-  Words { name: split(name), value: if is_prose { [] } else { split(value) } }
+  Words { name: split(name), value: if is_prose { [] } else { split(without_comment(value)) } }
 }
 
 fn split(text: Str) -> List<Text> {
