@@ -123,11 +123,12 @@ pub fn Definitions.add_needs(
   edits = edits_for(ledger, values)
   var affected = turnovers(edits), in_use = Set<Term>()
   for name, made in edits {
+    referred_to_before = terms.referred_to(name, made.before)
     for term in terms.referred_to(name, made.after) {
       in_use.add(term)
 
       // An address counts even if the setting had named it before.
-      if term is :address(_) or not terms.referred_to(name, made.before).has(term) {
+      if term is :address(_) or not referred_to_before.has(term) {
         _ = affected.get_or_insert(term, Turnover {})
       }
     }
