@@ -1225,3 +1225,25 @@ test "two changes aren't related by each having a comment" with scenarios {
     expect read_file("config") == "interface eth0 mtu = 1500\nntp server = b.example  # moved\n"
   })
 }
+
+test "saving the same contents at any point of a command logs nothing, and costs no later edit"
+    with scenarios {
+  run_as_written()
+  in_folder(() => {
+    write_file("config", "interface eth0 mtu = 1500\ninterface eth0 speed = auto\n")
+    _ = succeed("start --for 1h 'interface eth0 mtu = 9000'")
+    same = read_file("config") else ""
+    wait(2.5s)  // By now the watcher is idle, so the operations that are counted are the command's.
+    operation = each(1..=100)
+    (_, opened) =
+      sim.pause_at_file_operation(operation, 1m, () => succeed("status"), _ => stall_after(""))
+    writer = take opened else return
+    expect operation < 100  // So no operation was left out.
+    type_into(writer, same)
+    writer.close()
+    expect not succeed("log").contains("change 2")
+    write_file("config", same.replace("auto", "10G"))
+    _ = succeed("undo 1")
+    expect read_file("config") == "interface eth0 mtu = 1500\ninterface eth0 speed = 10G\n"
+  })
+}
