@@ -1247,3 +1247,59 @@ test "saving the same contents at any point of a command logs nothing, and costs
     expect read_file("config") == "interface eth0 mtu = 1500\ninterface eth0 speed = 10G\n"
   })
 }
+
+// Cut short, this has a setting missing, with half of its value, or with only an ignored line.
+const repeating = "mtu = 1500\nntp = a\nlog = far\nlog = far\nntp = b\n"
+
+test "whenever a save begins, and wherever it stalls, no part of the file is taken for the whole"
+    with scenarios {
+  set_time_limit(120s)
+  run_as_written()
+  in_folder(() => {
+    write_file("config", repeating)
+    has_ledger = each(true, false)
+    if has_ledger { _ = succeed("start --for 1h log=near") }
+    same = read_file("config") else ""
+    wait(2.5s)  // By now the watcher is idle, so the operations that are counted are the command's.
+    (cut, stall) = each((0, 1m), (8, 1m), (19, 1m), (same.size - 8, 1m), (0, 5ms), (8, 15ms))
+    command = scenarios.start_command(if has_ledger { "status" } else { "start --for 1h a=1" })
+    operation = each(1..=150)
+    (_, opened) = sim.pause_at_file_operation(
+      operation,
+      1m,
+      () => command.wait_for_exit(stall),
+      _ => (read_file("config") else "", stall_after(same[..cut])),
+    )
+
+    (contents, writer) = take opened else return
+    expect operation < 150  // So no operation was left out.
+    type_into(writer, contents[cut..])
+    writer.close()
+    _ = command.wait_for_exit(1m)
+    expect not succeed("log").contains("by hand")
+    _ = run_command("undo 1")
+    expect read_file("config") == repeating
+  })
+}
+
+test "nor is it when an earlier writer's lines are carried over during the save" with scenarios {
+  set_time_limit(120s)
+  run_as_written()
+  in_folder(() => {
+    write_file("config", repeating)
+    _ = succeed("start --for 1h a=1")
+    earlier = open_writer()
+    _ = succeed("undo 1")
+    type_into(earlier, each("", "# late\n"))
+    writer = stall_after("")
+    if each(false, true) { _ = succeed("status") }
+    cut = each(0..repeating.size)
+    type_into(writer, repeating[..cut])
+    earlier.close()
+    _ = succeed("status")
+    type_into(writer, repeating[cut..])
+    writer.close()
+    expect not succeed("log").contains("by hand")
+    expect config.parse(read_file("config") else "") == config.parse(repeating)
+  })
+}
