@@ -20,6 +20,7 @@ None.
 14. Once I'm told of a new deadline, my trial never expires before it, even after a crash, unless it's given another.
 15. Moving the script aside and back never leaves an undo unapplied.
 16. A comment's words never make or hide a reliance.
+17. Where writers can be seen, a half-written `config` never counts as an edit. Only the whole lines that a stalled writer has changed do, once the wait for it is over.
 
 ## Other rules
 - Reliance goes by words. Where a shared one may be a coincidence, it's taken as reliance, because losing a trial is safer than keeping half of a configuration.
@@ -46,7 +47,8 @@ None.
 - In a name, a number after `seq`, `sequence`, `permit` or `deny` is an entry of that one list. It has nothing to do with the same number in another list.
 - Edits by hand get change numbers too. Those that are found together share a fate only if one uses what another defines, or a name or an address that's in use needs one of them to stay defined, or they rely on the same changes.
 - A command waits up to 5 s for another program that has locked the folder, and up to 5 s for one that has `config` open for writing. After that no trial can start, but anything else goes ahead and replaces the file. Once one has waited in vain, the next only wait 0.1 s, until that program lets go.
-- While a program has `config` open for writing, a setting that's missing from it, or is on a last line that hasn't ended, may just not have been written yet. That isn't logged as an edit, and no trial starts, until the writer closes the file or the setting is put right. It's still put back if it would have relied on a change that's undone.
+- An edited `config` counts as being written until it has stayed the same for 10 ms. With the script in place, so does any.
+- While a program has `config` open for writing, a setting that's missing from it, has fewer lines than before, or is on a last line that hasn't ended, may just not have been written yet. That isn't logged as an edit, and no trial starts, until the writer closes the file or the setting is put right. It's still put back if it would have relied on a change that's undone.
 - An expiry doesn't complete a half-written file. The trial is undone, and the missing lines stay missing.
 - What a program writes to a file that was replaced under it is carried over once it closes that, except for blank lines and repeats of a comment.
 - If changes are undone while an editor has the folder's lock or the file open, then until it lets go, an edit that puts their values back is logged as an expired trial. It's undone within a second or so, with the edits that rely on it. Such a value on an ignored line is just dropped. Once the file has been replaced under a writer, that only goes for what's carried over, and not for anyone else's edits.
@@ -69,7 +71,6 @@ None.
 - A run that was under way when the script was found missing counts for nothing, however it ends.
 - A waiting command exits with 1 if it can't take its turn for about 3 s, if it can't start the run, or if four runs in a row are cut short. Its change stands, and the run stays due.
 - A run whose end can't be saved within about 3 s counts as cut short. One that has no room for its copy, or whose script is killed by a signal, has failed.
-- With the script in place, `config` counts as being written until it has stayed the same for 10 ms. And while it has a writer, a setting with fewer lines than before may just not have been written yet.
 - A stalled writer's unended line is left out of the copy. The settings that it hasn't reached go at the end, and the comments that it hasn't reached are missing.
 
 ### Limits

@@ -127,5 +127,5 @@ Two things are checked at run time. A ledger that's read has to keep the rules a
 ## What's only tested
 - **Finding reliance, and splitting edits by hand.** Besides examples, the tests draw histories of trials, edits by hand, confirmations and undos, for three kinds of name and two lists with the same entry numbers. They undo every combination of the latest pending changes, and check that what survives has each name that it uses. They also check that changes to different names stay apart, that an undone value leaves no copy, and that an undo never puts an address on two interfaces, or leaves a route or a confirmed change using one that's gone, bare, with a port or in a URL. Other histories move addresses by way of having them on several interfaces, or are run twice to check that comments make no difference.
 - **Reading a trial's edits, reading and rewriting the file, and putting a record into words.** That includes which lines an undo leaves. The tests draw histories of trials, appended lines and rewrites by hand, and check that undoing a change gives back the file from just before it.
-- **The locks, the watchers, hung editors, half-written files, which time a turn goes by and a new deadline counts from, and recovery from a crash.** That includes that a new deadline is saved before it's told, and that a watcher keeps to it. The tests stall a writer at every byte, kill the program, cut the power and fail the disk on a simulated machine. The scripts in test/ use real hangups, races and hung editors, and a file of 100,000 settings. Sharing between different Unix users is tested only as far as the files' modes.
+- **The locks, the watchers, hung editors, half-written files, which time a turn goes by and a new deadline counts from, and recovery from a crash.** That includes that a new deadline is saved before it's told, and that a watcher keeps to it. The tests stall a writer at every byte, begin a save in place at every file operation, kill the program, cut the power and fail the disk on a simulated machine. The scripts in test/ use real hangups, races, saves in place and hung editors, a file of 100,000 settings, and values of 8,000 words. Sharing between different Unix users is tested only as far as the files' modes.
 - **That runs are really made, one at a time and in order, what the script is given, and what `start`, `undo` and `status` wait for and say.** So is noticing that the script has come, gone or come back. The simulated tests use a stand-in for the script, with engineers who start at once, faults during a start, an expiry and the script's going and return, a writer that stalls at every byte, and a save in place at every file operation. test/apply.sh uses real scripts, with a hang, a daemon, a hangup and a kill of all the program's processes. No test runs as a second user.

@@ -1263,7 +1263,7 @@ test "whenever a save begins, and wherever it stalls, no part of the file is tak
     wait(2.5s)  // By now the watcher is idle, so the operations that are counted are the command's.
     (cut, stall) = each((0, 1m), (8, 1m), (19, 1m), (same.size - 8, 1m), (0, 5ms), (8, 15ms))
     command = scenarios.start_command(if has_ledger { "status" } else { "start --for 1h a=1" })
-    operation = each(1..=150)
+    operation = each(1..=200)
     (_, opened) = sim.pause_at_file_operation(
       operation,
       1m,
@@ -1272,7 +1272,7 @@ test "whenever a save begins, and wherever it stalls, no part of the file is tak
     )
 
     (contents, writer) = take opened else return
-    expect operation < 150  // So no operation was left out.
+    expect operation < 200  // So no operation was left out.
     type_into(writer, contents[cut..])
     writer.close()
     _ = command.wait_for_exit(1m)

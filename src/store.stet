@@ -14,6 +14,7 @@ import ./ledger { Ledger }
 import ./locks { Locks, full_patience }
 import ./overtaken
 import ./script
+import ./still
 import ./unfinished
 
 pub const config_name = "config"
@@ -21,9 +22,6 @@ pub const ledger_name = ".trial-ledger"
 const next_config = ".trial-next-config"
 const next_ledger = ".trial-next-ledger"
 const draft_ledger = ".trial-draft-ledger"  // This one may be incomplete.
-
-// Two saves that are closer than this may give the file the same time.
-const disk_clock_tick = 10ms
 
 pub type Failure =
   | no_config
@@ -47,15 +45,11 @@ pub fn Store.open() -> Store {
   locks = Locks.take_both(folder)
   recover(folder)
   has_script = script.exists(folder)
-  (contents, has_writer) = if has_script {
-    read_when_still(folder, locks.patience)
-  } else {
-    stays = stays_open(folder, config_name, locks.patience)
-    (read_config(folder), stays)
-  }
-
-  parsed = Parsed(contents)
+  give_up = Clock.monotonic() + locks.patience
+  first = read_config(folder, give_up)
   saved = read_ledger(folder, ledger_name)
+  Reading { contents, parsed, has_writer } =
+    reread_until_still(folder, first, give_up, found => has_script or not is_unedited(found, saved))
 
   // Noticing the script would save the first ledger, which mustn't be made of a half-written file.
   uses_script = has_script and (saved is not none or not has_writer)
@@ -63,26 +57,56 @@ pub fn Store.open() -> Store {
   Store { folder, ledger, locks, has_script: uses_script, contents, parsed, has_writer }
 }
 
-fn read_config(folder: io.Folder) -> List<u8> {
-  folder.read(config_name) catch io.Error { reason: :missing, .. } { fail Failure.no_config }
+// The configuration as it was read. With a writer, it may be half written.
+type Reading { contents: List<u8>, parsed: Parsed, has_writer: Bool }
+
+fn read_config(folder: io.Folder, give_up: MonotonicTime) -> Reading {
+  has_writer = stays_open(folder, config_name, give_up - Clock.monotonic())
+  contents = folder.read(config_name) catch io.Error { reason: :missing, .. } {
+    fail Failure.no_config
+  }
+
+  Reading { parsed: Parsed(contents), contents, has_writer }
 }
 
-// Returns the configuration, and whether it may be half written. A save in place can empty it just
-// after it was seen to have no writer, and the script would then be given nothing.
-fn read_when_still(folder: io.Folder, patience: Duration) -> (List<u8>, Bool) {
-  give_up = Clock.monotonic() + patience
-  loop {
-    before = folder.stat(config_name)
-    _ = tasks.sleep(disk_clock_tick)
-    has_writer = stays_open(folder, config_name, give_up - Clock.monotonic())
-    contents = read_config(folder)
-    if not has_writer and folder.stat(config_name) == before { return (contents, false) }
-    if Clock.monotonic() >= give_up or tasks.is_canceled() { return (contents, true) }
+// A save in place can empty the file just after it was seen to have no writer. Ruling that out
+// takes a moment, which is only spent on a reading that `must_be_whole`.
+fn reread_until_still(
+  folder: io.Folder,
+  take reading: Reading,
+  give_up: MonotonicTime,
+  must_be_whole: fn(Parsed) -> Bool,
+) -> Reading {
+  while not reading.has_writer
+      and must_be_whole(reading.parsed)
+      and not still.is_whole(folder, config_name, reading.contents) {
+    if Clock.monotonic() >= give_up or tasks.is_canceled() {
+      return Reading { ..reading, has_writer: true }
+    }
+
+    reading = read_config(folder, give_up)
   }
+
+  reading
+}
+
+// Whether the ledger has nothing to learn from the file.
+fn is_unedited(found: Parsed, saved: Ledger?) -> Bool {
+  saved is some(ledger)
+    and ledger.layout is some(layout)
+    and found.settings == ledger.settings
+    and found.entries == layout.seen
 }
 
 // Puts what was written to a displaced file in the configuration, as if by hand.
 pub fn Store.carry_over(edit self, name: Str) {
+  // This may displace another writer, after which the file won't show that it's half written.
+  if @has_writer {
+    var ledger = copy @ledger
+    ledger.set_unfinished(@unfinished_edits(ledger.settings))
+    @commit(ledger, @contents, @parsed)
+  }
+
   seen = displaced.read_seen(@folder, name)
   merged = displaced.merge(@contents, seen.contents, @folder.read(name), @ledger.unsettled())
 
@@ -111,7 +135,7 @@ pub fn Store.unfinished_edits(self, known: Settings) -> Map<Text, Text?> {
   var values = if displaced.exists(@folder) { copy @ledger.unfinished } else { Map<Text, Text?>() }
   if @has_writer {
     for name, value in unfinished.find(known, @contents) { values[name] = value }
-    if @has_script and @ledger.layout is some(layout) {
+    if @ledger.layout is some(layout) {
       for name in layout.short_of_lines(@parsed.entries) {
         values[name] = @parsed.settings.get(name)
       }
