@@ -12,12 +12,17 @@ set -- $(awk 'BEGIN { for (n = 0; n < 10000; n++) print "LIST" n "=10.0." int(n 
 "$PROGRAM" start --for 1h 'neighbor peer99999 import = LIST7' > out
 grep -q 'relies on 1' out
 
+# The lock keeps a watcher from finding one of these saves before the other.
+exec 3< .
+flock 3
+
 # Each of the trial's settings gets a second line, and half of those have another value.
 printf '%s\n' "$@" | sed '1~2s/$/:514/' >> config
 
 # Half of these edits by hand rely on the trial.
-flock . sed -i -E 's/^(neighbor peer([0-9]{0,3}[02468]) import) = OLD/\1 = LIST\2/
+sed -i -E 's/^(neighbor peer([0-9]{0,3}[02468]) import) = OLD/\1 = LIST\2/
   s/^(neighbor peer[0-9]{0,3}[13579] import) = OLD/\1 = OTHER/' config
+exec 3<&-
 "$PROGRAM" status > out
 "$PROGRAM" extend 1 2h > out
 "$PROGRAM" extend 1 30m > out
