@@ -619,3 +619,28 @@ test "a run that an older build left due outlasts the script's absence" with sce
     expect given() == [original]
   })
 }
+
+const being_written = "apply couldn't be run: a program is still writing it"
+
+test "a script that's still being written loads nothing, and a retry then loads the undo"
+    with scenarios {
+  in_folder(() => {
+    start("mtu=9000")
+    write_file("daemon", "down")
+    expect run_command("undo 1").exit_code == 5
+    if each(false, true) { set_script_aside() } else { scenarios.remove_file("apply") }
+    write_file("daemon", "0")
+    writer = main_host().run_function(() => io.open_to_write("apply"))
+    _ = run_command("status")
+    wait(7s)
+    for arguments in ["status", "undo 1", "start a=1"] {
+      result = run_command(arguments)
+      expect result.exit_code == 5 and result.stderr.contains(being_written)
+    }
+
+    expect given().size == 2 and read_file("config") == original
+    writer.close()
+    wait(5.5s)
+    expect read_file("running") == original and succeed("undo 1").ends_with("\nApplied.\n")
+  })
+}
