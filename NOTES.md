@@ -21,6 +21,7 @@ None.
 15. Moving the script aside and back never leaves an undo unapplied.
 16. A comment's words never make or hide a reliance.
 17. Where writers can be seen, a half-written `config` never counts as an edit. Only the whole lines that a stalled writer has changed do, once the wait for it is over.
+18. Where writers can be seen, a half-written script never counts as loading anything.
 
 ## Other rules
 - Reliance goes by words. Where a shared one may be a coincidence, it's taken as reliance, because losing a trial is safer than keeping half of a configuration.
@@ -64,6 +65,7 @@ None.
 - A run has the configuration as of when it begins. So a trial's run includes an edit by hand that's found before then, as after a crash, and the trial counts as applied even if that edit overwrote it.
 - A repeated `undo` adds `Applied.` if a run has loaded that undo, and otherwise waits for the next try.
 - The 5 s before a retry count from the end of the run that failed. A new change is run at once.
+- A script counts as being written until it has stayed the same for 10 ms. A run doesn't wait for a writer that has it open, and fails too if the script has changed each of 10 times that it looks.
 - A run that fails or is cut short has its process group killed. What a daemon prints after a successful run is thrown away.
 - A script's last 20 lines are those of its output and its errors together, and at most 64 KiB of them are kept.
 - If the script is removed while `start` or `undo` waits, that exits with 0 and doesn't add `Applied.`

@@ -44,6 +44,8 @@ If the folder has a shell script called `apply`, it's run there by `sh`, with no
 - **It must be safe to repeat.** A run is made again if it fails or a crash cuts it short, and may be given what's already loaded.
 - **A bad edit by hand keeps undos from loading until it's put right.** Every run has the whole configuration, so `config` is restored but the running system isn't. New trials fail too, unless they mend it.
 - It runs as whoever's command or watcher starts it. So it must be a plain file, owned by root or that user, and writable by nobody else, or the run fails. In a shared folder, have root own it.
+- **While a program has it open for writing, a run fails** and says so, like any other that fails: a new trial is undone, and an undo is tried again. A run that has already begun finishes with the script as it was, from a private copy in `.trial-script`.
+- **To replace it, write another file and rename that:** `cat > apply.new && chmod 644 apply.new && mv apply.new apply`. Linux only tells root and the script's owner that it's open for writing, and tells nobody on NFS. So with a script that root owns, a colleague's run can't see its writer. A half-written script can then be run, and if it exits with 0 that counts as loaded.
 - After 30 s it's killed, with what it started, and has failed. A daemon that a successful run leaves is left alone.
 - It should read its argument and leave `config` alone. If it locks the folder or opens `config` for writing, it's waited for like any editor.
 - Adding it for the first time runs nothing until the next change.
@@ -120,7 +122,7 @@ With a script, what's proved is when a run is due and what follows from its end.
 - A new trial can't become held or permanent until it's applied. A run only applies it if that had the trial and succeeded. But once the script has been found missing, every trial so far counts as applied, even one whose run then fails.
 - When a trial's own run fails, the trial is undone, unless the script was found missing meanwhile. The end of any other run changes no setting and no change's fate.
 - When the script is found to be back, a run is due just if one was when it went, or there has been a change or a rollback since.
-- The script is only started after the check of its owner and mode has passed. A run only succeeds if the shell around the script exited with 0, and it's recorded as it ended. The check itself, and that the shell passes on the script's exit code, are only tested.
+- The script is only started after the check of its owner and mode has passed, and from a copy of contents that passed the check for writers. A run only succeeds if the shell around the script exited with 0, and it's recorded as it ended. The checks themselves, making the copy, and that the shell passes on the script's exit code, are only tested.
 
 Two things are checked at run time. A ledger that's read has to keep the rules above on what's permanent, held, undone and relied on, and not count a change as applied before it's made. And a new change may only rely on pending ones.
 
@@ -128,4 +130,4 @@ Two things are checked at run time. A ledger that's read has to keep the rules a
 - **Finding reliance, and splitting edits by hand.** Besides examples, the tests draw histories of trials, edits by hand, confirmations and undos, for three kinds of name and two lists with the same entry numbers. They undo every combination of the latest pending changes, and check that what survives has each name that it uses. They also check that changes to different names stay apart, that an undone value leaves no copy, and that an undo never puts an address on two interfaces, or leaves a route or a confirmed change using one that's gone, bare, with a port or in a URL. Other histories move addresses by way of having them on several interfaces, or are run twice to check that comments make no difference.
 - **Reading a trial's edits, reading and rewriting the file, and putting a record into words.** That includes which lines an undo leaves. The tests draw histories of trials, appended lines and rewrites by hand, and check that undoing a change gives back the file from just before it.
 - **The locks, the watchers, hung editors, half-written files, which time a turn goes by and a new deadline counts from, and recovery from a crash.** That includes that a new deadline is saved before it's told, and that a watcher keeps to it. The tests stall a writer at every byte, begin a save in place at every file operation, kill the program, cut the power and fail the disk on a simulated machine. The scripts in test/ use real hangups, races, saves in place and hung editors, a file of 100,000 settings, and values of 8,000 words. Sharing between different Unix users is tested only as far as the files' modes.
-- **That runs are really made, one at a time and in order, what the script is given, and what `start`, `undo` and `status` wait for and say.** So is noticing that the script has come, gone or come back. The simulated tests use a stand-in for the script, with engineers who start at once, faults during a start, an expiry and the script's going and return, a writer that stalls at every byte, and a save in place at every file operation. test/apply.sh uses real scripts, with a hang, a daemon, a hangup and a kill of all the program's processes. No test runs as a second user.
+- **That runs are really made, one at a time and in order, what the script is given, and what `start`, `undo` and `status` wait for and say.** So is noticing that the script has come, gone or come back. The simulated tests use a stand-in for the script, with engineers who start at once, faults during a start, an expiry and the script's going and return, a writer that stalls at every byte, and a save in place of `config` or of the script at every file operation. test/apply.sh uses real scripts, with a hang, a daemon, a hangup and a kill of all the program's processes, and test/saves.sh rewrites one before and during its runs. No test runs as a second user.

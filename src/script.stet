@@ -5,10 +5,12 @@ import io
 import net
 import unix { Metadata, Process }
 import ./ledger { Fault }
+import ./still
 import ./store { config_name }
 
 pub const name = "apply"
 const copy_name = ".trial-copy"
+const script_copy_name = ".trial-script"
 
 // Every process of a run inherits a lock on this, so it's held for as long as any is going.
 const run_lock = ".trial-run"
@@ -16,11 +18,13 @@ const run_lock = ".trial-run"
 const time_limit = 30s
 const lines_kept = 20
 const bytes_kept = 64 << 10
+const max_reads = 10
 
 // The shell that runs the script. Its descriptors 10 and up are the script, a pipe that only closes
 // when this process lets go of it, and the run's lock.
 //
-// - The script is read from the file that was checked, since a colleague could replace its name.
+// - The script is read from an open copy of what was checked. A colleague could replace either
+//   name, and a save in place could cut the original short during the run.
 // - The first job kills what's left unless the run succeeds, even if all of this program is killed.
 // - `cat` takes over the output, or a daemon that's left behind would die when it next printed.
 const wrapper = """
@@ -42,12 +46,14 @@ pub fn outlast_last_run(folder: io.Folder) {
 
 // Returns none if the script has loaded these contents.
 pub fn run(folder: io.Folder, contents: [u8]) -> Fault? {
+  claim before run_shell(script, _, _) { private_copy returned script }
+  claim before private_copy(_, source) { read_if_whole returned source }
   claim before run_shell(_, _, _) { open_if_trusted returned _ }
   claim if result is none { run_shell returned :exited(0) }
 
   var printed = List<u8>()
   status = {
-    script = open_if_trusted(folder)
+    script = private_copy(folder, read_if_whole(folder))
     stage(folder, copy_name, contents)
     stage(folder, run_lock, [])
     lock = folder.open(run_lock)
@@ -61,6 +67,7 @@ pub fn run(folder: io.Folder, contents: [u8]) -> Fault? {
   {
     if status is :exited(_) { folder.remove(run_lock, durable: false) }
     folder.remove(copy_name, durable: false)
+    folder.remove(script_copy_name, durable: false)
   } catch _ {}
 
   reason: Text = match status {
@@ -80,7 +87,18 @@ fn stage(folder: io.Folder, at: Str, contents: [u8]) {
   folder.stage(config_name, contents, at: at, mode: 0o600, durable: false)
 }
 
-type Untrusted = not_a_plain_file | someone_elses | writable_by_others
+fn private_copy(folder: io.Folder, source: [u8]) -> io.File {
+  folder.remove(script_copy_name, durable: false)
+  written = folder.create_new(script_copy_name, none, mode: 0o600)
+  written.add(source)
+
+  // All that the script starts inherits this, and mustn't be able to write it.
+  file = folder.open(script_copy_name)
+  if not file.stat().is_same_file(written.stat()) { fail file.error(:changed) }
+  file
+}
+
+type Untrusted = not_a_plain_file | someone_elses | writable_by_others | being_written
 
 Untrusted is Shown {
   fn text(self) -> LogLine {
@@ -88,8 +106,24 @@ Untrusted is Shown {
       :not_a_plain_file => "it isn't a plain file"
       :someone_elses => "it isn't owned by root or by the user who would run it"
       :writable_by_others => "it's writable by others than its owner"
+      :being_written => "a program is still writing it"
     }
   }
+}
+
+// A script that has just been replaced is read again, so that doesn't cost anyone a trial.
+fn read_if_whole(folder: io.Folder) -> List<u8> {
+  claim if succeeds {
+    open_if_trusted returned _ and still.is_whole(_, _, result) returned true
+  }
+
+  for _ in 0..max_reads {
+    source = open_if_trusted(folder).read_all() catch io.Error { reason: :changed, .. } { continue }
+    if still.is_whole(folder, name, source) { return source }
+    if folder.is_open_for_writing(name) == true { break }
+  }
+
+  fail Untrusted.being_written
 }
 
 fn open_if_trusted(folder: io.Folder) -> io.File {

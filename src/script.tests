@@ -1,5 +1,6 @@
+import sim
 import tasks
-import server/scenarios { main_host, read_file }
+import server/scenarios { CommandResult, main_host, read_file, run_command }
 
 // Makes a run in which `shell` stands in for a script that has this mode and owner.
 fn run_with(mode: Int = 0o644, owner: Int = 0, shell: concurrent fn() -> u8) -> Fault? {
@@ -12,7 +13,7 @@ fn run_with(mode: Int = 0o644, owner: Int = 0, shell: concurrent fn() -> u8) -> 
       run(folder, "a = 1\n")
     })
 
-    expect read_file(copy_name) is none
+    expect read_file(copy_name) is none and read_file(script_copy_name) is none
   })
 
   fault
@@ -54,4 +55,52 @@ test "a script that someone else could have written isn't run" with scenarios {
 
   expect run_with(mode, owner, () => panic("it was run"))
     == Fault { reason: "apply couldn't be run: {reason}" }
+}
+
+const whole = "check\nload\n"
+
+fn run_and_report() -> u8 {
+  folder = io.Folder.open_to_edit(".") catch _ { return 2 }
+  fault = run(folder, "") else return 0
+  Console.print(fault.reason)
+  1
+}
+
+fn check_script() -> u8 {
+  expect io.read_text(".trial-script") == whole
+  0
+}
+
+fn stall_after(text: Str) -> io.File {
+  writer = io.open_to_write(name)
+  writer.resize(0)
+  writer.add(text)
+  writer
+}
+
+test "whenever a save in place begins, the shell gets all of the script, or the run fails"
+    with scenarios {
+  run_as_written()
+  files: [(Str, [u8])] = [("config", ""), (name, whole)]
+  scenarios.run(
+    run_and_report,
+    autostart: false,
+    files: files,
+    other_programs: _ => check_script(),
+    () => {
+      (operation, cut) = (each(1..=100), each(0, 6, whole.size))
+      (result, writer) = sim.pause_at_file_operation(
+        operation,
+        1m,
+        () => run_command(""),
+        _ => main_host().run_function(() => stall_after(whole[..cut])),
+      )
+
+      if operation == 1 { expect result.exit_code == 1 }
+      if operation == 100 { expect writer is none }  // So no operation was left out.
+      if writer is none { expect result.exit_code == 0 }
+      reason = "apply couldn't be run: a program is still writing it\n"
+      expect result.exit_code == 0 or result == CommandResult { exit_code: 1, stdout: reason }
+    },
+  )
 }

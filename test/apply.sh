@@ -74,6 +74,8 @@ test $# = 1
 test "$0" = apply
 test -z "$(cat)"
 test "$(stat -c %a "$1")" = 640
+test "$(stat -c %a .trial-script)" = 600
+test "$(stat -c %A /proc/$$/fd/10)" = lr-x------
 (cd / && cat "$1") > running
 END
 echo input | expect_exit 0 trial start 'mtu = 9000'
