@@ -1,7 +1,8 @@
 # Notes
 
 ## Open questions about the spec
-None.
+- Should a setting such as `dns listen address` count as having its address? It does, since its name ends in `address`, so rule 7 doesn't protect an address that one names.
+- Should the whole lines that a writer changed before it stalled count as an edit? They do, so that a hung `cat >> config` loses nothing. Rule 17 takes "half-written" to mean what more writing could take back.
 
 ## Rules that must always hold
 1. If I don't confirm my trial in time, it's undone, even if I've been cut off.

@@ -69,7 +69,7 @@ A change relies on a pending one if it:
 - removes a name or an address that the other stopped using, and would use again if it were undone; or
 - leaves a name or an address in use that only the other keeps defined, as when one trial adds `prefix-list X seq 20` and the next removes `seq 10`, or one puts an address on lo1 and the next takes it off lo0. If nothing used it at the removal, it's a later use that relies on the trial.
 
-Descriptions, plain words such as `true` and `deny`, and a new number given to the same property (`mtu = 9000` on two interfaces) don't count. This goes by words, so it can be wrong either way. `start` prints what it found. Pass `--ignore WORD` for a coincidence, or `--needs N` for what words don't show, such as a next hop inside a new subnet, or a new list whose name something else already has. An IP address is defined by a setting whose name ends in the word `address`. An IPv4 address is also used, though not introduced, where it has a port (`192.0.2.9:514`) or is a URL's host (`tftp://192.0.2.9/boot`). Other values have no line that defines them, so a value only counts as introduced or given up if no other setting has it.
+Descriptions, plain words such as `true` and `deny`, and a new number given to the same property (`mtu = 9000` on two interfaces) don't count. This goes by words, so it can be wrong either way. `start` prints what it found. Pass `--ignore WORD` for a coincidence, or `--needs N` for what words don't show, such as a next hop inside a new subnet, or a new list whose name something else already has. An IP address is defined by a setting whose name ends in the word `address`, even one such as `dns listen address` that only means to use it. An IPv4 address is also used, though not introduced, where it has a port (`192.0.2.9:514`) or is a URL's host (`tftp://192.0.2.9/boot`). Other values have no line that defines them, so a value only counts as introduced or given up if no other setting has it.
 
 Within a value, a `#` after a space or tab begins a comment, whose words count for nothing in finding reliance. That goes inside quotes too. A `#` that begins the value, or is inside a word, doesn't begin one. For everything else the comment is still part of the value, so editing it is a change, and an undo puts it back.
 
