@@ -6,27 +6,10 @@ import server/scenarios {
   CommandResult, main_host, move_clock, read_file, run_command, wait, write_file,
 }
 import ./config
-
-const original = "# backbone\nmtu = 1500\nimport = OLD\n"
-const boot_id = "/proc/sys/kernel/random/boot_id"
-
-fn in_folder(scene: fn()) {
-  files: [(Str, [u8])] = [("config", original), (boot_id, "first\n")]
-  scenarios.run(
-    main,
-    autostart: false,
-    settings: ["USER=ann"],
-    files: files,
-    other_programs: _ => main(),
-    scene,
-  )
-}
-
-// Runs a command that has to succeed, and returns what it prints.
-fn succeed(arguments: Str) -> Text {
-  result = run_command(arguments)
-  expect result.exit_code == 0 and result.stderr == ""
-  result.stdout
+import ./scenarios/machine {
+  append, boot_id, confirmed, each_editor, in_folder, kill_at_each_operation, lock_folder,
+  on_machine, on_trial, open_writer, original, run_after_editor, stall_after, start_trial, succeed,
+  summaries, type_into,
 }
 
 test "a confirmed trial stays" with scenarios {
@@ -152,20 +135,19 @@ test "a watcher keeps trying while the disk is full, and it's still too late to 
 }
 
 test "a trial whose watcher can't start changes nothing" with scenarios {
-  files: [(Str, [u8])] = [("config", original), (boot_id, "first\n")]
-  scenarios.run(main, autostart: false, files: files, other_programs: _ => 1, () => {
-    expect run_command("start 'mtu = 9000'") == CommandResult {
-      exit_code: 1,
-      stderr: "trial: its watcher didn't start, so neither has the trial\n",
-    }
+  on_machine(
+    [("config", original)],
+    _ => 1,
+    () => {
+      expect run_command("start 'mtu = 9000'") == CommandResult {
+        exit_code: 1,
+        stderr: "trial: its watcher didn't start, so neither has the trial\n",
+      }
 
-    expect read_file("config") == original and succeed("log") == ""
-  })
+      expect read_file("config") == original and succeed("log") == ""
+    },
+  )
 }
-
-const on_trial = "# backbone\nmtu = 9000\n# removed on trial: import = OLD\n"
-const confirmed = "# backbone\nmtu = 9000\n"
-const start_trial = "start --for 20s 'mtu = 9000' 'no import'"
 
 test "whatever fails during a start, the trial is whole or absent, and is never forgotten"
     with scenarios {
@@ -182,16 +164,8 @@ test "whatever fails during a start, the trial is whole or absent, and is never 
 test "an author who is killed at any point leaves nothing that the watcher won't undo"
     with scenarios {
   in_folder(() => {
-    operation = each(1..=250)
     author = scenarios.start_command(start_trial)
-    (_, killed) = sim.pause_at_file_operation(
-      operation,
-      1m,
-      () => author.wait_for_exit(1m),
-      _ => author.signal(:kill),
-    )
-    if operation == 1 { expect author.exit_code() == 137 }
-    if operation == 250 { expect killed is none }  // So no operation was left out.
+    kill_at_each_operation(author, limit: 250)
     wait(21s)
     expect read_file("config") == original
   })
@@ -217,7 +191,7 @@ test "whatever fails during an expiry, the next command finishes it and keeps a 
     _ = succeed(start_trial)
     wait(19s)
     simulate(() => wait(2s))
-    write_file("config", "{read_file("config") else ""}ntp = tick\n")
+    append("ntp = tick\n")
     expect run_command("confirm 1").exit_code == 4
     expect read_file("config") == "{original}ntp = tick\n"
   })
@@ -275,9 +249,7 @@ test "an edit by hand during an undo is kept, whenever it lands" with scenarios 
         operation,
         1m,
         () => run_command("undo {id}"),
-        _ => {
-          write_file("config", "{read_file("config") else ""}ntp = tick\n")
-        },
+        _ => append("ntp = tick\n"),
       )
 
       if edited is none { return }
@@ -287,29 +259,6 @@ test "an edit by hand during an undo is kept, whenever it lands" with scenarios 
 
     panic("some operations were left out")
   })
-}
-
-// Opens the configuration as `cat >> config` does. It's closed when it's dropped.
-fn open_writer() -> io.File { main_host().run_function(() => io.open_to_write("config")) }
-
-// Someone who's partway through an edit by hand, until this is dropped.
-type Editor = writing(io.File) | locking(io.Lock)
-
-// Locks the folder as `flock . vi config` does.
-fn lock_folder() -> Editor { :locking(main_host().run_function(() => io.lock("./"))) }
-
-fn each_editor() -> Editor {
-  if each(true, false) { :writing(open_writer()) } else { lock_folder() }
-}
-
-// Runs a command during an edit that takes 4 s more.
-fn run_after_editor(arguments: Str) -> Int? {
-  editor = each_editor()
-  command = scenarios.start_command(arguments)
-  wait(4s)
-  expect command.exit_code() is none
-  _ = take editor
-  command.wait_for_exit(1s)
 }
 
 test "waiting for an editor doesn't make a confirmation late" with scenarios {
@@ -331,8 +280,6 @@ test "waiting for an editor doesn't shorten a new trial" with scenarios {
     expect read_file("config") == original
   })
 }
-
-fn type_into(writer: io.File, text: Str) { main_host().run_function(() => writer.add(text)) }
 
 test "an editor that never finishes doesn't hold up an expiry, an undo or a confirmation"
     with scenarios {
@@ -385,15 +332,7 @@ test "a writer's lines are kept, wherever the undo that displaces it is killed" 
     type_into(writer, "ntp = tick\n")
     undo = scenarios.start_command("undo 1")
     wait(4.98s)
-    operation = each(1..=200)
-    (_, killed) = sim.pause_at_file_operation(
-      operation,
-      1m,
-      () => undo.wait_for_exit(1m),
-      _ => undo.signal(:kill),
-    )
-    if operation == 1 { expect undo.exit_code() == 137 }
-    if operation == 200 { expect killed is none }  // So no operation was left out.
+    kill_at_each_operation(undo, limit: 200)
     type_into(writer, "log = far\n")
     writer.close()
     _ = succeed("undo 1")
@@ -454,11 +393,6 @@ test "an editor that was overtaken can't save an undone trial back, but keeps wh
   })
 }
 
-// The line that sums up each rollback in a command's output, without its date.
-fn summaries(output: Str) -> List<Text> {
-  output.lines().filter_map(line => copy try (try line.strip_prefix("Undone at ")).cut_text(": ").1)
-}
-
 test "each answer reports the rollback that it's about, and no other" with scenarios {
   in_folder(() => {
     for edits in ["a=1", "b=1", "--needs 1 c=1", "d=1"] { _ = succeed("start {edits}") }
@@ -480,9 +414,7 @@ test "a writer that stalls halfway through an old copy can't bring an undone tri
     _ = succeed("start --for 20s {edits}")
     if each(false, true) { _ = succeed("start --for 40s 'import = NEW'") }
     wait(2.5s)
-    writer = open_writer()
-    main_host().run_function(() => writer.resize(0))
-    type_into(writer, "# backbone\n")
+    writer = stall_after("# backbone\n")
     wait(1m)
     type_into(writer, "{rest}import = OLD\nntp = tick\n")
     writer.close()
@@ -534,14 +466,6 @@ test "a writer that opens the file at any point of an undo loses nothing" with s
     _ = succeed("undo 1")
     expect read_file("config") == "{original}ntp = tick\n"
   })
-}
-
-// Begins to write the file afresh, as `generate > config` does, and stalls.
-fn stall_after(text: Str) -> io.File {
-  writer = open_writer()
-  main_host().run_function(() => writer.resize(0))
-  type_into(writer, text)
-  writer
 }
 
 test "permanent lines that a slow writer hadn't reached don't go with a trial" with scenarios {
@@ -625,15 +549,7 @@ test "a half-written file's missing lines aren't lost, wherever an undo is kille
     writer = stall_after("mtu = 9000\neast import = PEERS\n")
     undo = scenarios.start_command("undo 1")
     wait(4.98s)
-    operation = each(1..=250)
-    (_, killed) = sim.pause_at_file_operation(
-      operation,
-      1m,
-      () => undo.wait_for_exit(1m),
-      _ => undo.signal(:kill),
-    )
-    if operation == 1 { expect undo.exit_code() == 137 }
-    if operation == 250 { expect killed is none }  // So no operation was left out.
+    kill_at_each_operation(undo, limit: 250)
     _ = succeed("undo 1")
     type_into(writer, rest)
     writer.close()
@@ -753,8 +669,6 @@ test "a held change is told what no longer stands, ahead of a rollback's report"
   })
 }
 
-fn append(text: Str) { write_file("config", "{read_file("config") else ""}{text}") }
-
 test "an undo leaves the file as it was, though a line was appended for the trial's setting"
     with scenarios {
   in_folder(() => {
@@ -864,15 +778,7 @@ test "wherever an undo that only drops a line is killed, the file and the ledger
     edited = read_file("config")
     wait(2.5s)  // By now the watcher is idle, so the operations that are counted are the undo's.
     undo = scenarios.start_command("undo 1")
-    operation = each(1..=150)
-    (_, killed) = sim.pause_at_file_operation(
-      operation,
-      1m,
-      () => undo.wait_for_exit(1m),
-      _ => undo.signal(:kill),
-    )
-    if operation == 1 { expect undo.exit_code() == 137 }
-    if operation == 150 { expect killed is none }  // So no operation was left out.
+    kill_at_each_operation(undo, limit: 150)
     is_undone = succeed("status").starts_with("Nothing is on trial.")
     expect read_file("config") == if is_undone { original } else { edited }
   })
@@ -1104,15 +1010,7 @@ test "wherever a shortening is killed, the trial is undone at the deadline that 
     _ = succeed(start_trial)
     wait(2.5s)  // By now the watcher is idle, so the operations that are counted are the command's.
     command = scenarios.start_command("extend 1 5s")
-    operation = each(1..=200)
-    (_, killed) = sim.pause_at_file_operation(
-      operation,
-      1m,
-      () => command.wait_for_exit(1m),
-      _ => command.signal(:kill),
-    )
-    if operation == 1 { expect command.exit_code() == 137 }
-    if operation == 200 { expect killed is none }  // So no operation was left out.
+    kill_at_each_operation(command, limit: 200)
     wait(4s)
     is_saved = (read_file(".trial-ledger") else "").contains(`"length":5000`)
     expect read_file("config") == on_trial and (is_saved or command.exit_code() != 0)
@@ -1124,12 +1022,9 @@ test "wherever a shortening is killed, the trial is undone at the deadline that 
 }
 
 test "a trial keeps its deadline and its watcher if a new watcher can't start" with scenarios {
-  files: [(Str, [u8])] = [("config", original), (boot_id, "first\n")]
-  scenarios.run(
-    main,
-    autostart: false,
-    files: files,
-    other_programs: _ => if (io.exists("no room") catch _ { true }) { 1 } else { main() },
+  on_machine(
+    [("config", original)],
+    _ => if (io.exists("no room") catch _ { true }) { 1 } else { main() },
     () => {
       _ = succeed(start_trial)
       write_file("no room", "")

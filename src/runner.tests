@@ -6,9 +6,9 @@ import server/scenarios {
 }
 import ./config
 import ./main as program
+import ./scenarios/machine { kill_at, on_machine, open_writer, stall_after, succeed, type_into }
 
 const original = "mtu = 1500\nimport = OLD\n"
-const boot_id = "/proc/sys/kernel/random/boot_id"
 
 // Stands in for the script, which is the ticket's. It takes as many seconds as `daemon` says, and
 // keeps what each run was given in `given`.
@@ -38,17 +38,9 @@ fn in_folder(scene: fn()) {
     ("apply", ""),
     ("daemon", "0"),
     ("given", ""),
-    (boot_id, "first\n"),
   ]
 
-  scenarios.run(
-    program.main,
-    autostart: false,
-    settings: ["USER=ann"],
-    files: files,
-    other_programs: name => if name == "/bin/sh" { apply() } else { program.main() },
-    scene,
-  )
+  on_machine(files, name => if name == "/bin/sh" { apply() } else { program.main() }, scene)
 }
 
 // What each run so far was given.
@@ -56,13 +48,6 @@ fn given() -> List<Text> {
   var copies = (read_file("given") else "").split_text("--\n").map(contents => copy contents)
   _ = copies.pop()
   copies
-}
-
-// Runs a command that has to succeed, and returns what it prints.
-fn succeed(arguments: Str) -> Text {
-  result = run_command(arguments)
-  expect result.exit_code == 0 and result.stderr == ""
-  result.stdout
 }
 
 fn start(arguments: Str) {
@@ -337,12 +322,7 @@ test "wherever an undo is killed, the running system ends up as the file is, wit
     wait(2.5s)  // By now the watcher is idle, so the operations that are counted are the undo's.
     undo = start_command("undo 1")
     operation = each(1..=250)
-    _ = sim.pause_at_file_operation(
-      operation,
-      1m,
-      () => undo.wait_for_exit(1m),
-      _ => undo.signal(:kill),
-    )
+    _ = kill_at(undo, operation)
     wait(3s)
     expect read_file("running") == read_file("config")
 
@@ -369,16 +349,6 @@ test "an author isn't kept waiting by a full disk, and the trial isn't kept unap
   })
 }
 
-// Begins to write the file afresh, as `generate > config` does, and stalls.
-fn stall_after(text: Str) -> io.File {
-  main_host().run_function(() => {
-    writer = io.open_to_write("config")
-    writer.resize(0)
-    writer.add(text)
-    writer
-  })
-}
-
 test "wherever a writer stalls, the script is given every setting, and no half line"
     with scenarios {
   set_time_limit(120s)
@@ -392,7 +362,7 @@ test "wherever a writer stalls, the script is given every setting, and no half l
     cut = each(0..written.size)
     writer = stall_after(written[..cut])
     for id in 1..=2 { expect succeed("undo {id}").ends_with("\nApplied.\n") }
-    main_host().run_function(() => writer.add(written[cut..]))
+    type_into(writer, written[cut..])
     writer.close()
     wait(3s)
     for at, contents in given()[2..] {
@@ -424,7 +394,7 @@ test "a save in place at any point of an undo and its run never gets an empty fi
 
     (contents, writer) = take saving else return
     expect operation < 700  // So no operation was left out.
-    main_host().run_function(() => writer.add(contents))
+    type_into(writer, contents)
     writer.close()
     _ = succeed("undo 1")
     wait(2s)
@@ -438,7 +408,7 @@ test "the first ledger isn't made of a half-written file" with scenarios {
     writer = stall_after("")
     for line in original.lines() {
       _ = succeed("status")
-      main_host().run_function(() => writer.add("{line}\n"))
+      type_into(writer, "{line}\n")
     }
 
     wait(2s)
@@ -630,7 +600,7 @@ test "a script that's still being written loads nothing, and a retry then loads 
     expect run_command("undo 1").exit_code == 5
     if each(false, true) { set_script_aside() } else { scenarios.remove_file("apply") }
     write_file("daemon", "0")
-    writer = main_host().run_function(() => io.open_to_write("apply"))
+    writer = open_writer("apply")
     _ = run_command("status")
     wait(7s)
     for arguments in ["status", "undo 1", "start a=1"] {

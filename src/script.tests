@@ -1,6 +1,7 @@
 import sim
 import tasks
 import server/scenarios { CommandResult, main_host, read_file, run_command }
+import ./scenarios/machine { stall_after }
 
 // Makes a run in which `shell` stands in for a script that has this mode and owner.
 fn run_with(mode: Int = 0o644, owner: Int = 0, shell: concurrent fn() -> u8) -> Fault? {
@@ -71,13 +72,6 @@ fn check_script() -> u8 {
   0
 }
 
-fn stall_after(text: Str) -> io.File {
-  writer = io.open_to_write(name)
-  writer.resize(0)
-  writer.add(text)
-  writer
-}
-
 test "whenever a save in place begins, the shell gets all of the script, or the run fails"
     with scenarios {
   run_as_written()
@@ -93,7 +87,7 @@ test "whenever a save in place begins, the shell gets all of the script, or the 
         operation,
         1m,
         () => run_command(""),
-        _ => main_host().run_function(() => stall_after(whole[..cut])),
+        _ => stall_after(whole[..cut], file: name),
       )
 
       if operation == 1 { expect result.exit_code == 1 }
