@@ -227,7 +227,7 @@ test "a run counts for nothing once the script has been removed, or the ledger d
 type ScriptStep = start(Few) | undo(Pick) | move_script | begin_run | end_run(has_succeeded: Bool)
 type ScriptSteps = List<ScriptStep> where it.size <= 40
 
-// The model keeps what the running system has, and goes by the ticket's words for when a run is
+// The model keeps what the running system has, and goes by README.md's words for when a run is
 // due.
 test "however the script comes and goes, a run is due until the system has caught up" (
   steps: ScriptSteps,

@@ -56,7 +56,7 @@ test "a dry run shows what a trial would rely on, and changes nothing" with scen
   })
 }
 
-test "mistakes are refused" with scenarios {
+test "an unknown change, a wrong command line and a missing config are refused" with scenarios {
   in_folder(() => {
     expect run_command("confirm 7")
       == CommandResult { exit_code: 1, stderr: "trial: there's no change 7\n" }
@@ -793,7 +793,8 @@ const older_ledger = `{"settings":{"ntp":"a","mtu":"9100"},"changes":[`
   + `{"author":"hand","made_at":"2027-03-01T08:59:30Z","edits":{"mtu":{"before":"9000",`
   + `"after":"9100"}},"needs":[[1,{"same_setting":"mtu"}]],"status":"held"}]}`
 
-test "a trial that an older build started is undone in the same way" with scenarios {
+test "undoing a trial that an older build started gives back its settings' earlier lines"
+    with scenarios {
   in_folder(() => {
     write_file(".trial-ledger", older_ledger)
     write_file("config", "ntp = a\nntp = a\nmtu = 9000\nmtu = 9100\n{each("", "ntp = c\n")}")
@@ -1177,7 +1178,8 @@ test "whenever a save begins, and wherever it stalls, no part of the file is tak
   })
 }
 
-test "nor is it when an earlier writer's lines are carried over during the save" with scenarios {
+test "carrying over one writer's lines doesn't take another's half-written file for an edit"
+    with scenarios {
   set_time_limit(120s)
   run_as_written()
   in_folder(() => {

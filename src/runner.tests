@@ -10,8 +10,8 @@ import ./scenarios/machine { kill_at, on_machine, open_writer, stall_after, succ
 
 const original = "mtu = 1500\nimport = OLD\n"
 
-// Stands in for the script, which is the ticket's. It takes as many seconds as `daemon` says, and
-// keeps what each run was given in `given`.
+// Stands in for the script. It takes as many seconds as `daemon` says, or fails if that's "down".
+// It adds what it's given to `given`, and puts it in `running` unless that has an MTU of 99999.
 fn apply() -> u8 {
   {
     alone = io.open_to_write("alone")
@@ -138,7 +138,8 @@ test "whatever fails during an expiry and its run, the restored configuration is
   })
 }
 
-test "the ticket's cases" with scenarios {
+test "as trials and undos succeed or fail to load, the exit code, config and the system agree"
+    with scenarios {
   in_folder(() => {
     (first, second, third) =
       ("interface eth0 mtu = 9000", "interface eth0 mtu = 9100", "interface eth0 mtu = 9200")
