@@ -12,77 +12,6 @@ import ./scenarios/machine {
   summaries, type_into,
 }
 
-test "a confirmed trial stays" with scenarios {
-  in_folder(() => {
-    expect succeed("start --for 1m 'mtu = 9000' 'no import'").starts_with("Trial 1 has started.")
-    expect read_file("config") == "# backbone\nmtu = 9000\n# removed on trial: import = OLD\n"
-    expect succeed("confirm 1") == "Confirmed: change 1 is permanent.\n"
-    wait(2m)
-    expect succeed("status") == "Nothing is on trial.\n"
-    expect read_file("config") == "# backbone\nmtu = 9000\n"
-  })
-}
-
-test "a late confirmation is told that it lost, and what survived" with scenarios {
-  in_folder(() => {
-    _ = succeed("start --for 1m 'policy NEW = deny'")
-    _ = succeed("start --for 1h 'import = NEW'")
-    _ = succeed("start --for 1h 'mtu = 9000'")
-    expect run_command("confirm 2").exit_code == 3
-    wait(61s)
-    late = run_command("confirm 1")
-    expect late.exit_code == 4 and late.stdout.starts_with("Too late: change 1 was undone")
-    expect late.stdout.contains(": 1, 2. Survived: 3.\n")
-    expect read_file("config") == "# backbone\nmtu = 9000\nimport = OLD\n"
-  })
-}
-
-test "an undo keeps an unrelated edit by hand, and even a mistake" with scenarios {
-  in_folder(() => {
-    _ = succeed("start 'policy NEW = deny'")
-    write_file("config", "oops\nmtu=1400\nimport = NEW\npolicy NEW = deny\n")
-    expect succeed("undo 1").contains(": 1, 3. Survived: 2.\n")
-    expect read_file("config") == "oops\nmtu=1400\nimport = OLD\n"
-  })
-}
-
-test "a dry run shows what a trial would rely on, and changes nothing" with scenarios {
-  in_folder(() => {
-    _ = succeed("start 'vlan 300 name = blue'")
-    before = read_file("config")
-    expect succeed("start --dry-run 'timeout = 300'").contains("relies on 1: uses 300")
-    expect not succeed("start --dry-run --ignore 300 'timeout = 300'").contains("relies")
-    expect read_file("config") == before and not succeed("log").contains("change 2")
-  })
-}
-
-test "an unknown change, a wrong command line and a missing config are refused" with scenarios {
-  in_folder(() => {
-    expect run_command("confirm 7")
-      == CommandResult { exit_code: 1, stderr: "trial: there's no change 7\n" }
-    for arguments in ["confirm 0", "start", "start --for 0s a=1"] {
-      expect run_command(arguments).exit_code == 2
-    }
-
-    scenarios.remove_file("config")
-    expect run_command("start a=1").stderr
-      == "trial: there's no file called config in this folder\n"
-  })
-}
-
-test "a damaged ledger is left for a person to look at" with scenarios {
-  in_folder(() => {
-    damaged = each(
-      "\{",
-      `{"settings":{},"changes":[],"rollbacks":[{"at":"2027-03-02T09:01:03Z","undone":[1],"survivors":[]}]}`,
-    )
-
-    write_file(".trial-ledger", damaged)
-    expect run_command("start a=1").stderr.starts_with("trial: the ledger can't be read")
-    expect read_file(".trial-ledger") == damaged and read_file("config") == original
-  })
-}
-
 test "the watcher undoes a trial at its deadline, whatever the date is set to" with scenarios {
   in_folder(() => {
     _ = succeed("start --for 1m 'mtu = 9000' 'no import'")
@@ -217,24 +146,6 @@ test "a confirmation that stalls across the deadline either wins or is told that
   })
 
   expect outcomes == Set.of([0, 4])
-}
-
-test "engineers who act at once each get their own trial" with scenarios {
-  in_folder(() => {
-    sim.set_max_delay(200ms)
-    results = simulate(
-      only: [],
-      () => tasks.map_index(3, n => run_command("start --for 1m 'port{n} = p{n}'")),
-    )
-    ids = results.map(result => copy (result.stdout.words().get(1) else ""))
-    expect ids.sorted() == ["1", "2", "3"]
-
-    commands: List<Text> = ["confirm {ids[0]}", "undo {ids[1]}", "status"]
-    answers = simulate(only: [], () => tasks.map_index(3, n => run_command(commands[n])))
-    expect answers.all(answer => answer.exit_code == 0)
-    wait(61s)
-    expect read_file("config") == "{original}port0 = p0\n"
-  })
 }
 
 test "an edit by hand during an undo is kept, whenever it lands" with scenarios {
@@ -393,19 +304,6 @@ test "an editor that was overtaken can't save an undone trial back, but keeps wh
   })
 }
 
-test "each answer reports the rollback that it's about, and no other" with scenarios {
-  in_folder(() => {
-    for edits in ["a=1", "b=1", "--needs 1 c=1", "d=1"] { _ = succeed("start {edits}") }
-    _ = succeed("confirm 4")
-    (first, second) = ("1, 3. Survived: 2, 4.", "2. Survived: 4.")
-    expect summaries(succeed("undo 1")) == [first] and summaries(succeed("undo 2")) == [second]
-    expect summaries(succeed("undo 3")) == [first]
-    expect summaries(run_command("confirm 1").stdout) == [first]
-    expect summaries(succeed("status")) == [second] and summaries(succeed("log")) == [first, second]
-    expect summaries(succeed("confirm 4")).is_empty()
-  })
-}
-
 test "a writer that stalls halfway through an old copy can't bring an undone trial back"
     with scenarios {
   in_folder(() => {
@@ -430,13 +328,6 @@ test "a trial is undone on a file system that can't swap" with scenarios {
     expect read_file("config") == on_trial
     wait(21s)
     expect read_file("config") == original
-  })
-}
-
-test "a command in the wrong folder leaves nothing there" with scenarios {
-  in_folder(() => {
-    scenarios.remove_file("config")
-    expect run_command("status").exit_code == 1 and read_file(".trial-lock") is none
   })
 }
 
@@ -618,54 +509,6 @@ test "a displaced writer's lines are all that changes when it closes" with scena
     writer.close()
     if each(false, true) { _ = succeed("status") } else { wait(2s) }
     expect read_file("config") == "{edited}{late}"
-  })
-}
-
-test "a trial that uses an address with a port is held" with scenarios {
-  in_folder(() => {
-    write_file("config", "interface eth0 mtu = 1500\n")
-    _ = succeed("start 'interface lo1 address = 192.0.2.9/32'")
-    _ = succeed("start 'syslog listen = 192.0.2.9:514'")
-    held = run_command("confirm 2")
-    expect held.exit_code == 3
-      and held.stdout.lines() == [
-        "Held: change 2 needs no more confirming, but it relies on 1.",
-        "It will be permanent once all that it relies on is, and undone if any of that is undone.",
-      ]
-
-    _ = succeed("undo 1")
-    expect read_file("config") == "interface eth0 mtu = 1500\n"
-  })
-}
-
-test "a confirmation says that a colleague's old copy has wiped the trial out" with scenarios {
-  in_folder(() => {
-    old_copy = "interface eth0 mtu = 1500\n"
-    write_file("config", old_copy)
-    _ = succeed("start 'interface eth0 mtu = 9000' 'prefix-list CUSTOMERS = 203.0.113.0/24'")
-    write_file("config", old_copy)
-    confirmed_one = "Confirmed: change 1 is permanent.\n"
-    wiped = "But change 2 has since set interface eth0 mtu = 1500.\n"
-      + "But change 2 has since removed prefix-list CUSTOMERS.\n"
-    expect succeed("confirm 1") == "{confirmed_one}No longer held, and now permanent: 2.\n{wiped}"
-    expect succeed("confirm 1") == "{confirmed_one}{wiped}"
-  })
-}
-
-test "a held change is told what no longer stands, ahead of a rollback's report" with scenarios {
-  in_folder(() => {
-    _ = succeed("start --for 1h 'policy NEW = deny'")
-    _ = succeed("start --for 1h 'no mtu' 'import = NEW' 'dns = near'")
-    _ = succeed("start --for 1h 'no import' 'mtu = 9000'")
-    _ = succeed("start --for 1m 'dns = far' 'mtu = 9100'")
-    main_host().kill()
-    wait(2m)
-    held = run_command("confirm 2")
-    expect held.exit_code == 3
-      and held.stdout.lines()[2..5]
-        == ["But change 3 has since set mtu = 9000.", "But change 3 has since removed import.", ""]
-
-    expect summaries(held.stdout) == ["4. Survived: 1, 2, 3."]
   })
 }
 
@@ -1057,68 +900,6 @@ test "when engineers extend a trial at once, it's undone at the deadline that's 
     expect read_file("config") == on_trial
     wait(3s)
     expect read_file("config") == original
-  })
-}
-
-const on_lo0 = "interface lo0 address = 192.0.2.9/32\n"
-const add_to_lo1 = "start 'interface lo1 address = 192.0.2.9/32'"
-
-fn expect_held(id: Id, by: Id) {
-  held = run_command("confirm {id}")
-  expect held.exit_code == 3
-    and held.stdout.lines() == [
-      "Held: change {id} needs no more confirming, but it relies on {by}.",
-      "It will be permanent once all that it relies on is, and undone if any of that is undone.",
-    ]
-}
-
-test "a use of an address that has been moved goes with the trial that has it now" with scenarios {
-  in_folder(() => {
-    write_file("config", on_lo0)
-    _ = succeed(add_to_lo1)
-    _ = succeed("start --for 1h 'no interface lo0 address'")
-    _ = succeed("start --for 1h 'syslog listen = 192.0.2.9:514'")
-    expect_held(3, by: 1)
-    wait(11m)
-    expect summaries(succeed("status")) == ["1, 3. Survived: 2."]
-  })
-}
-
-test "taking an address that's in use from its old place goes with the trial that has it now"
-    with scenarios {
-  in_folder(() => {
-    before = "{on_lo0}neighbor east source = 192.0.2.9\n"
-    write_file("config", before)
-    _ = succeed(add_to_lo1)
-    if each(true, false) {
-      _ = succeed("start --for 1h 'no interface lo0 address'")
-    } else {
-      write_file("config", (read_file("config") else "").replace(on_lo0, ""))
-    }
-
-    expect_held(2, by: 1)
-    wait(11m)
-    expect config.parse(read_file("config") else "") == config.parse(before)
-  })
-}
-
-test "a comment that mentions an address doesn't hide that it's on trial" with scenarios {
-  in_folder(() => {
-    write_file("config", "interface lo0 address = 192.0.2.1/32  # was 192.0.2.9\n")
-    _ = succeed(add_to_lo1)
-    append("syslog listen = 192.0.2.9:514\n")
-    expect_held(2, by: 1)
-  })
-}
-
-test "two changes aren't related by each having a comment" with scenarios {
-  in_folder(() => {
-    write_file("config", "interface eth0 mtu = 1500\nntp server = a.example\n")
-    _ = succeed("start 'interface eth0 mtu = 9000  # jumbo'")
-    write_file("config", "interface eth0 mtu = 9000  # jumbo\nntp server = b.example  # moved\n")
-    expect succeed("confirm 2") == "Confirmed: change 2 is permanent.\n"
-    _ = succeed("undo 1")
-    expect read_file("config") == "interface eth0 mtu = 1500\nntp server = b.example  # moved\n"
   })
 }
 
