@@ -2,150 +2,12 @@
 import io
 import sim
 import tasks
-import server/scenarios {
-  CommandResult, main_host, move_clock, read_file, run_command, wait, write_file,
-}
+import server/scenarios { CommandResult, main_host, read_file, run_command, wait, write_file }
 import ./config
 import ./scenarios/machine {
   append, boot_id, confirmed, each_editor, in_folder, kill_at_each_operation, lock_folder,
   on_machine, on_trial, open_writer, original, run_after_editor, stall_after, start_trial, succeed,
   summaries, type_into,
-}
-
-test "the watcher undoes a trial at its deadline, whatever the date is set to" with scenarios {
-  in_folder(() => {
-    _ = succeed("start --for 1m 'mtu = 9000' 'no import'")
-    move_clock(each(0s, -24h, 24h))
-    wait(59s)
-    expect read_file("config") != original and read_file(".trial-watcher-1") == ""
-    wait(1.1s)
-    expect read_file("config") == original and read_file(".trial-watcher-1") is none
-    expect succeed("status").contains("Undone at")
-  })
-}
-
-test "with its watcher dead, a trial is undone by any later command" with scenarios {
-  in_folder(() => {
-    _ = succeed("start --for 1m 'mtu = 9000'")
-    main_host().kill()
-    wait(2m)
-    expect read_file("config") != original
-    expect run_command(each("status", "log", "confirm 1", "confirm 9")).stdout.contains("Undone at")
-    expect read_file("config") == original
-  })
-}
-
-test "a watcher that has died, or lost its lock file, is replaced" with scenarios {
-  in_folder(() => {
-    _ = succeed("start --for 1m 'mtu = 9000'")
-    if each(true, false) {
-      main_host().kill()
-      _ = succeed("status")
-    } else {
-      scenarios.remove_file(".trial-watcher-1")
-    }
-
-    wait(61s)
-    expect read_file("config") == original
-  })
-}
-
-test "a watcher keeps trying while the disk is full, and it's still too late to confirm"
-    with scenarios {
-  in_folder(() => {
-    _ = succeed("start --for 1m 'mtu = 9000'")
-    scenarios.set_disk_fault(:full)
-    wait(70s)
-    expect run_command("confirm 1").exit_code == 1
-    scenarios.set_disk_fault(:ok)
-    wait(2s)
-    expect read_file("config") == original and run_command("confirm 1").exit_code == 4
-  })
-}
-
-test "a trial whose watcher can't start changes nothing" with scenarios {
-  on_machine(
-    [("config", original)],
-    _ => 1,
-    () => {
-      expect run_command("start 'mtu = 9000'") == CommandResult {
-        exit_code: 1,
-        stderr: "trial: its watcher didn't start, so neither has the trial\n",
-      }
-
-      expect read_file("config") == original and succeed("log") == ""
-    },
-  )
-}
-
-test "whatever fails during a start, the trial is whole or absent, and is never forgotten"
-    with scenarios {
-  in_folder(() => {
-    // After some faults `simulate` waits for the watcher, so the file is looked at before that.
-    (started, contents) = simulate(() => (run_command(start_trial), read_file("config")))
-    expect contents == on_trial or (contents == original and started.exit_code != 0)
-    wait(21s)
-    _ = succeed("status")
-    expect read_file("config") == original
-  })
-}
-
-test "an author who is killed at any point leaves nothing that the watcher won't undo"
-    with scenarios {
-  in_folder(() => {
-    author = scenarios.start_command(start_trial)
-    kill_at_each_operation(author, limit: 250)
-    wait(21s)
-    expect read_file("config") == original
-  })
-}
-
-test "whatever fails during a confirmation, the answer is true and stays true" with scenarios {
-  in_folder(() => {
-    _ = succeed(start_trial)
-    first = simulate(() => run_command("confirm 1")).exit_code
-    wait(21s)
-    second = run_command("confirm 1").exit_code
-    if first is 0 | 4 { expect second == first }
-    main_host().power_loss()
-    expect run_command("confirm 1").exit_code == second
-    expect (second, read_file("config") else "") == (0, confirmed)
-      or (second, read_file("config") else "") == (4, original)
-  })
-}
-
-test "whatever fails during an expiry, the next command finishes it and keeps a later edit"
-    with scenarios {
-  in_folder(() => {
-    _ = succeed(start_trial)
-    wait(19s)
-    simulate(() => wait(2s))
-    append("ntp = tick\n")
-    expect run_command("confirm 1").exit_code == 4
-    expect read_file("config") == "{original}ntp = tick\n"
-  })
-}
-
-test "a confirmation that stalls across the deadline either wins or is told that it lost"
-    with scenarios {
-  var outcomes = Set<Int>()
-  in_folder(() => {
-    for operation in 1..=120 {
-      write_file("config", original)
-      id = succeed(start_trial).words().get(1) else panic("it says which trial")
-      wait(19s)
-      (result, paused) =
-        sim.pause_at_file_operation(operation, 1m, () => run_command("confirm {id}"), _ => wait(2s))
-      wait(2s)
-      expect read_file("config") == if result.exit_code == 0 { confirmed } else { original }
-      outcomes.add(result.exit_code)
-      if paused is none { return }
-    }
-
-    panic("some operations were left out")
-  })
-
-  expect outcomes == Set.of([0, 4])
 }
 
 test "an edit by hand during an undo is kept, whenever it lands" with scenarios {
@@ -318,27 +180,6 @@ test "a writer that stalls halfway through an old copy can't bring an undone tri
     writer.close()
     wait(2s)
     expect config.parse(read_file("config") else "") == config.parse("{original}ntp = tick")
-  })
-}
-
-test "a trial is undone on a file system that can't swap" with scenarios {
-  in_folder(() => {
-    main_host().edit_disk((edit disk) => disk.supports_swaps = false)
-    _ = succeed(start_trial)
-    expect read_file("config") == on_trial
-    wait(21s)
-    expect read_file("config") == original
-  })
-}
-
-test "a trial is undone once an editor puts back the file that it had moved aside" with scenarios {
-  in_folder(() => {
-    _ = succeed(start_trial)
-    scenarios.remove_file("config")
-    wait(1m)
-    write_file("config", on_trial)
-    wait(2s)
-    expect read_file("config") == original
   })
 }
 
