@@ -1,10 +1,8 @@
-// These tests run the real main on a simulated machine.
+// A half-written file is never taken for an edit.
 import sim
-import server/scenarios { read_file, run_command, wait, write_file }
-import ./config
-import ./scenarios/machine {
-  in_folder, kill_at_each_operation, open_writer, stall_after, succeed, type_into,
-}
+import server/scenarios { read_file, run_command, start_command, wait, write_file }
+import ../config
+import ./machine { in_folder, kill_at_each_operation, open_writer, stall_after, succeed, type_into }
 
 test "permanent lines that a slow writer hadn't reached don't go with a trial" with scenarios {
   in_folder(() => {
@@ -18,6 +16,10 @@ test "permanent lines that a slow writer hadn't reached don't go with a trial" w
     _ = succeed("undo 1")
     expect read_file("config") == "east import = OLD\n{rest}"
   })
+}
+
+fn without_log_and_with_larger_mtu(contents: Str) -> Text {
+  contents.replace("log = far\n", "").replace("= 15", "= 90")
 }
 
 test "wherever a writer stalls, and whatever is done meanwhile, just its own edits are made"
@@ -53,10 +55,6 @@ test "wherever a writer stalls, and whatever is done meanwhile, just its own edi
   })
 }
 
-fn without_log_and_with_larger_mtu(contents: Str) -> Text {
-  contents.replace("log = far\n", "").replace("= 15", "= 90")
-}
-
 test "while a writer hangs, a removal by hand only goes with a trial that it relies on"
     with scenarios {
   in_folder(() => {
@@ -85,7 +83,7 @@ test "a half-written file's missing lines aren't lost, wherever an undo is kille
     for edits in ["mtu=9000", "'east import = PEERS'"] { _ = succeed("start --for 1h {edits}") }
     wait(2.5s)  // By now the watchers are idle, so the operations that are counted are the undo's.
     writer = stall_after("mtu = 9000\neast import = PEERS\n")
-    undo = scenarios.start_command("undo 1")
+    undo = start_command("undo 1")
     wait(4.98s)
     kill_at_each_operation(undo, limit: 250)
     _ = succeed("undo 1")
@@ -132,7 +130,7 @@ test "whenever a save begins, and wherever it stalls, no part of the file is tak
     same = read_file("config") else ""
     wait(2.5s)  // By now the watcher is idle, so the operations that are counted are the command's.
     (cut, stall) = each((0, 1m), (8, 1m), (19, 1m), (same.size - 8, 1m), (0, 5ms), (8, 15ms))
-    command = scenarios.start_command(if has_ledger { "status" } else { "start --for 1h a=1" })
+    command = start_command(if has_ledger { "status" } else { "start --for 1h a=1" })
     operation = each(1..=200)
     (_, opened) = sim.pause_at_file_operation(
       operation,
