@@ -1,64 +1,16 @@
 // These tests run the real main on a simulated machine, in a folder that has a script.
 import sim
 import tasks
-import server/scenarios {
-  CommandResult, main_host, read_file, run_command, start_command, wait, write_file,
-}
+import server/scenarios { CommandResult, read_file, run_command, start_command, wait, write_file }
 import ./config
-import ./main as program
-import ./scenarios/machine { kill_at, on_machine, open_writer, stall_after, succeed, type_into }
-
-const original = "mtu = 1500\nimport = OLD\n"
-
-// Stands in for the script. It takes as many seconds as `daemon` says, or fails if that's "down".
-// It adds what it's given to `given`, and puts it in `running` unless that has an MTU of 99999.
-fn apply() -> u8 {
-  {
-    alone = io.open_to_write("alone")
-    alone.lock(wait: 0s) catch io.Error { reason: :busy, .. } { panic("two runs overlap") }
-    contents = io.read_text(".trial-copy")
-    io.save("given", "{io.read_text("given")}{contents}--\n")
-    daemon = io.read_text("daemon")
-    seconds = daemon.to_int() else return io.report(1, "the daemon is unreachable")
-    _ = tasks.sleep(1s * seconds)
-    if contents.contains("mtu = 99999") { return io.report(1, "mtu out of range") }
-    by_now = io.read_text(".trial-copy")
-    expect by_now == contents
-    io.save("running", contents)
-    0
-  } catch _ {
-    1
-  }
+import ./scenarios/machine { kill_at, open_writer, stall_after, succeed, type_into }
+import ./scenarios/script_stand_in {
+  given, original, set_script_aside, start, with_mtu, with_script,
 }
-
-fn in_folder(scene: fn()) {
-  files: [(Str, [u8])] = [
-    ("config", original),
-    ("running", original),
-    ("apply", ""),
-    ("daemon", "0"),
-    ("given", ""),
-  ]
-
-  on_machine(files, name => if name == "/bin/sh" { apply() } else { program.main() }, scene)
-}
-
-// What each run so far was given.
-fn given() -> List<Text> {
-  var copies = (read_file("given") else "").split_text("--\n").map(contents => copy contents)
-  _ = copies.pop()
-  copies
-}
-
-fn start(arguments: Str) {
-  expect succeed("start {arguments}").ends_with("\nApplied.\n")
-}
-
-fn with_mtu(mtu: Int) -> Text { original.replace("1500", "{mtu}") }
 
 test "a trial, an expiry and an edit by hand each have one run, and nothing else has"
     with scenarios {
-  in_folder(() => {
+  with_script(() => {
     expect succeed("status") == "Nothing is on trial.\n"
     start("--for 1m mtu=9000")
     wait(1m)
@@ -76,7 +28,7 @@ test "a trial, an expiry and an edit by hand each have one run, and nothing else
 }
 
 test "adding the script runs nothing, and earlier trials count as applied" with scenarios {
-  in_folder(() => {
+  with_script(() => {
     scenarios.remove_file("apply")
     id = succeed("start mtu=9000").words().get(1) else panic("it says which trial")
     write_file("apply", "")
@@ -88,7 +40,7 @@ test "adding the script runs nothing, and earlier trials count as applied" with 
 }
 
 test "a failed run is tried every 5 s with nobody there, and undoes nothing" with scenarios {
-  in_folder(() => {
+  with_script(() => {
     start("--for 1h a=1")
     start("--for 10s mtu=9000")
     write_file("daemon", "down")
@@ -108,7 +60,7 @@ test "a failed run is tried every 5 s with nobody there, and undoes nothing" wit
 }
 
 test "a script that hangs holds up no command and no expiry" with scenarios {
-  in_folder(() => {
+  with_script(() => {
     start("--for 5s mtu=9000")
     start("--for 1h a=1")
     write_file("daemon", "9999")
@@ -127,7 +79,7 @@ test "a script that hangs holds up no command and no expiry" with scenarios {
 test "whatever fails during an expiry and its run, the restored configuration is applied"
     with scenarios {
   set_time_limit(120s)
-  in_folder(() => {
+  with_script(() => {
     start("--for 20s mtu=9000")
     wait(18s)
     simulate(() => wait(3s))
@@ -140,7 +92,7 @@ test "whatever fails during an expiry and its run, the restored configuration is
 
 test "as trials and undos succeed or fail to load, the exit code, config and the system agree"
     with scenarios {
-  in_folder(() => {
+  with_script(() => {
     (first, second, third) =
       ("interface eth0 mtu = 9000", "interface eth0 mtu = 9100", "interface eth0 mtu = 9200")
     write_file("config", "interface eth0 mtu = 1500\n")
@@ -169,7 +121,7 @@ test "as trials and undos succeed or fail to load, the exit code, config and the
 
 test "a trial is answered at once, and can only be confirmed after a run that outlives its author"
     with scenarios {
-  in_folder(() => {
+  with_script(() => {
     write_file("daemon", "10")
     author = start_command("start mtu=9000")
     wait(1s)
@@ -194,7 +146,7 @@ test "a trial is answered at once, and can only be confirmed after a run that ou
 
 test "a trial that can't be applied goes with what relies on it, and its author is told why"
     with scenarios {
-  in_folder(() => {
+  with_script(() => {
     write_file("daemon", "2")
     author = start_command("start mtu=99999 'policy NEW = deny'")
     wait(1s)
@@ -220,7 +172,7 @@ test "a trial that can't be applied goes with what relies on it, and its author 
 
 test "an author is told if the trial is undone during its run, and then the undo is applied"
     with scenarios {
-  in_folder(() => {
+  with_script(() => {
     write_file("daemon", "10")
     mtu = each(9000, 99999)
     author = start_command("start --for 3s mtu={mtu}")
@@ -250,7 +202,7 @@ test "an author is told if the trial is undone during its run, and then the undo
 }
 
 test "an undo that's repeated after a failure waits for the next try" with scenarios {
-  in_folder(() => {
+  with_script(() => {
     start("mtu=9000")
     write_file("daemon", "down")
     for _ in 0..2 { expect run_command("undo 1").exit_code == 5 }
@@ -260,20 +212,8 @@ test "an undo that's repeated after a failure waits for the next try" with scena
   })
 }
 
-test "nothing is said to be applied if the script is removed during the run" with scenarios {
-  in_folder(() => {
-    write_file("daemon", "2")
-    author = start_command("start mtu=99999")
-    wait(1s)
-    scenarios.remove_file("apply")
-    expect author.wait_for_exit(2s) == 0 and not author.stdout().contains("Applied")
-    wait(2s)
-    expect read_file(".trial-runner") is none
-  })
-}
-
 test "a trial and its clock only begin once the run before it has ended" with scenarios {
-  in_folder(() => {
+  with_script(() => {
     write_file("daemon", "20")
     _ = start_command("start a=1")
     wait(1s)
@@ -290,7 +230,7 @@ test "a trial and its clock only begin once the run before it has ended" with sc
 
 test "of engineers who start at once, only those with bad trials lose them" with scenarios {
   set_time_limit(120s)
-  in_folder(() => {
+  with_script(() => {
     write_file("daemon", "1")
     sim.set_max_delay(200ms)
     edits: List<Text> = ["'port a mtu = 99999'", "ntp=tick", "'port b mtu = 99999'", "dns=near"]
@@ -302,7 +242,7 @@ test "of engineers who start at once, only those with bad trials lose them" with
 
 test "whatever fails during a start, a trial is only confirmed if it was applied" with scenarios {
   set_time_limit(120s)
-  in_folder(() => {
+  with_script(() => {
     mtu = each(9000, 99999)
     started = simulate(() => run_command("start --for 1m mtu={mtu}"))
     if started.exit_code == 0 { expect given().has(with_mtu(9000)) }
@@ -318,7 +258,7 @@ test "wherever an undo is killed, the running system ends up as the file is, wit
     with scenarios {
   set_time_limit(120s)
   run_as_written()
-  in_folder(() => {
+  with_script(() => {
     start("--for 1h mtu=9000")
     wait(2.5s)  // By now the watcher is idle, so the operations that are counted are the undo's.
     undo = start_command("undo 1")
@@ -334,7 +274,7 @@ test "wherever an undo is killed, the running system ends up as the file is, wit
 
 test "an author isn't kept waiting by a full disk, and the trial isn't kept unapplied"
     with scenarios {
-  in_folder(() => {
+  with_script(() => {
     write_file("daemon", "2")
     author = start_command("start mtu=9000")
     wait(1s)
@@ -354,7 +294,7 @@ test "wherever a writer stalls, the script is given every setting, and no half l
     with scenarios {
   set_time_limit(120s)
   run_as_written()
-  in_folder(() => {
+  with_script(() => {
     before = "mtu = 1500\nntp = a\n# spare\nntp = b\nlog = far\n"
     write_file("config", before)
     start("--for 1h mtu=9000")
@@ -381,7 +321,7 @@ test "a save in place at any point of an undo and its run never gets an empty fi
     with scenarios {
   set_time_limit(120s)
   run_as_written()
-  in_folder(() => {
+  with_script(() => {
     start("--for 1h mtu=9000")
     wait(2.5s)
     undo = start_command("undo 1")
@@ -405,7 +345,7 @@ test "a save in place at any point of an undo and its run never gets an empty fi
 }
 
 test "the first ledger isn't made of a half-written file" with scenarios {
-  in_folder(() => {
+  with_script(() => {
     writer = stall_after("")
     for line in original.lines() {
       _ = succeed("status")
@@ -418,7 +358,7 @@ test "the first ledger isn't made of a half-written file" with scenarios {
 }
 
 test "a trial that couldn't be applied is too late to extend" with scenarios {
-  in_folder(() => {
+  with_script(() => {
     failed = run_command("start 'interface eth0 mtu = 99999'")
     expect failed.exit_code == 5 and failed.stderr.contains("range")
     late = run_command("extend 1 2h")
@@ -427,7 +367,7 @@ test "a trial that couldn't be applied is too late to extend" with scenarios {
 }
 
 test "an extension makes no run due, and doesn't wait for the trial's own" with scenarios {
-  in_folder(() => {
+  with_script(() => {
     write_file("daemon", "10")
     author = start_command("start --for 5s mtu=9000")
     wait(1s)
@@ -440,162 +380,11 @@ test "an extension makes no run due, and doesn't wait for the trial's own" with 
   })
 }
 
-// Moves the script aside, and has a turn find that.
-fn set_script_aside() {
-  scenarios.remove_file("apply")
-  expect not succeed("status").contains("Not applied yet.")
-}
-
-test "an undo that a failing script didn't load is applied once a new one is found" with scenarios {
-  in_folder(() => {
-    start("mtu=9000")
-    write_file("daemon", "down")
-    expect run_command("undo 1").exit_code == 5
-    for _ in 0..each(1, 2) {
-      set_script_aside()
-      runs = given().size
-      wait(each(0s, 1m))
-      expect given().size == runs and read_file(".trial-watcher-0") is none
-      if each(false, true) { main_host().power_loss() }
-      write_file("apply", "")
-      status = run_command("status")
-      expect status.exit_code == 5 and status.stdout.starts_with("Not applied yet.\n")
-      wait(1s)
-      expect given()[runs..] == [original]
-    }
-
-    write_file("daemon", "0")
-    wait(5s)
-    expect read_file("running") == original and succeed("status").starts_with("Nothing is on")
-  })
-}
-
-test "a script that comes back is run just if something was changed or undone while it was away"
-    with scenarios {
-  in_folder(() => {
-    start("--for 1h mtu=9000")
-    set_script_aside()
-    (arguments, is_due) = each(
-      ("undo 1", true),
-      ("extend 1 1s", true),
-      ("start a=1", true),
-      ("", true),
-      ("confirm 1", false),
-      ("extend 1 2h", false),
-      ("start --dry-run a=1", false),
-    )
-
-    if arguments.is_empty() {
-      write_file("config", "{with_mtu(9000)}a = 1\n")
-    } else {
-      expect not succeed(arguments).contains("Applied.")
-    }
-
-    wait(2s)
-    write_file("apply", "")
-    expect succeed("status").starts_with("Not applied yet.") == is_due
-    wait(1m)
-    expect given().size == (if is_due { 2 } else { 1 })
-    expect read_file("running") == read_file("config")
-  })
-}
-
-test "the run of a script that has come back isn't a trial's" with scenarios {
-  in_folder(() => {
-    start("a=1")
-    set_script_aside()
-    _ = succeed("start mtu=99999")
-    write_file("apply", "")
-    if each(false, true) { _ = succeed("confirm 2") } else { _ = succeed("log") }
-    wait(7s)
-    expect given()[1..] == List.filled(2, "{with_mtu(99999)}a = 1\n")
-    expect run_command("status").exit_code == 5
-    _ = succeed("confirm 2")
-  })
-}
-
-test "a start or a repeated undo that finds the script back waits for its run" with scenarios {
-  in_folder(() => {
-    start("mtu=9000")
-    set_script_aside()
-    _ = succeed("undo 1")
-    write_file("apply", "")
-    if each(true, false) {
-      start("mtu=9100")
-      expect given()[1..] == [original, with_mtu(9100)]
-    } else {
-      expect succeed("undo 1").ends_with("\nApplied.\n") and given()[1..] == [original]
-    }
-  })
-}
-
-test "a run that's under way while the script goes and comes back is followed by another"
-    with scenarios {
-  in_folder(() => {
-    write_file("daemon", "10")
-    mtu = each(9000, 99999)
-    author = start_command("start mtu={mtu}")
-    wait(1s)
-
-    // The author's command misses the script's absence.
-    author.signal(:stop)
-    set_script_aside()
-    write_file("apply", "")
-    write_file("daemon", "0")
-    _ = succeed("status")
-    author.signal(:cont)
-    expect author.wait_for_exit(1s) == 0 and not author.stdout().contains("Applied")
-    wait(10s)
-    expect given() == [with_mtu(mtu), with_mtu(mtu)] and read_file("config") == with_mtu(mtu)
-  })
-}
-
-test "whatever fails as the script is found missing or back, an undo is applied" with scenarios {
-  set_time_limit(120s)
-  in_folder(() => {
-    start("mtu=9000")
-    scenarios.remove_file("apply")
-    if each(true, false) {
-      _ = simulate(() => run_command("undo 1"))
-      _ = succeed("undo 1")
-      write_file("apply", "")
-    } else {
-      _ = succeed("undo 1")
-      write_file("apply", "")
-      _ = simulate(() => run_command("status"))
-    }
-
-    _ = run_command("status")
-    wait(40s)
-    expect read_file("running") == original and read_file("config") == original
-  })
-}
-
-// An older build left this after `start mtu=9000`, and an undo whose run was cut short.
-const older_ledger = `{"settings":{"mtu":"1500","import":"OLD"},"changes":[`
-  + `{"author":"","made_at":"2027-01-08T18:46:58Z","edits":{},"needs":[],"status":"permanent"},`
-  + `{"author":"ann","made_at":"2027-01-08T18:46:58Z","edits":{"mtu":{"before":"1500",`
-  + `"after":"9000"}},"needs":[],"status":{"undone":"canceled"}}],`
-  + `"rollbacks":[{"at":"2027-01-08T18:46:59Z","undone":[1],"survivors":[]}],`
-  + `"layout":{"seen":{},"before":[]},`
-  + `"runs":{"loaded":{"changes":2,"rollbacks":0},"has_succeeded":true,"setback":null}}`
-
-test "a run that an older build left due outlasts the script's absence" with scenarios {
-  in_folder(() => {
-    write_file(".trial-ledger", older_ledger)
-    set_script_aside()
-    write_file("apply", "")
-    expect succeed("status").starts_with("Not applied yet.\n")
-    wait(1m)
-    expect given() == [original]
-  })
-}
-
 const being_written = "apply couldn't be run: a program is still writing it"
 
 test "a script that's still being written loads nothing, and a retry then loads the undo"
     with scenarios {
-  in_folder(() => {
+  with_script(() => {
     start("mtu=9000")
     write_file("daemon", "down")
     expect run_command("undo 1").exit_code == 5
