@@ -101,6 +101,18 @@ test "engineers who act at once each get their own trial" with scenarios {
   })
 }
 
+test "neither a dry run nor a refused trial leaves anything on trial" with scenarios {
+  in_folder(() => {
+    before = "interface eth0 mtu = 1500\n"
+    write_file("config", before)
+    expect succeed("start --dry-run 'interface eth0 mtu = 9000'")
+      .starts_with("Nothing has started. The trial would be:\nchange 1 by ann at ")
+    expect run_command("start 'interface eth0 mtu = 9000' 'no interface eth0 mtu'")
+      == CommandResult { exit_code: 1, stderr: "trial: interface eth0 mtu is given twice\n" }
+    expect succeed("status") == "Nothing is on trial.\n" and read_file("config") == before
+  })
+}
+
 test "an unknown change, a wrong command line and a missing config are refused" with scenarios {
   in_folder(() => {
     expect run_command("confirm 7")

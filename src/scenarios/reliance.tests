@@ -25,6 +25,17 @@ test "an undo keeps an unrelated edit by hand, and even a mistake" with scenario
   })
 }
 
+test "--ignore takes a reliance away, and --needs adds one" with scenarios {
+  in_folder(() => {
+    write_file("config", "interface eth0 mtu = 1500\n")
+    _ = succeed("start 'vlan 300 name = blue'")
+    _ = succeed("start --ignore 300 'bgp hold-time = 300'")
+    expect succeed("confirm 2") == "Confirmed: change 2 is permanent.\n"
+    _ = succeed("start --needs 1 'interface eth0 mtu = 9000'")
+    expect_held(3, by: 1)
+  })
+}
+
 test "a trial that uses an address with a port is held" with scenarios {
   in_folder(() => {
     write_file("config", "interface eth0 mtu = 1500\n")
