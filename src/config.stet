@@ -3,6 +3,11 @@
 // reading it never fails, and a line that isn't a setting is left as it is.
 import printf
 
+pub const file_name = "config"
+
+// The folder has no such file.
+pub data NotFound {}
+
 // Each setting's value by its name. A name is one or more words, with one space between each two.
 pub type Settings = Map<Text, Text>
 

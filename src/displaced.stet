@@ -7,7 +7,6 @@
 import bytes { Bytes }
 import io
 import ./config
-import ./store { config_name }
 
 const file_prefix = ".trial-displaced-"
 const seen_prefix = ".trial-seen-"
@@ -23,7 +22,11 @@ pub Seen is Bytes { is_saved = true }
 
 // Call this before the configuration is replaced.
 pub fn prepare(folder: io.Folder, seen: Seen) {
-  folder.stage(config_name, bytes.encode(seen), at: "{seen_prefix}{inode(folder, config_name)}")
+  folder.stage(
+    config.file_name,
+    bytes.encode(seen),
+    at: "{seen_prefix}{inode(folder, config.file_name)}",
+  )
 }
 
 // Whether this file is a configuration that `prepare` was called for.

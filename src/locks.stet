@@ -3,9 +3,9 @@
 // editor can hang with that one, so a turn goes ahead without it in the end.
 import file_details
 import io
+import ./config
 import ./deadline { Instant }
 import ./overtaken
-import ./store { config_name }
 
 const turn_lock = ".trial-lock"
 
@@ -42,7 +42,7 @@ fn lock_out_editors(folder: io.Folder, patience: Duration) -> io.Lock? {
 // It's never replaced, so it can't follow the configuration's permissions. But it's empty, and
 // reading it is enough to lock it, so anyone may.
 fn create_turn_lock(folder: io.Folder) {
-  if not folder.exists(config_name) { fail store.Failure.no_config }
+  if not folder.exists(config.file_name) { fail config.NotFound {} }
   file = folder.create_new(turn_lock, none) catch io.Error { reason: :exists, .. } { return }
   file_details.set_metadata(file, mode: 0o644)
 }

@@ -5,6 +5,7 @@ import io
 import sockets
 import system
 import ./commands { Answer, Refusal, Trial }
+import ./config
 import ./deadline { Deadline, Instant }
 import ./ledger { Id, Ledger }
 import ./report
@@ -206,10 +207,9 @@ fn run(command: Command, edit output: Output) -> u8 {
 
 fn explain(failure: store.Failure) -> Text {
   match failure {
-    :no_config => "there's no file called {store.config_name} in this folder"
     :damaged(reason) => "the ledger can't be read, so nothing has been touched: {reason}"
-    :edited_meanwhile => "someone edited {store.config_name} at the same moment, so try again"
-    :being_edited => "someone is still editing {store.config_name}, so no trial can start"
+    :edited_meanwhile => "someone edited {config.file_name} at the same moment, so try again"
+    :being_edited => "someone is still editing {config.file_name}, so no trial can start"
     :uncertain(reason) => "this may or may not have been saved, so check `trial log`: {reason}"
   }
 }
@@ -224,6 +224,7 @@ fn main() -> u8 {
   exit_code = sockets.receive_signals([:tstp], _ => run(command, edit output)) catch e {
     complain(match e {
       Refusal(refusal) => refusal.message
+      config.NotFound(_) => "there's no file called {config.file_name} in this folder"
       store.Failure(failure) => explain(failure)
       NotStarted(:watcher(_)) if command is :extend(_, _) =>
         "a new watcher didn't start, so the trial has the deadline that it had"

@@ -4,7 +4,7 @@
 // that they'll have missed. A displaced writer gets one again for the turn that carries its lines
 // over.
 import io
-import ./store { config_name }
+import ./config
 
 const mark_prefix = ".trial-overtaken-"
 
@@ -17,7 +17,7 @@ pub fn first_missed(folder: io.Folder) -> Size? {
 
 pub fn mark(folder: io.Folder, rollback: Size) {
   if first_missed(folder) is some(first) and first <= rollback { return }
-  folder.stage(config_name, [], at: "{mark_prefix}{rollback}")
+  folder.stage(config.file_name, [], at: "{mark_prefix}{rollback}")
 }
 
 pub fn unmark(folder: io.Folder, rollback: Size) { folder.remove("{mark_prefix}{rollback}") }

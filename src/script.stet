@@ -4,9 +4,9 @@ import file_details
 import io
 import net
 import unix { Metadata, Process }
+import ./config
 import ./ledger { Fault }
 import ./still
-import ./store { config_name }
 
 pub const name = "apply"
 const copy_name = ".trial-copy"
@@ -84,7 +84,7 @@ pub fn run(folder: io.Folder, contents: [u8]) -> Fault? {
 fn stage(folder: io.Folder, at: Str, contents: [u8]) {
   // The mode only counts if an editor has just moved the configuration aside.
   folder.remove(at, durable: false)
-  folder.stage(config_name, contents, at: at, mode: 0o600, durable: false)
+  folder.stage(config.file_name, contents, at: at, mode: 0o600, durable: false)
 }
 
 fn private_copy(folder: io.Folder, source: [u8]) -> io.File {

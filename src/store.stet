@@ -17,14 +17,12 @@ import ./script
 import ./still
 import ./unfinished
 
-pub const config_name = "config"
 pub const ledger_name = ".trial-ledger"
 const next_config = ".trial-next-config"
 const next_ledger = ".trial-next-ledger"
 const draft_ledger = ".trial-draft-ledger"  // This one may be incomplete.
 
 pub type Failure =
-  | no_config
   | damaged(Text)
   | edited_meanwhile
   | being_edited     // Someone is partway through an edit by hand.
@@ -61,9 +59,9 @@ pub fn Store.open() -> Store {
 type Reading { contents: List<u8>, parsed: Parsed, has_writer: Bool }
 
 fn read_config(folder: io.Folder, give_up: MonotonicTime) -> Reading {
-  has_writer = stays_open(folder, config_name, give_up - Clock.monotonic())
-  contents = folder.read(config_name) catch io.Error { reason: :missing, .. } {
-    fail Failure.no_config
+  has_writer = stays_open(folder, config.file_name, give_up - Clock.monotonic())
+  contents = folder.read(config.file_name) catch io.Error { reason: :missing, .. } {
+    fail config.NotFound {}
   }
 
   Reading { parsed: Parsed(contents), contents, has_writer }
@@ -79,7 +77,7 @@ fn reread_until_still(
 ) -> Reading {
   while not reading.has_writer
       and must_be_whole(reading.parsed)
-      and not still.is_whole(folder, config_name, reading.contents) {
+      and not still.is_whole(folder, config.file_name, reading.contents) {
     if Clock.monotonic() >= give_up or tasks.is_canceled() {
       return Reading { ..reading, has_writer: true }
     }
@@ -227,16 +225,16 @@ pub fn Store.save(edit self, take ledger: Ledger) {
 fn Store.commit(edit self, take ledger: Ledger, take contents: List<u8>, take parsed: Parsed) {
   // Staging a file as if it were the configuration gives it the same permissions. So the ledger is
   // shared by the same people, and its copies of their secrets are hidden from the same others.
-  @folder.stage(config_name, json.encode(ledger), at: draft_ledger)
+  @folder.stage(config.file_name, json.encode(ledger), at: draft_ledger)
   if contents == @contents {
     @folder.rename(draft_ledger, ledger_name) catch e { fail Failure.uncertain("{e}") }
   } else {
-    @folder.stage(config_name, contents, at: next_config)
+    @folder.stage(config.file_name, contents, at: next_config)
     @folder.rename(draft_ledger, next_ledger)
     if @has_writer {
       rollbacks = overtaken.first_missed(@folder) else @ledger.rollbacks.size
       displaced.prepare(@folder, displaced.Seen { contents: @contents, rollbacks })
-    } else if @folder.read(config_name) != @contents {
+    } else if @folder.read(config.file_name) != @contents {
       fail Failure.edited_meanwhile
     }
 
@@ -252,15 +250,15 @@ fn Store.commit(edit self, take ledger: Ledger, take contents: List<u8>, take pa
 fn Store.put_both_in_place(self) {
   // A swap is refused if its second file is open for writing, which protects a new writer.
   has_swapped = if @has_writer {
-    @folder.swap(config_name, next_config)
+    @folder.swap(config.file_name, next_config)
   } else {
-    @folder.swap(next_config, config_name)
+    @folder.swap(next_config, config.file_name)
   }
 
   if not has_swapped {
-    @folder.rename(next_config, config_name)  // This file system can't swap.
+    @folder.rename(next_config, config.file_name)  // This file system can't swap.
   } else if @would_lose_an_edit() {
-    _ = @folder.swap(next_config, config_name)
+    _ = @folder.swap(next_config, config.file_name)
     @folder.remove(next_ledger)
     fail Failure.edited_meanwhile
   }

@@ -4,8 +4,8 @@
 import exec
 import io
 import tasks
+import ./config
 import ./ledger { Id }
-import ./store { config_name }
 
 const lock_prefix = ".trial-watcher-"
 const startup_limit = 10s
@@ -64,7 +64,7 @@ pub fn launch(folder: io.Folder, id: Id) {
 fn starts(folder: io.Folder, name: Str, command: exec.Command) -> Bool {
   // The file gets the configuration's permissions, so that colleagues can test its lock.
   folder.remove(name, durable: false)
-  folder.stage(config_name, [], at: name, durable: false)
+  folder.stage(config.file_name, [], at: name, durable: false)
 
   // In a session of its own, and with none of the engineer's streams, it outlives their connection.
   options = exec.Start { group: :new_session, argv0: "trial" }
