@@ -1,5 +1,5 @@
 // What each command does to a ledger that's up to date, and what it answers.
-import ./config
+import ./config { Values }
 import ./deadline { Deadline, Instant }
 import ./ledger { Id, Ledger, Proposal, Reason, has_to_go, is_record_of }
 import ./reliance
@@ -112,9 +112,9 @@ pub fn preview(take ledger: Ledger, trial: Trial, now: Instant) -> Answer {
   Answer { ..answer, awaited: none }
 }
 
-fn values_to_set(ledger: Ledger, requests: [Text]) -> Map<Text, Text?> {
+fn values_to_set(ledger: Ledger, requests: [Text]) -> Values {
   unsettled = ledger.unsettled()
-  var values = Map<Text, Text?>()
+  var values = Values()
   for text in requests {
     config.Request { name, value } = config.parse_request(text)
       else fail Refusal { message: "expected \"NAME = VALUE\" or \"no NAME\", but got \"{text}\"" }

@@ -11,14 +11,17 @@ pub data NotFound {}
 // Each setting's value by its name. A name is one or more words, with one space between each two.
 pub type Settings = Map<Text, Text>
 
+// New values for some settings, by their names. A value of none removes its setting.
+pub type Values = Map<Text, Text?>
+
 // A value of none removes the setting.
 pub fn set(edit settings: Settings, name: Str, value: Text?) {
   if value is some(text) { settings[name] = text } else { _ = settings.swap_remove(name) }
 }
 
 // Returns the values that turn `before` into `after`.
-pub fn differences(before: Settings, after: Settings) -> Map<Text, Text?> {
-  var values = Map<Text, Text?>()
+pub fn differences(before: Settings, after: Settings) -> Values {
+  var values = Values()
   for name, value in after {
     if before.get(name) != value { values[name] = value }
   }

@@ -1,6 +1,7 @@
 // A name can have several definitions, as a prefix list has a line for each entry, and so can an
 // address that's being moved. While it's in use it has to keep one of them, whichever pending
 // changes are undone.
+import ./config { Values }
 import ./ledger { Edit, Id, Ledger, Reason }
 import ./terms { Term }
 
@@ -27,7 +28,7 @@ fn turnovers(edits: Map<Text, Edit>) -> Map<Term, Turnover> {
   found
 }
 
-fn edits_for(ledger: Ledger, values: Map<Text, Text?>) -> Map<Text, Edit> {
+fn edits_for(ledger: Ledger, values: Values) -> Map<Text, Edit> {
   var edits = Map<Text, Edit>()
   for name, after in values {
     edits[name] = Edit { before: ledger.settings.get(name), after }
@@ -37,11 +38,7 @@ fn edits_for(ledger: Ledger, values: Map<Text, Text?>) -> Map<Text, Edit> {
 }
 
 // `values` has every edit that will be asked about.
-pub fn Definitions.new(
-  ledger: Ledger,
-  take counts: Map<Term, Int>,
-  values: Map<Text, Text?>,
-) -> Definitions {
+pub fn Definitions.new(ledger: Ledger, take counts: Map<Term, Int>, values: Values) -> Definitions {
   var definitions = Definitions { counts, owed: owed_to_pending(ledger) }, at_risk = Set<Term>()
   for term, turnover in turnovers(edits_for(ledger, values)) {
     has_several = definitions.count(term) + turnover.added.size > 1
@@ -79,7 +76,7 @@ fn owed_to_pending(ledger: Ledger) -> Map<Term, Map<Text, Id>> {
   owed
 }
 
-fn users_of(wanted: Set<Term>, ledger: Ledger, values: Map<Text, Text?>) -> Map<Term, Set<Text>> {
+fn users_of(wanted: Set<Term>, ledger: Ledger, values: Values) -> Map<Term, Set<Text>> {
   var users = Map<Term, Set<Text>>()
   for name, value in ledger.settings { note_user(edit users, wanted, name, value) }
   for name, value in values { note_user(edit users, wanted, name, value) }
@@ -115,7 +112,7 @@ pub fn Definitions.add_needs(
   self,
   edit needs: Map<Id, Reason>,
   ledger: Ledger,
-  values: Map<Text, Text?>,
+  values: Values,
   ignored: [Text],
 ) {
   claim every id, _ in old needs { needs.has(id) }

@@ -3,15 +3,13 @@
 //
 // Several people may have saved the file since it was last read. So the differences are split into
 // parts that have nothing to do with each other, and each part meets its own fate.
-import ./config { Settings }
+import ./config { Settings, Values }
 import ./deadline { Deadline, Instant }
 import ./ledger { Id, Ledger, Proposal }
 import ./reliance { Index }
 import ./terms { Term }
 
 pub const author = "hand"
-
-type Values = Map<Text, Text?>
 
 // Brings the ledger up to date with the settings that were `found` in the file.
 pub fn take_in(edit ledger: Ledger, found: Settings, now: Moment) {
@@ -41,7 +39,7 @@ pub fn take_in(edit ledger: Ledger, found: Settings, now: Moment) {
 // An editor that missed some rollbacks may have saved their changes back. Those are taken in first,
 // as a trial that has already expired. So they're undone again, with any edit that relies on them.
 pub fn take_in_stale(edit ledger: Ledger, found: Settings, first_missed: Size, now: Instant) {
-  var values = Map<Text, Text?>()
+  var values = Values()
   for at in first_missed..ledger.rollbacks.size {
     for id in ledger.rollbacks[at].undone {
       for name, made in ledger.changes[id].edits {
@@ -121,7 +119,7 @@ fn related_parts(index: Index, settings: Settings, values: Values) -> List<Value
 
   var parts = List<Values>(), seen = Set<Text>()
   for first, _ in values {
-    var part = Map<Text, Text?>(), waiting: List<Text> = [first]
+    var part = Values(), waiting: List<Text> = [first]
     while waiting.pop() is some(name) {
       if seen.has(name) { continue }
       seen.add(name)

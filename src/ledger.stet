@@ -2,7 +2,7 @@
 part rollback, runs
 
 import json { Json }
-import ./config { Settings, set }
+import ./config { Settings, Values, set }
 import ./deadline { Deadline, Instant }
 import ./layout { Layout }
 
@@ -62,7 +62,7 @@ pub type Ledger {
   pub readonly rollbacks: List<Rollback> = [],
 
   // Where the file differs from the settings because its writer may not have finished.
-  pub readonly unfinished: Map<Text, Text?> = Map(),
+  pub readonly unfinished: Values = Map(),
 
   pub readonly layout: Layout? = none,   // Older builds didn't keep this.
   pub readonly runs: Runs? = none,       // Only while the folder has a script.
@@ -202,7 +202,7 @@ pub fn Ledger.settings_in_file(self) -> Settings {
   settings
 }
 
-pub fn Ledger.set_unfinished(edit self, take values: Map<Text, Text?>) {
+pub fn Ledger.set_unfinished(edit self, take values: Values) {
   @unfinished = values
   @unfinished.retain((name, value) => @settings.get(name) != value)
 }
@@ -213,7 +213,7 @@ pub fn Ledger.set_layout(edit self, take layout: Layout) { @layout = layout }
 pub data Proposal {
   author: Text,
   made_at: Moment,
-  values: Map<Text, Text?>,
+  values: Values,
   needs: Map<Id, Reason> = Map(),
   deadline: Deadline?,  // Without one, it needs no confirming.
 }
@@ -262,7 +262,7 @@ pub fn Ledger.add(edit self, proposal: Proposal) -> Id {
   @changes.size - 1
 }
 
-fn apply(edit settings: Settings, values: Map<Text, Text?>) -> Map<Text, Edit> {
+fn apply(edit settings: Settings, values: Values) -> Map<Text, Edit> {
   claim every name: Text {
     if values.has(name) {
       settings.get(name) == values[name]
@@ -293,7 +293,7 @@ fn apply(edit settings: Settings, values: Map<Text, Text?>) -> Map<Text, Edit> {
 }
 
 // Returns the pending changes to any of these settings.
-pub fn Ledger.overlaps(self, values: Map<Text, Text?>) -> Map<Id, Reason> {
+pub fn Ledger.overlaps(self, values: Values) -> Map<Id, Reason> {
   claim every id, _ in result { @shares_a_setting(id, values) }
   claim every id, earlier in @changes {
     if earlier.is_pending() {
@@ -311,11 +311,11 @@ pub fn Ledger.overlaps(self, values: Map<Text, Text?>) -> Map<Id, Reason> {
   found
 }
 
-pub spec fn Ledger.shares_a_setting(self, id: Int, values: Map<Text, Text?>) -> Bool {
+pub spec fn Ledger.shares_a_setting(self, id: Int, values: Values) -> Bool {
   @is_pending(id) and any name, _ in values { @changes[id].edits.has(name) }
 }
 
-fn shared_setting(edits: Map<Text, Edit>, values: Map<Text, Text?>) -> Text? {
+fn shared_setting(edits: Map<Text, Edit>, values: Values) -> Text? {
   claim if result is some(name) { values.has(name) and edits.has(name) }
   claim if result is none {
     every name, _ in values { not edits.has(name) }

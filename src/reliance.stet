@@ -1,10 +1,11 @@
 // Works out which pending changes a new one relies on, from the names and values in each.
+import ./config { Values }
 import ./definitions { Definitions }
 import ./ledger { Change, Id, Ledger, Reason }
 import ./terms { Term }
 
 // Returns what a change to these values would rely on, leaving aside the `ignored` words.
-pub fn find(ledger: Ledger, values: Map<Text, Text?>, ignored: [Text]) -> Map<Id, Reason> {
+pub fn find(ledger: Ledger, values: Values, ignored: [Text]) -> Map<Id, Reason> {
   claim every id in 0..ledger.changes.size {
     result.has(id) or not ledger.shares_a_setting(id, values)
   }
@@ -22,7 +23,7 @@ pub type Index {
 }
 
 // `values` has every edit that will be asked about.
-pub fn Index.new(ledger: Ledger, values: Map<Text, Text?>) -> Index {
+pub fn Index.new(ledger: Ledger, values: Values) -> Index {
   var counts = Map<Term, Int>()
   for name, value in ledger.settings { tally(edit counts, terms.offered(name, value), 1) }
 
@@ -62,12 +63,7 @@ fn Index.step_back(edit self, id: Id, change: Change, edit counts: Map<Term, Int
 }
 
 // Like `find`, for some of the values that were indexed, in the ledger that was.
-pub fn Index.needs(
-  self,
-  ledger: Ledger,
-  values: Map<Text, Text?>,
-  ignored: [Text],
-) -> Map<Id, Reason> {
+pub fn Index.needs(self, ledger: Ledger, values: Values, ignored: [Text]) -> Map<Id, Reason> {
   claim every id in 0..ledger.changes.size {
     result.has(id) or not ledger.shares_a_setting(id, values)
   }
@@ -78,12 +74,7 @@ pub fn Index.needs(
   needs
 }
 
-fn Index.needs_by_words(
-  self,
-  ledger: Ledger,
-  values: Map<Text, Text?>,
-  ignored: [Text],
-) -> Map<Id, Reason> {
+fn Index.needs_by_words(self, ledger: Ledger, values: Values, ignored: [Text]) -> Map<Id, Reason> {
   var needs = Map<Id, Reason>(), gains = Map<Term, Int>()
   for name, value in values {
     before: Text? = ledger.settings.get(name)

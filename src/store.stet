@@ -7,7 +7,7 @@
 import io
 import json
 import tasks
-import ./config { Parsed, Settings }
+import ./config { Parsed, Settings, Values }
 import ./displaced
 import ./layout { Layout }
 import ./ledger { Ledger }
@@ -129,8 +129,8 @@ pub fn Store.whole_contents(self) -> List<u8> {
 }
 
 // The edits that are waiting for a writer, which may have the file or one that was displaced.
-pub fn Store.unfinished_edits(self, known: Settings) -> Map<Text, Text?> {
-  var values = if displaced.exists(@folder) { copy @ledger.unfinished } else { Map<Text, Text?>() }
+pub fn Store.unfinished_edits(self, known: Settings) -> Values {
+  var values = if displaced.exists(@folder) { copy @ledger.unfinished } else { Values() }
   if @has_writer {
     for name, value in unfinished.find(known, @contents) { values[name] = value }
     if @ledger.layout is some(layout) {

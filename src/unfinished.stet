@@ -2,14 +2,14 @@
 // looks removed, and would look new when it arrived, so that a permanent setting could come to rely
 // on a trial. Such an *unfinished* edit is left as it is in the file, but isn't taken in as a
 // change until the writer has closed that.
-import ./config { Settings }
+import ./config { Settings, Values }
 import ./deadline { Instant }
 import ./hand_edits
 import ./ledger { Ledger }
 
 // Returns the differences from `known` that more writing could take back: the settings that are
 // missing, and the one on a last line that hasn't ended.
-pub fn find(known: Settings, contents: [u8]) -> Map<Text, Text?> {
+pub fn find(known: Settings, contents: [u8]) -> Values {
   cut_short = config.parse(config.unended_line(contents))
   var values = config.differences(known, config.parse(contents))
   values.retain((name, value) => value is none or cut_short.has(name))
@@ -35,7 +35,7 @@ pub fn completed(contents: [u8], written: [List<u8>], ledger: Ledger) -> List<u8
 pub fn take_in_others(
   edit ledger: Ledger,
   take found: Settings,
-  take unfinished: Map<Text, Text?>,
+  take unfinished: Values,
   now: Moment,
 ) {
   unfinished.retain((name, value) => found.get(name) == value)
@@ -46,7 +46,7 @@ pub fn take_in_others(
 
 // An unfinished edit may be a real one, and can't be left in the file once what it would rely on
 // has gone. This returns those that survive the rollbacks between `before` and `after`.
-pub fn survivors(before: Ledger, after: Ledger, now: Instant) -> Map<Text, Text?> {
+pub fn survivors(before: Ledger, after: Ledger, now: Instant) -> Values {
   var values = copy after.unfinished
   if values.is_empty() or after.rollbacks.size == before.rollbacks.size { return values }
 
