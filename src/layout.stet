@@ -45,7 +45,7 @@ pub fn Layout.follow(
   was: Ledger,
   ledger: Ledger,
   take found: Entries,
-  has_writer: Bool,
+  is_being_written: Bool,
   missed: Size?,
 ) -> Entries {
   var wanted = @without_stale(was, found, missed else was.rollbacks.size)
@@ -55,7 +55,7 @@ pub fn Layout.follow(
   @note_changes(was, ledger)
 
   // A line that's missing from a half-written file hasn't been deleted.
-  if not has_writer and was.unfinished.is_empty() { @note_other_edits(was, ledger, found) }
+  if not is_being_written and was.unfinished.is_empty() { @note_other_edits(was, ledger, found) }
   for name, lines in @roll_back(was, ledger, found) { wanted[name] = lines }
   wanted
 }

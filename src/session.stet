@@ -61,7 +61,7 @@ pub fn Session.begin(timing: Timing = :when_ready) -> Session {
 // `missed` is the first rollback that an overtaken editor has missed.
 fn Session.ledger_with_edits(self, missed: Size?) -> Ledger {
   var ledger = copy @store.ledger
-  ledger.notice_script(@store.has_script)
+  ledger.notice_script(@store.uses_script)
   found = @store.settings()
   if missed is some(first) { hand_edits.take_in_stale(edit ledger, found, first, @now) }
   unfinished.take_in_others(edit ledger, found, @store.unfinished_edits(ledger.settings), @now.date)

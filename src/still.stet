@@ -24,3 +24,13 @@ fn version(folder: io.Folder, name: Str) -> (Int, FileTime)? {
   details = try file_details.metadata_in(folder, name)
   (details.inode, details.changed)
 }
+
+// Waits for any writer to close the file. Returns true if one hasn't in time.
+pub fn stays_open(folder: io.Folder, name: Str, patience: Duration) -> Bool {
+  give_up = Clock.monotonic() + patience
+  while folder.is_open_for_writing(name) == true {
+    if Clock.monotonic() >= give_up or tasks.sleep(10ms) is not :woke { return true }
+  }
+
+  false
+}

@@ -6,13 +6,13 @@
 // configuration itself can't, since anyone may have edited it by then.
 import io
 import json
-import tasks
 import ./config { Parsed, Settings, Values }
 import ./displaced
 import ./layout { Layout }
 import ./ledger { Ledger }
 import ./locks { Locks, full_patience }
 import ./overtaken
+import ./reading { Reading }
 import ./script
 import ./still
 import ./unfinished
@@ -32,10 +32,11 @@ pub type Store {
   pub readonly folder: io.Folder,
   pub readonly ledger: Ledger,  // As it was last saved.
   pub readonly locks: Locks,
-  pub readonly has_script: Bool,
-  contents: List<u8>,
-  parsed: Parsed,
-  has_writer: Bool,  // Another program still has the configuration open, after the wait for it.
+  reading: Reading,
+
+  // The folder has a script. A turn overlooks that if there's no ledger yet and the file is being
+  // written, since noticing it would save a first ledger that's made of half a file.
+  pub readonly uses_script: Bool,
 }
 
 pub fn Store.open() -> Store {
@@ -43,49 +44,23 @@ pub fn Store.open() -> Store {
   locks = Locks.take_both(folder)
   recover(folder)
   has_script = script.exists(folder)
-  give_up = Clock.monotonic() + locks.patience
-  first = read_config(folder, give_up)
+  (reading, saved) = read_both(folder, locks.patience, has_script)
+  Store {
+    uses_script: has_script and (saved is not none or not reading.is_being_written),
+    ledger: saved else Ledger.new(reading.parsed.settings, Clock.now()),
+    folder,
+    locks,
+    reading,
+  }
+}
+
+// Returns the configuration, and the ledger if there is one. The reading has to be whole if it may
+// be given to the script, or be taken for an edit.
+fn read_both(folder: io.Folder, patience: Duration, has_script: Bool) -> (Reading, Ledger?) {
+  give_up = Clock.monotonic() + patience
+  first = Reading.once_closed(folder, give_up)
   saved = read_ledger(folder, ledger_name)
-  Reading { contents, parsed, has_writer } =
-    reread_until_still(folder, first, give_up, found => has_script or not is_unedited(found, saved))
-
-  // Noticing the script would save the first ledger, which mustn't be made of a half-written file.
-  uses_script = has_script and (saved is not none or not has_writer)
-  ledger = saved else Ledger.new(parsed.settings, Clock.now())
-  Store { folder, ledger, locks, has_script: uses_script, contents, parsed, has_writer }
-}
-
-// The configuration as it was read. With a writer, it may be half written.
-type Reading { contents: List<u8>, parsed: Parsed, has_writer: Bool }
-
-fn read_config(folder: io.Folder, give_up: MonotonicTime) -> Reading {
-  has_writer = stays_open(folder, config.file_name, give_up - Clock.monotonic())
-  contents = folder.read(config.file_name) catch io.Error { reason: :missing, .. } {
-    fail config.NotFound {}
-  }
-
-  Reading { parsed: Parsed(contents), contents, has_writer }
-}
-
-// A save in place can empty the file just after it was seen to have no writer. Ruling that out
-// takes a moment, which is only spent on a reading that `must_be_whole`.
-fn reread_until_still(
-  folder: io.Folder,
-  take reading: Reading,
-  give_up: MonotonicTime,
-  must_be_whole: fn(Parsed) -> Bool,
-) -> Reading {
-  while not reading.has_writer
-      and must_be_whole(reading.parsed)
-      and not still.is_whole(folder, config.file_name, reading.contents) {
-    if Clock.monotonic() >= give_up or tasks.is_canceled() {
-      return Reading { ..reading, has_writer: true }
-    }
-
-    reading = read_config(folder, give_up)
-  }
-
-  reading
+  (first.once_still(folder, give_up, found => has_script or not is_unedited(found, saved)), saved)
 }
 
 // Whether the ledger has nothing to learn from the file.
@@ -99,43 +74,46 @@ fn is_unedited(found: Parsed, saved: Ledger?) -> Bool {
 // Puts what was written to a displaced file in the configuration, as if by hand.
 pub fn Store.carry_over(edit self, name: Str) {
   // This may displace another writer, after which the file won't show that it's half written.
-  if @has_writer {
+  if @reading.is_being_written {
     var ledger = copy @ledger
     ledger.set_unfinished(@unfinished_edits(ledger.settings))
-    @commit(ledger, @contents, @parsed)
+    @commit(ledger, @reading)
   }
 
   seen = displaced.read_seen(@folder, name)
-  merged = displaced.merge(@contents, seen.contents, @folder.read(name), @ledger.unsettled())
+  merged =
+    displaced.merge(@reading.contents, seen.contents, @folder.read(name), @ledger.unsettled())
 
   // The writer may have been working from a copy that has changes that were undone since.
   overtaken.mark(@folder, seen.rollbacks)
-  @commit(copy @ledger, merged, Parsed(merged))
+  @commit(copy @ledger, @reading.after_saving(merged))
   displaced.discard(@folder, name)
 }
 
 // If so, the configuration may be half written.
-pub fn Store.is_being_edited(self) -> Bool { @has_writer or @locks.has_overtaken_an_editor() }
+pub fn Store.is_being_edited(self) -> Bool {
+  @reading.is_being_written or @locks.has_overtaken_an_editor()
+}
 
 // What the configuration file has, which differs from the ledger after an edit by hand.
-pub fn Store.settings(self) -> Settings { @parsed.settings }
+pub fn Store.settings(self) -> Settings { @reading.parsed.settings }
 
 // What the script is given, which has all of the ledger's settings even if a writer has stalled.
 pub fn Store.whole_contents(self) -> List<u8> {
   var written = displaced.all_seen(@folder)
-  if @has_writer { written.push(@contents) }
-  if written.is_empty() and @ledger.unfinished.is_empty() { return @contents }
-  unfinished.completed(@contents, written, @ledger)
+  if @reading.is_being_written { written.push(@reading.contents) }
+  if written.is_empty() and @ledger.unfinished.is_empty() { return @reading.contents }
+  unfinished.completed(@reading.contents, written, @ledger)
 }
 
 // The edits that are waiting for a writer, which may have the file or one that was displaced.
 pub fn Store.unfinished_edits(self, known: Settings) -> Values {
   var values = if displaced.exists(@folder) { copy @ledger.unfinished } else { Values() }
-  if @has_writer {
-    for name, value in unfinished.find(known, @contents) { values[name] = value }
+  if @reading.is_being_written {
+    for name, value in unfinished.find(known, @reading.contents) { values[name] = value }
     if @ledger.layout is some(layout) {
-      for name in layout.short_of_lines(@parsed.entries) {
-        values[name] = @parsed.settings.get(name)
+      for name in layout.short_of_lines(@reading.parsed.entries) {
+        values[name] = @reading.parsed.settings.get(name)
       }
     }
   }
@@ -182,17 +160,6 @@ fn matching(contents: [u8], ledger: Ledger) -> List<u8> {
   config.rewrite(contents, ledger.settings_in_file(), ledger.unsettled())
 }
 
-// Lets another program finish writing first. After `generate > config` has begun, the file is empty
-// for a while. Returns true if it hasn't finished in time.
-fn stays_open(folder: io.Folder, name: Str, patience: Duration) -> Bool {
-  give_up = Clock.monotonic() + patience
-  while folder.is_open_for_writing(name) == true {
-    if Clock.monotonic() >= give_up or tasks.sleep(10ms) is not :woke { return true }
-  }
-
-  false
-}
-
 fn read_ledger(folder: io.Folder, name: Str) -> Ledger? {
   saved = folder.read(name) catch io.Error { reason: :missing, .. } { return none }
   json.decode_saved<Ledger>(saved) catch e { fail Failure.damaged("{name}: {e}") }
@@ -210,46 +177,50 @@ pub fn Store.save(edit self, take ledger: Ledger) {
       and @ledger.comebacks == (old ledger).comebacks
   }
 
-  found = @parsed.entries
+  found = @reading.parsed.entries
   var layout = @ledger.layout else Layout.guess(@ledger, found)
   if ledger == @ledger and layout.sighting(ledger, found) == layout.seen { return }
 
-  wanted = layout.follow(@ledger, ledger, found, @has_writer, overtaken.first_missed(@folder))
-  contents = matching(config.put_back(@contents, wanted), ledger)
-  parsed = if contents == @contents { @parsed } else { Parsed(contents) }
-  layout.seen = layout.sighting(ledger, parsed.entries)
+  wanted = layout.follow(
+    @ledger,
+    ledger,
+    found,
+    @reading.is_being_written,
+    overtaken.first_missed(@folder),
+  )
+  next = @reading.after_saving(matching(config.put_back(@reading.contents, wanted), ledger))
+  layout.seen = layout.sighting(ledger, next.parsed.entries)
   ledger.set_layout(layout)
-  @commit(ledger, contents, parsed)
+  @commit(ledger, next)
 }
 
-fn Store.commit(edit self, take ledger: Ledger, take contents: List<u8>, take parsed: Parsed) {
+fn Store.commit(edit self, take ledger: Ledger, take next: Reading) {
   // Staging a file as if it were the configuration gives it the same permissions. So the ledger is
   // shared by the same people, and its copies of their secrets are hidden from the same others.
   @folder.stage(config.file_name, json.encode(ledger), at: draft_ledger)
-  if contents == @contents {
+  if next.contents == @reading.contents {
     @folder.rename(draft_ledger, ledger_name) catch e { fail Failure.uncertain("{e}") }
   } else {
-    @folder.stage(config.file_name, contents, at: next_config)
+    @folder.stage(config.file_name, next.contents, at: next_config)
     @folder.rename(draft_ledger, next_ledger)
-    if @has_writer {
+    if @reading.is_being_written {
       rollbacks = overtaken.first_missed(@folder) else @ledger.rollbacks.size
-      displaced.prepare(@folder, displaced.Seen { contents: @contents, rollbacks })
-    } else if @folder.read(config.file_name) != @contents {
+      displaced.prepare(@folder, displaced.Seen { contents: @reading.contents, rollbacks })
+    } else if @folder.read(config.file_name) != @reading.contents {
       fail Failure.edited_meanwhile
     }
 
     @put_both_in_place() catch io.Error(e) { fail Failure.uncertain("{e}") }
-    @has_writer = false
   }
 
-  (@ledger, @contents, @parsed) = (ledger, contents, parsed)
+  (@ledger, @reading) = (ledger, next)
 }
 
 // An editor doesn't take the lock, and may save just before the configuration is replaced. A swap
 // keeps what it replaces, so such an edit is seen, and put back.
 fn Store.put_both_in_place(self) {
   // A swap is refused if its second file is open for writing, which protects a new writer.
-  has_swapped = if @has_writer {
+  has_swapped = if @reading.is_being_written {
     @folder.swap(config.file_name, next_config)
   } else {
     @folder.swap(next_config, config.file_name)
@@ -270,5 +241,6 @@ fn Store.put_both_in_place(self) {
 // Whether the file that has just been swapped out has more than was read, or may yet be given more.
 fn Store.would_lose_an_edit(self) -> Bool {
   not displaced.is_prepared(@folder, next_config)
-    and (stays_open(@folder, next_config, full_patience) or @folder.read(next_config) != @contents)
+    and (still.stays_open(@folder, next_config, full_patience)
+      or @folder.read(next_config) != @reading.contents)
 }
