@@ -10,8 +10,8 @@ import ./deadline { Deadline, Instant }
 import ./ledger { Id, Ledger }
 import ./report
 import ./runner
-import ./session { Session }
-import ./store
+import ./saving
+import ./session { BeingEdited, Session }
 import ./verdict { Awaited }
 import ./watch
 import ./watchers { NotStarted }
@@ -205,11 +205,10 @@ fn run(command: Command, edit output: Output) -> u8 {
   await_run(edit output, awaited).outcome.exit_code
 }
 
-fn explain(failure: store.Failure) -> Text {
+fn explain(failure: saving.Failure) -> Text {
   match failure {
     :damaged(reason) => "the ledger can't be read, so nothing has been touched: {reason}"
     :edited_meanwhile => "someone edited {config.file_name} at the same moment, so try again"
-    :being_edited => "someone is still editing {config.file_name}, so no trial can start"
     :uncertain(reason) => "this may or may not have been saved, so check `trial log`: {reason}"
   }
 }
@@ -225,7 +224,8 @@ fn main() -> u8 {
     complain(match e {
       Refusal(refusal) => refusal.message
       config.NotFound(_) => "there's no file called {config.file_name} in this folder"
-      store.Failure(failure) => explain(failure)
+      BeingEdited(_) => "someone is still editing {config.file_name}, so no trial can start"
+      saving.Failure(failure) => explain(failure)
       NotStarted(:watcher(_)) if command is :extend(_, _) =>
         "a new watcher didn't start, so the trial has the deadline that it had"
       NotStarted(:watcher(_)) => "its watcher didn't start, so neither has the trial"

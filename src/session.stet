@@ -6,6 +6,7 @@ import ./displaced
 import ./hand_edits
 import ./ledger { Ledger }
 import ./overtaken
+import ./saving
 import ./store { Store }
 import ./unfinished
 import ./watchers
@@ -21,6 +22,9 @@ pub type Session {
   pub readonly warnings: List<Text> = [],
   is_run_unattended: Bool = false,  // A run is due, but its runner or its watcher didn't start.
 }
+
+// No trial can start, because someone is partway through an edit by hand.
+pub type BeingEdited {}
 
 // Which time a turn goes by. The two differ if it has to wait for someone's edit by hand.
 pub type Timing =
@@ -105,9 +109,7 @@ fn Session.record(edit self, take ledger: Ledger) {
 
   for id in @store.ledger.changes.size..ledger.changes.size {
     if ledger.deadline(id) is none { continue }
-    if @store.is_being_edited() or not ledger.unfinished.is_empty() {
-      fail store.Failure.being_edited
-    }
+    if @store.is_being_edited() or not ledger.unfinished.is_empty() { fail BeingEdited {} }
 
     watchers.launch(@store.folder, id)
   }
@@ -153,12 +155,12 @@ pub fn Session.is_clear_of_runs(self) -> Bool {
 pub fn Session.wait_for_news(take self) -> Bool {
   @check_runner()
   folder = io.Folder.open_to_edit(".")
-  seen = folder.stat(store.ledger_name)
+  seen = folder.stat(saving.ledger_name)
   retry_at = Clock.monotonic() + (@store.ledger.time_to_retry(@now) else 0s)
   _ = take self
   while tasks.sleep(20ms) is :woke {
     needs_runner = Clock.monotonic() >= retry_at and not watchers.has_runner(folder)
-    if folder.stat(store.ledger_name) != seen { return true }
+    if folder.stat(saving.ledger_name) != seen { return true }
     if needs_runner { break }
   }
 

@@ -1,32 +1,18 @@
 // The shared folder, which is the working one. Whoever has a Store has the turn at it.
 //
-// The configuration and the ledger have to change together, so both are first written under other
-// names. Swapping the new configuration with the old is the one step that makes the change. After a
-// crash, the file that's left beside the configuration shows whether that happened. The
-// configuration itself can't, since anyone may have edited it by then.
+// It keeps the ledger and the configuration as they are on disk. reading.stet decides whether the
+// configuration is whole, and saving.stet replaces the two safely.
 import io
-import json
 import ./config { Parsed, Settings, Values }
 import ./displaced
 import ./layout { Layout }
 import ./ledger { Ledger }
-import ./locks { Locks, full_patience }
+import ./locks { Locks }
 import ./overtaken
 import ./reading { Reading }
+import ./saving
 import ./script
-import ./still
 import ./unfinished
-
-pub const ledger_name = ".trial-ledger"
-const next_config = ".trial-next-config"
-const next_ledger = ".trial-next-ledger"
-const draft_ledger = ".trial-draft-ledger"  // This one may be incomplete.
-
-pub type Failure =
-  | damaged(Text)
-  | edited_meanwhile
-  | being_edited     // Someone is partway through an edit by hand.
-  | uncertain(Text)  // The change may have been made.
 
 pub type Store {
   pub readonly folder: io.Folder,
@@ -42,7 +28,7 @@ pub type Store {
 pub fn Store.open() -> Store {
   folder = io.Folder.open_to_edit(".")
   locks = Locks.take_both(folder)
-  recover(folder)
+  saving.recover(folder)
   has_script = script.exists(folder)
   (reading, saved) = read_both(folder, locks.patience, has_script)
   Store {
@@ -59,7 +45,7 @@ pub fn Store.open() -> Store {
 fn read_both(folder: io.Folder, patience: Duration, has_script: Bool) -> (Reading, Ledger?) {
   give_up = Clock.monotonic() + patience
   first = Reading.once_closed(folder, give_up)
-  saved = read_ledger(folder, ledger_name)
+  saved = saving.read_ledger(folder)
   (first.once_still(folder, give_up, found => has_script or not is_unedited(found, saved)), saved)
 }
 
@@ -121,50 +107,6 @@ pub fn Store.unfinished_edits(self, known: Settings) -> Values {
   values
 }
 
-fn recover(folder: io.Folder) {
-  // The last run may have died before it synced, and nothing is reported that a power cut could
-  // take back.
-  folder.sync()
-  if read_ledger(folder, next_ledger) is some(next) {
-    if is_still_waiting(folder, next) {
-      folder.remove(next_ledger)
-    } else {
-      folder.rename(next_ledger, ledger_name)
-    }
-  }
-
-  if folder.exists(next_config) { put_away_next_config(folder) }
-  if folder.exists(draft_ledger) { folder.remove(draft_ledger) }
-  displaced.tidy(folder)
-}
-
-// After a swap, this name belongs to the old configuration.
-fn put_away_next_config(folder: io.Folder) {
-  if displaced.is_prepared(folder, next_config) {
-    displaced.keep(folder, next_config)
-  } else {
-    folder.remove(next_config, durable: false)
-  }
-}
-
-// The new configuration matches the new ledger, and the old one doesn't, or it wouldn't be
-// replaced.
-fn is_still_waiting(folder: io.Folder, next: Ledger) -> Bool {
-  beside = folder.read(next_config) catch io.Error { reason: :missing, .. } { return false }
-  if matching(beside, next) != beside { return false }
-  layout = next.layout else return true
-  layout.sighting(next, Parsed(beside).entries) == layout.seen
-}
-
-fn matching(contents: [u8], ledger: Ledger) -> List<u8> {
-  config.rewrite(contents, ledger.settings_in_file(), ledger.unsettled())
-}
-
-fn read_ledger(folder: io.Folder, name: Str) -> Ledger? {
-  saved = folder.read(name) catch io.Error { reason: :missing, .. } { return none }
-  json.decode_saved<Ledger>(saved) catch e { fail Failure.damaged("{name}: {e}") }
-}
-
 // Saves the ledger, and makes the configuration match it.
 pub fn Store.save(edit self, take ledger: Ledger) {
   claim if succeeds {
@@ -188,59 +130,19 @@ pub fn Store.save(edit self, take ledger: Ledger) {
     @reading.is_being_written,
     overtaken.first_missed(@folder),
   )
-  next = @reading.after_saving(matching(config.put_back(@reading.contents, wanted), ledger))
+  contents = saving.matching(config.put_back(@reading.contents, wanted), ledger)
+  next = @reading.after_saving(contents)
   layout.seen = layout.sighting(ledger, next.parsed.entries)
   ledger.set_layout(layout)
   @commit(ledger, next)
 }
 
 fn Store.commit(edit self, take ledger: Ledger, take next: Reading) {
-  // Staging a file as if it were the configuration gives it the same permissions. So the ledger is
-  // shared by the same people, and its copies of their secrets are hidden from the same others.
-  @folder.stage(config.file_name, json.encode(ledger), at: draft_ledger)
   if next.contents == @reading.contents {
-    @folder.rename(draft_ledger, ledger_name) catch e { fail Failure.uncertain("{e}") }
+    saving.save_ledger(@folder, ledger)
   } else {
-    @folder.stage(config.file_name, next.contents, at: next_config)
-    @folder.rename(draft_ledger, next_ledger)
-    if @reading.is_being_written {
-      rollbacks = overtaken.first_missed(@folder) else @ledger.rollbacks.size
-      displaced.prepare(@folder, displaced.Seen { contents: @reading.contents, rollbacks })
-    } else if @folder.read(config.file_name) != @reading.contents {
-      fail Failure.edited_meanwhile
-    }
-
-    @put_both_in_place() catch io.Error(e) { fail Failure.uncertain("{e}") }
+    saving.save_both(@folder, ledger, next.contents, @reading, @ledger.rollbacks.size)
   }
 
   (@ledger, @reading) = (ledger, next)
-}
-
-// An editor doesn't take the lock, and may save just before the configuration is replaced. A swap
-// keeps what it replaces, so such an edit is seen, and put back.
-fn Store.put_both_in_place(self) {
-  // A swap is refused if its second file is open for writing, which protects a new writer.
-  has_swapped = if @reading.is_being_written {
-    @folder.swap(config.file_name, next_config)
-  } else {
-    @folder.swap(next_config, config.file_name)
-  }
-
-  if not has_swapped {
-    @folder.rename(next_config, config.file_name)  // This file system can't swap.
-  } else if @would_lose_an_edit() {
-    _ = @folder.swap(next_config, config.file_name)
-    @folder.remove(next_ledger)
-    fail Failure.edited_meanwhile
-  }
-
-  @folder.rename(next_ledger, ledger_name)
-  if has_swapped { put_away_next_config(@folder) }
-}
-
-// Whether the file that has just been swapped out has more than was read, or may yet be given more.
-fn Store.would_lose_an_edit(self) -> Bool {
-  not displaced.is_prepared(@folder, next_config)
-    and (still.stays_open(@folder, next_config, full_patience)
-      or @folder.read(next_config) != @reading.contents)
 }
