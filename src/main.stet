@@ -14,7 +14,7 @@ import ./saving
 import ./session { BeingEdited, Session }
 import ./verdict { Awaited }
 import ./watch
-import ./watchers { NotStarted }
+import ./workers { NotStarted }
 
 // Makes trial changes to the file `config` in this folder. Each is undone unless it's confirmed in
 // time, along with any later changes that rely on it.
@@ -226,10 +226,11 @@ fn main() -> u8 {
       config.NotFound(_) => "there's no file called {config.file_name} in this folder"
       BeingEdited(_) => "someone is still editing {config.file_name}, so no trial can start"
       saving.Failure(failure) => explain(failure)
-      NotStarted(:watcher(_)) if command is :extend(_, _) =>
+      NotStarted { worker: :watcher(_) } if command is :extend(_, _) =>
         "a new watcher didn't start, so the trial has the deadline that it had"
-      NotStarted(:watcher(_)) => "its watcher didn't start, so neither has the trial"
-      NotStarted(:runner) => "the run of the script didn't start, so check `trial status`"
+      NotStarted { worker: :watcher(_) } => "its watcher didn't start, so neither has the trial"
+      NotStarted { worker: :runner } =>
+        "the run of the script didn't start, so check `trial status`"
       RunnersLost(_) =>
         "runs of the script keep being cut short, as on a full disk, so check `trial status`"
       io.Error(error) => "{error}"

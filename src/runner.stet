@@ -5,7 +5,7 @@ import io
 import ./ledger { Fault, Ledger, Run }
 import ./script
 import ./session { Session }
-import ./watchers { Post }
+import ./workers { Post }
 
 pub fn run() {
   // What's recorded is how the script's one run ended.
@@ -13,7 +13,7 @@ pub fn run() {
   claim script.run.calls.size <= 1
 
   folder = io.Folder.open_to_edit(".")
-  post = watchers.take_runner_lock(folder)
+  post = workers.take_post(folder, :runner)
   script.outlast_last_run(folder)
   (due, contents) = begin(post) else return
   fault = script.run(folder, contents)

@@ -9,7 +9,7 @@ import ./overtaken
 import ./saving
 import ./store { Store }
 import ./unfinished
-import ./watchers
+import ./workers
 
 pub type Session {
   pub readonly store: Store,
@@ -92,7 +92,7 @@ fn Session.record(edit self, take ledger: Ledger) {
   // A new trial may cut its author off the moment that it's saved, so its watcher starts first.
   claim before Store.save(_, saved) {
     every id in (old @store.ledger.changes).size..saved.changes.size {
-      saved.changes[id].status is not :on_trial(_) or watchers.launch(_, id) returned _
+      saved.changes[id].status is not :on_trial(_) or workers.launch(_, :watcher(id)) returned _
     }
   }
 
@@ -102,7 +102,7 @@ fn Session.record(edit self, take ledger: Ledger) {
       if (old @store.ledger).deadline(id)?.time_left(old @now) is some(had)
           and saved.deadline(id) is some(deadline)
           and (deadline.time_left(old @now) else 0s) < had {
-        watchers.launch(_, id) returned _
+        workers.launch(_, :watcher(id)) returned _
       }
     }
   }
@@ -111,12 +111,12 @@ fn Session.record(edit self, take ledger: Ledger) {
     if ledger.deadline(id) is none { continue }
     if @store.is_being_edited() or not ledger.unfinished.is_empty() { fail BeingEdited {} }
 
-    watchers.launch(@store.folder, id)
+    workers.launch(@store.folder, :watcher(id))
   }
 
   // A watcher sleeps until the deadline that it last saw, so an earlier one needs a new watcher.
   for id in 0..@store.ledger.changes.size {
-    if ledger.ends_sooner(@store.ledger, id, @now) { watchers.launch(@store.folder, id) }
+    if ledger.ends_sooner(@store.ledger, id, @now) { workers.launch(@store.folder, :watcher(id)) }
   }
 
   @arrange_run(ledger)
@@ -130,11 +130,11 @@ fn Session.arrange_run(edit self, ledger: Ledger) {
   @is_run_unattended = false
   if not ledger.is_run_due() { return }
   {
-    if ledger.next_run(@now) is not none or not watchers.has_runner_file(@store.folder) {
-      watchers.keep_runner(@store.folder)
+    if ledger.next_run(@now) is not none or not workers.has_file(@store.folder, :runner) {
+      workers.keep_running(@store.folder, :runner)
     }
 
-    watchers.keep_running(@store.folder, watchers.of_folder)
+    workers.keep_running(@store.folder, :watcher(workers.of_folder))
   } catch _ {
     @is_run_unattended = true
     @warnings.push_unique("the configuration may only be applied by a later command")
@@ -142,12 +142,13 @@ fn Session.arrange_run(edit self, ledger: Ledger) {
 }
 
 pub fn Session.check_runner(self) {
-  if @is_run_unattended { fail watchers.NotStarted.runner }
+  if @is_run_unattended { fail workers.NotStarted { worker: :runner } }
 }
 
 // A run that's due has its runner by now, unless it's waiting to be tried again.
 pub fn Session.is_clear_of_runs(self) -> Bool {
-  not @store.ledger.is_run_due() or not (@is_run_unattended or watchers.has_runner(@store.folder))
+  not @store.ledger.is_run_due()
+    or not (@is_run_unattended or workers.is_running(@store.folder, :runner))
 }
 
 // Ends the turn, and waits until another is worth taking. Returns true if that's because the ledger
@@ -159,7 +160,7 @@ pub fn Session.wait_for_news(take self) -> Bool {
   retry_at = Clock.monotonic() + (@store.ledger.time_to_retry(@now) else 0s)
   _ = take self
   while tasks.sleep(20ms) is :woke {
-    needs_runner = Clock.monotonic() >= retry_at and not watchers.has_runner(folder)
+    needs_runner = Clock.monotonic() >= retry_at and not workers.is_running(folder, :runner)
     if folder.stat(saving.ledger_name) != seen { return true }
     if needs_runner { break }
   }
@@ -168,7 +169,7 @@ pub fn Session.wait_for_news(take self) -> Bool {
 }
 
 // A runner lets go during its last turn, so that no turn counts on one that's about to exit.
-pub fn Session.retire_runner(edit self, post: watchers.Post) {
+pub fn Session.retire_runner(edit self, post: workers.Post) {
   post.leave()
   @arrange_run(@store.ledger)
   @update_watchers()
@@ -185,10 +186,13 @@ fn Session.update_watchers(edit self) {
   if @is_run_unattended { return }
   is_run_due = @store.ledger.is_run_due()
   {
-    if not is_run_due { watchers.dismiss_runner(@store.folder) }
-    watchers.dismiss_idle(@store.folder, id => {
+    if not is_run_due and workers.is_vacant(@store.folder, :runner) {
+      workers.remove_file(@store.folder, :runner)
+    }
+
+    workers.dismiss_watchers(@store.folder, id => {
       @store.ledger.deadline(id) is not none
-        or (id == watchers.of_folder and (awaits_edit or is_run_due))
+        or (id == workers.of_folder and (awaits_edit or is_run_due))
     })
   } catch e {
     @warnings.push("a watcher's lock file is left over: {e}")
@@ -201,14 +205,14 @@ fn Session.watch_edits(self) -> Bool {
     return false
   }
 
-  watchers.keep_running(@store.folder, watchers.of_folder)
+  workers.keep_running(@store.folder, :watcher(workers.of_folder))
   true
 }
 
 fn Session.replace_dead_watchers(edit self) {
   for id in @store.ledger.pending() {
     if @store.ledger.deadline(id) is none { continue }
-    watchers.keep_running(@store.folder, id) catch _ {
+    workers.keep_running(@store.folder, :watcher(id)) catch _ {
       @warnings.push("trial {id} may have no watcher, so it may only be undone by a later command")
     }
   }

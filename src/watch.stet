@@ -6,27 +6,27 @@ import ./displaced
 import ./ledger { Id }
 import ./overtaken
 import ./session { Session }
-import ./watchers
+import ./workers
 
 // A sleep doesn't count the time that the machine is suspended, so none is longer than this.
 const check_every = 1s
 
 pub fn run(id: Id) {
   folder = io.Folder.open_to_edit(".")
-  post = watchers.take_lock(folder, id)
-  if id == watchers.of_folder { watch_folder(folder, post) } else { watch_trial(folder, post, id) }
+  post = workers.take_post(folder, :watcher(id))
+  if id == workers.of_folder { watch_folder(folder, post) } else { watch_trial(folder, post, id) }
 }
 
 // Takes in an edit by hand that a turn couldn't wait for, as soon as it's finished. A turn also
 // launches the runner, so one is taken when that has died, or a failed run is to be tried again.
-fn watch_folder(folder: io.Folder, post: watchers.Post) {
+fn watch_folder(folder: io.Folder, post: workers.Post) {
   var retry: Deadline? = none
   while tasks.sleep(min(time_to(retry) else check_every, check_every)) is :woke
       and (post.is_current(folder) catch _ { true }) {
     {
       if overtaken.first_missed(folder) is not none
           or not displaced.closed(folder).is_empty()
-          or (time_to(retry) is none and watchers.lacks_runner(folder)) {
+          or (time_to(retry) is none and workers.is_vacant(folder, :runner)) {
         retry = Session.begin().store.ledger.setback()?.retry
       }
     } catch _ {}  // It's tried again in a moment.
@@ -37,7 +37,7 @@ fn time_to(retry: Deadline?) -> Duration? { time_left(try retry) }
 
 // Returns once the change is no longer on trial or has another watcher, or the folder has been
 // removed.
-fn watch_trial(folder: io.Folder, post: watchers.Post, id: Id) {
+fn watch_trial(folder: io.Folder, post: workers.Post, id: Id) {
   while not tasks.is_canceled() and not is_relieved(folder, post) {
     found = take_turn(id) catch _ {
       // The disk may be full, or an editor may have moved the file aside. Nobody is listening
@@ -59,7 +59,7 @@ fn take_turn(id: Id) -> Deadline? {
 }
 
 // Waits for the deadline, or for a sign that the trial has been settled or has another watcher.
-fn wait_for(deadline: Deadline, folder: io.Folder, post: watchers.Post, id: Id) {
+fn wait_for(deadline: Deadline, folder: io.Folder, post: workers.Post, id: Id) {
   while time_left(deadline) is some(left) {
     if tasks.sleep(min(left, check_every)) is not :woke or not is_wanted(folder, id) { return }
     if is_relieved(folder, post) { return }
@@ -72,9 +72,9 @@ fn time_left(deadline: Deadline) -> Duration? {
 }
 
 fn is_wanted(folder: io.Folder, id: Id) -> Bool {
-  watchers.has_lock_file(folder, id) catch _ { true }
+  workers.has_file(folder, :watcher(id)) catch _ { true }
 }
 
-fn is_relieved(folder: io.Folder, post: watchers.Post) -> Bool {
+fn is_relieved(folder: io.Folder, post: workers.Post) -> Bool {
   post.is_relieved(folder) catch _ { false }
 }
