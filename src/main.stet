@@ -72,7 +72,7 @@ fn Output.flush(edit self) -> Bool {
 
 fn Output.add_turn(edit self, session: Session, about: Size? = none) {
   @lines.append(rollback_reports(session, about))
-  for warning in session.warnings { @warnings.push_unique(warning) }
+  for warning in session.supervisor.warnings { @warnings.push_unique(warning) }
 }
 
 // Uses a turn at the folder, and saves what the command does to the ledger before it's reported.

@@ -8,6 +8,7 @@ import ./ledger { Ledger }
 import ./overtaken
 import ./saving
 import ./store { Store }
+import ./supervisor { Supervisor }
 import ./unfinished
 import ./workers
 
@@ -19,8 +20,7 @@ pub type Session {
   pub readonly now: Instant,
 
   pub readonly earlier_rollbacks: Size,  // How many there were before this turn.
-  pub readonly warnings: List<Text> = [],
-  is_run_unattended: Bool = false,  // A run is due, but its runner or its watcher didn't start.
+  pub readonly supervisor: Supervisor,
 }
 
 // No trial can start, because someone is partway through an edit by hand.
@@ -44,6 +44,7 @@ pub fn Session.begin(timing: Timing = :when_ready) -> Session {
     now: if timing is :on_arrival { store.locks.taken_at } else { Instant.now() },
     earlier_rollbacks: store.ledger.rollbacks.size,
     store,
+    supervisor: Supervisor.new(),
   }
 
   for name in displaced.closed(session.store.folder) { session.carry_over(name) }
@@ -57,8 +58,8 @@ pub fn Session.begin(timing: Timing = :when_ready) -> Session {
     overtaken.unmark(session.store.folder, first)
   }
 
-  session.update_watchers()
-  session.replace_dead_watchers()
+  session.supervisor.after_save(session.store.folder, session.store.ledger)
+  session.supervisor.replace_dead_watchers(session.store.folder, session.store.ledger)
   session
 }
 
@@ -82,12 +83,16 @@ fn Session.carry_over(edit self, name: Str) {
 // Goes by the present from here on, in a turn that began `on_arrival`.
 pub fn Session.update_time(edit self) { @now = Instant.now() }
 
+// Saves what a command or a run has done to the ledger. Besides recording it, this drops any
+// unfinished edit that relied on what was undone, and dismisses the workers that are left idle.
 pub fn Session.save(edit self, take ledger: Ledger) {
   ledger.set_unfinished(unfinished.survivors(@store.ledger, ledger, @now))
   @record(ledger)
-  @update_watchers()
+  @supervisor.after_save(@store.folder, @store.ledger)
 }
 
+// The step that every save shares: it launches the workers that the ledger needs, and writes it as
+// it is. `begin` calls this directly, since it may record several times before it dismisses any.
 fn Session.record(edit self, take ledger: Ledger) {
   // A new trial may cut its author off the moment that it's saved, so its watcher starts first.
   claim before Store.save(_, saved) {
@@ -107,54 +112,24 @@ fn Session.record(edit self, take ledger: Ledger) {
     }
   }
 
-  for id in @store.ledger.changes.size..ledger.changes.size {
-    if ledger.deadline(id) is none { continue }
-    if @store.is_being_edited() or not ledger.unfinished.is_empty() { fail BeingEdited {} }
-
-    workers.launch(@store.folder, :watcher(id))
+  if @store.is_being_edited() or not ledger.unfinished.is_empty() {
+    added = ledger.changes[@store.ledger.changes.size..]
+    if added.any(change => change.status is :on_trial(_)) { fail BeingEdited {} }
   }
 
-  // A watcher sleeps until the deadline that it last saw, so an earlier one needs a new watcher.
-  for id in 0..@store.ledger.changes.size {
-    if ledger.ends_sooner(@store.ledger, id, @now) { workers.launch(@store.folder, :watcher(id)) }
-  }
-
-  @arrange_run(ledger)
+  @supervisor.before_save(@store.folder, @store.ledger, ledger, @now)
   if @store.is_being_edited() { overtaken.mark(@store.folder, @store.ledger.rollbacks.size) }
   @store.save(ledger)
 }
 
-// This comes before the ledger is saved, so that a hangup can't leave a run due with nobody to make
-// it. But a failure here mustn't hold up an undo.
-fn Session.arrange_run(edit self, ledger: Ledger) {
-  @is_run_unattended = false
-  if not ledger.is_run_due() { return }
-  {
-    if ledger.next_run(@now) is not none or not workers.has_file(@store.folder, :runner) {
-      workers.keep_running(@store.folder, :runner)
-    }
-
-    workers.keep_running(@store.folder, :watcher(workers.of_folder))
-  } catch _ {
-    @is_run_unattended = true
-    @warnings.push_unique("the configuration may only be applied by a later command")
-  }
-}
-
-pub fn Session.check_runner(self) {
-  if @is_run_unattended { fail workers.NotStarted { worker: :runner } }
-}
-
-// A run that's due has its runner by now, unless it's waiting to be tried again.
 pub fn Session.is_clear_of_runs(self) -> Bool {
-  not @store.ledger.is_run_due()
-    or not (@is_run_unattended or workers.is_running(@store.folder, :runner))
+  @supervisor.is_clear_of_runs(@store.folder, @store.ledger)
 }
 
 // Ends the turn, and waits until another is worth taking. Returns true if that's because the ledger
 // has been saved again, and false if a run needs a runner.
 pub fn Session.wait_for_news(take self) -> Bool {
-  @check_runner()
+  @supervisor.check_runner()
   folder = io.Folder.open_to_edit(".")
   seen = folder.stat(saving.ledger_name)
   retry_at = Clock.monotonic() + (@store.ledger.time_to_retry(@now) else 0s)
@@ -168,52 +143,6 @@ pub fn Session.wait_for_news(take self) -> Bool {
   false
 }
 
-// A runner lets go during its last turn, so that no turn counts on one that's about to exit.
 pub fn Session.retire_runner(edit self, post: workers.Post) {
-  post.leave()
-  @arrange_run(@store.ledger)
-  @update_watchers()
-}
-
-// The change has been made by now, so nothing here may pass for its failure.
-fn Session.update_watchers(edit self) {
-  awaits_edit = @watch_edits() catch _ {
-    @warnings.push_unique("an unfinished edit by hand may only be taken in by a later command")
-    true
-  }
-
-  // Until a run has been arranged, any watcher may be the only one that's left to try again.
-  if @is_run_unattended { return }
-  is_run_due = @store.ledger.is_run_due()
-  {
-    if not is_run_due and workers.is_vacant(@store.folder, :runner) {
-      workers.remove_file(@store.folder, :runner)
-    }
-
-    workers.dismiss_watchers(@store.folder, id => {
-      @store.ledger.deadline(id) is not none
-        or (id == workers.of_folder and (awaits_edit or is_run_due))
-    })
-  } catch e {
-    @warnings.push("a watcher's lock file is left over: {e}")
-  }
-}
-
-// Returns whether there's an unfinished edit by hand, and if so sees that it has a watcher.
-fn Session.watch_edits(self) -> Bool {
-  if not displaced.exists(@store.folder) and overtaken.first_missed(@store.folder) is none {
-    return false
-  }
-
-  workers.keep_running(@store.folder, :watcher(workers.of_folder))
-  true
-}
-
-fn Session.replace_dead_watchers(edit self) {
-  for id in @store.ledger.pending() {
-    if @store.ledger.deadline(id) is none { continue }
-    workers.keep_running(@store.folder, :watcher(id)) catch _ {
-      @warnings.push("trial {id} may have no watcher, so it may only be undone by a later command")
-    }
-  }
+  @supervisor.retire_runner(post, @store.folder, @store.ledger, @now)
 }

@@ -54,7 +54,7 @@ fn watch_trial(folder: io.Folder, post: workers.Post, id: Id) {
 fn take_turn(id: Id) -> Deadline? {
   session = Session.begin()
   deadline = session.store.ledger.deadline(id)
-  if deadline is none { session.check_runner() }
+  if deadline is none { session.supervisor.check_runner() }
   deadline
 }
 
