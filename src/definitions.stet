@@ -123,9 +123,7 @@ pub fn Definitions.add_needs(
     referred_to_before = terms.referred_to(name, made.before)
     for term in terms.referred_to(name, made.after) {
       in_use.add(term)
-
-      // An address counts even if the setting had named it before.
-      if term is :address(_) or not referred_to_before.has(term) {
+      if term.counts_when_repeated() or not referred_to_before.has(term) {
         _ = affected.get_or_insert(term, Turnover {})
       }
     }

@@ -72,9 +72,9 @@ fn ties(index: Index, settings: Settings, values: Values) -> List<List<Text>> {
     used = terms.used(name, after)
     var uses = in_just_one(terms.used(name, before), used)
 
-    // As between trials, a new address counts even if the setting had named it before.
+    // A repeated term can only tie its setting to an edit that introduces it.
     for term in used {
-      if term is :address(_) and index.definitions.count(term) == 0 { uses.add(term) }
+      if term.counts_when_repeated() and index.definitions.count(term) == 0 { uses.add(term) }
     }
 
     for term in offers.union(uses) {

@@ -19,12 +19,18 @@ pub type Cause = expired | canceled | relied_on(Id) | not_applied(Fault)
 
 // Why a change relies on an earlier one.
 pub type Reason =
+  // Both change this setting.
   | same_setting(Text)
-  | uses(Text)     // It uses a name or a value that the other introduced.
-  | reuses(Text)   // It uses one that the other gave up, and would take back if it were undone.
-  | removes(Text)  // It removes a name that the other would go back to using if it were undone.
+  // It uses a name, an address or a value that the other introduced.
+  | uses(Text)
+  // It uses one that the other gave up, and would take back if it were undone.
+  | reuses(Text)
+  // It removes a name or an address that the other would go back to using if it were undone.
+  | removes(Text)
+  // Its author said so, by `--needs`.
   | declared
-  | kept_defined(Text)  // It leaves a name in use that would have no definition without the other.
+  // It leaves a name or an address in use that would have no definition without the other.
+  | kept_defined(Text)
 
 // A setting's value is none while it doesn't exist.
 pub data Edit { before: Text?, after: Text? }

@@ -86,9 +86,7 @@ fn Index.needs_by_words(self, ledger: Ledger, values: Values, ignored: [Text]) -
     for term in terms.used(name, value) {
       // A setting that drops its port goes from using an address to having it.
       is_new = not used_before.has(term) or (offered.has(term) and not offered_before.has(term))
-
-      // An address that's on trial counts even if the setting had named it before.
-      if not (is_new or term is :address(_)) or term.is_among(ignored) { continue }
+      if not (is_new or term.counts_when_repeated()) or term.is_among(ignored) { continue }
       for id in @introduced.get(term) else [] {
         if not @is_coincidence(id, name, term) {
           _ = needs.get_or_insert(id, :uses(term.spelling()))
@@ -103,7 +101,7 @@ fn Index.needs_by_words(self, ledger: Ledger, values: Values, ignored: [Text]) -
   }
 
   for term, gain in gains {
-    is_last_definition = term is not :word(_) and gain < 0 and @definitions.count(term) == -gain
+    is_last_definition = term.is_definable() and gain < 0 and @definitions.count(term) == -gain
     if not is_last_definition or term.is_among(ignored) { continue }
     for id in @dropped.get(term) else [] { _ = needs.get_or_insert(id, :removes(term.spelling())) }
   }

@@ -15,6 +15,13 @@ pub fn Term.spelling(self) -> Text {
   }
 }
 
+// Whether it's a name or an address, which some setting defines. A mere word is only mentioned.
+pub fn Term.is_definable(self) -> Bool { self is not :word(_) }
+
+// An edit only uses the terms that are new to its setting, except for these. An address may have
+// gone on trial since the setting first named it, and a change of port then relies on that trial.
+pub fn Term.counts_when_repeated(self) -> Bool { self is :address(_) }
+
 // Whether an engineer who writes `word` means this term.
 fn Term.is_called(self, word: Str) -> Bool {
   @spelling() == word or match self {
@@ -140,14 +147,14 @@ pub fn used(name: Str, value: Text?) -> Set<Term> {
 // The names and addresses that a setting defines.
 pub fn defined(name: Str, value: Text?) -> Set<Term> {
   var terms = offered(name, value)
-  terms.retain(term => term is not :word(_))
+  terms.retain(term => term.is_definable())
   terms
 }
 
 // The names and addresses that a setting needs some other setting to define.
 pub fn referred_to(name: Str, value: Text?) -> Set<Term> {
   var terms = used(name, value).difference(defined(name, value))
-  terms.retain(term => term is not :word(_))
+  terms.retain(term => term.is_definable())
   terms
 }
 
