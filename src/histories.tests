@@ -57,14 +57,31 @@ fn start(edit ledger: Ledger, wanted: Settings) {
   _ = commands.start(edit ledger, Trial { author: "ann", requests, length: 5m }, at(0s))
 }
 
+fn make(edit ledger: Ledger, wanted: Settings, is_by_hand: Bool) {
+  if is_by_hand {
+    hand_edits.take_in(edit ledger, wanted, Moment.epoch())
+  } else {
+    start(edit ledger, wanted)
+  }
+}
+
+// Confirms or undoes the pending change at that position, if there is one.
+fn settle(edit ledger: Ledger, pick: Int, is_confirmed: Bool) {
+  id = ledger.pending().get(pick) else return
+  if is_confirmed { ledger.confirm(id, at(0s)) } else { ledger.roll_back(at(0s), canceled: id) }
+}
+
+fn without(take ledger: Ledger, id: Id) -> Ledger {
+  ledger.roll_back(at(0s), canceled: id)
+  ledger
+}
+
 // Whether the rule holds, whichever of these changes are undone.
 fn stays_whole(ledger: Ledger, pending: [Id], rule: fn(Settings) -> Bool = is_whole) -> Bool {
   [id, ..] = pending else return rule(ledger.settings)
   if not stays_whole(ledger, pending[1..], rule) { return false }
   if not ledger.is_pending(id) { return true }
-  var undone = copy ledger
-  undone.roll_back(at(0s), canceled: id)
-  stays_whole(undone, pending[1..], rule)
+  stays_whole(without(ledger, id), pending[1..], rule)
 }
 
 type Pick = Int where 0 <= it <= 5
@@ -73,7 +90,6 @@ type Steps = List<Step> where it.size <= 16
 
 // Engineers are careful, so a step is left out if it would itself leave a name undefined.
 fn take_step(edit ledger: Ledger, kinds: (Kind, Kind), step: Step) {
-  pending = ledger.pending()
   match step {
     :start(first, second) => {
       flips: List<Flip> = if second is some(flip) { [first, flip] } else { [first] }
@@ -83,12 +99,12 @@ fn take_step(edit ledger: Ledger, kinds: (Kind, Kind), step: Step) {
     :by_hand(flips) => {
       found = flipped(ledger.settings, kinds, flips)
       if is_whole(found) {
-        hand_edits.take_in(edit ledger, found, Moment.epoch())
+        make(edit ledger, found, is_by_hand: true)
         expect ledger.settings == found
       }
     }
-    :confirm(pick) => if pending.get(pick) is some(id) { ledger.confirm(id, at(0s)) }
-    :undo(pick) => if pending.get(pick) is some(id) { ledger.roll_back(at(0s), canceled: id) }
+    :confirm(pick) => settle(edit ledger, pick, is_confirmed: true)
+    :undo(pick) => settle(edit ledger, pick, is_confirmed: false)
   }
 }
 
@@ -202,9 +218,7 @@ test "undoing a change to one name never disturbs the other's settings" (kind: K
       kind
     }
 
-    var undone = copy ledger
-    undone.roll_back(at(0s), canceled: id)
-    expect other.part_of(undone.settings) == other.part_of(ledger.settings)
+    expect other.part_of(without(ledger, id).settings) == other.part_of(ledger.settings)
   }
 }
 
@@ -256,12 +270,7 @@ test "an undo leaves no copy of a value that it introduced, and no address in tw
     }
 
     if wanted == ledger.settings or not has_no_clash(wanted) { continue }
-    if is_by_hand {
-      hand_edits.take_in(edit ledger, wanted, Moment.epoch())
-    } else {
-      start(edit ledger, wanted)
-    }
-
+    make(edit ledger, wanted, is_by_hand)
     for _, value in wanted {
       if not known.has(value) and not is_by_hand {
         introduced.push((ledger.changes.size - 1, value))
@@ -271,8 +280,7 @@ test "an undo leaves no copy of a value that it introduced, and no address in tw
     }
 
     for id in ledger.pending() {
-      var undone = copy ledger
-      undone.roll_back(at(0s), canceled: id)
+      undone = without(ledger, id)
       expect has_no_clash(undone.settings)
       expect introduced.all(((by, value)) => by != id or not undone.settings.values().has(value))
     }
@@ -317,21 +325,9 @@ test "whatever is undone, an address is in one place, and is there for its route
     }
 
     if wanted == ledger.settings or not is_routable(wanted) { continue }
-    if rng.below(3) == 0 {
-      hand_edits.take_in(edit ledger, wanted, Moment.epoch())
-    } else {
-      start(edit ledger, wanted)
-    }
-
+    make(edit ledger, wanted, is_by_hand: rng.below(3) == 0)
     expect stays_whole(ledger, ledger.pending().last_items(4), is_routable)
-    if ledger.pending().get(rng.below(8)) is some(id) {
-      if rng.below(2) == 0 {
-        ledger.confirm(id, at(0s))
-      } else {
-        ledger.roll_back(at(0s), canceled: id)
-      }
-    }
-
+    settle(edit ledger, pick: rng.below(8), is_confirmed: rng.below(2) == 0)
     expect is_routable(ledger.settings)
   }
 }
@@ -355,12 +351,9 @@ test "a confirmed change never outlives an address that it uses, in whatever for
     (name, host) = ("service{rng.below(2)}", rng.below(3))
     wanted[name] = Form.all[rng.below(Form.all.size)].of(host)
     if wanted.get(name) == ledger.settings.get(name) { continue }
-    if rng.below(2) == 0 {
-      hand_edits.take_in(edit ledger, wanted, Moment.epoch())
-    } else {
-      start(edit ledger, wanted)
-      ledger.confirm(ledger.changes.size - 1, at(0s))
-    }
+    is_by_hand = rng.below(2) == 0
+    make(edit ledger, wanted, is_by_hand)
+    if not is_by_hand { ledger.confirm(ledger.changes.size - 1, at(0s)) }
 
     if not wanted.has("lo{host} address") { continue }
     id = ledger.changes.find_last_where(change => change.edits.has(name)) else panic("it was set")
@@ -387,14 +380,6 @@ fn with_moves(settings: Settings, edit rng: random.Rng) -> Settings {
   after
 }
 
-fn make(edit ledger: Ledger, wanted: Settings, is_by_hand: Bool) {
-  if is_by_hand {
-    hand_edits.take_in(edit ledger, wanted, Moment.epoch())
-  } else {
-    start(edit ledger, wanted)
-  }
-}
-
 test "however addresses are moved, and whatever is undone, each route keeps its own" (seed: u32) {
   original = config.parse("interface eth0 address = 192.0.2.0\ninterface eth1 address = 192.0.2.1")
   var rng = random.new(seed), ledger = Ledger.new(original, Moment.epoch())
@@ -403,14 +388,7 @@ test "however addresses are moved, and whatever is undone, each route keeps its 
     if wanted == ledger.settings or not has_every_hop(wanted) { continue }
     make(edit ledger, wanted, is_by_hand: rng.below(3) == 0)
     expect stays_whole(ledger, ledger.pending().last_items(4), has_every_hop)
-    if ledger.pending().get(rng.below(6)) is some(id) {
-      if rng.below(3) > 0 {
-        ledger.confirm(id, at(0s))
-      } else {
-        ledger.roll_back(at(0s), canceled: id)
-      }
-    }
-
+    settle(edit ledger, pick: rng.below(6), is_confirmed: rng.below(3) > 0)
     expect has_every_hop(ledger.settings)
   }
 }
