@@ -2,37 +2,7 @@
 # Tests the built program, $PROGRAM, with real scripts, daemons, hangups and crashes.
 set -eu
 umask 022
-
-trial() { "$PROGRAM" "$@"; }
-
-# expect_exit CODE COMMAND...: what the command prints is left in the files out and errors.
-expect_exit() {
-  expected=$1
-  shift
-  code=0
-  "$@" > out 2> errors || code=$?
-  if [ "$code" != "$expected" ]; then
-    echo "$*: expected exit code $expected, but got $code: $(cat out errors)"
-    exit 1
-  fi
-}
-
-# wait_for TEST...: waits up to a minute for the test to pass.
-wait_for() {
-  for _ in $(seq 600); do
-    if "$@"; then return; fi
-    sleep 0.1
-  done
-  echo "still not true: $*"
-  exit 1
-}
-
-# Prints the id of each process of the program that's in this folder.
-processes() {
-  for process in /proc/[0-9]*; do
-    if [ "$process/cwd" -ef . ] && [ "$process/exe" -ef "$PROGRAM" ]; then echo "${process#/proc/}"; fi
-  done
-}
+. "$(dirname "$0")/helpers.sh"
 
 is_idle() { [ -z "$(processes)" ]; }
 has_ended() { ! [ -e "/proc/$(cat "$1")/cwd" ]; }

@@ -1,38 +1,9 @@
 #!/bin/sh
 # Tests the built program, $PROGRAM, with real files, locks and processes. It runs in an empty folder.
 set -eu
+. "$(dirname "$0")/helpers.sh"
 
-trial() { "$PROGRAM" "$@"; }
-
-# expect_exit CODE COMMAND...: what the command prints is left in the file out.
-expect_exit() {
-  expected=$1
-  shift
-  code=0
-  "$@" > out 2>&1 || code=$?
-  if [ "$code" != "$expected" ]; then
-    echo "$*: expected exit code $expected, but got $code: $(cat out)"
-    exit 1
-  fi
-}
-
-# wait_for TEST...: waits up to a minute for the test to pass.
-wait_for() {
-  for _ in $(seq 600); do
-    if "$@"; then return; fi
-    sleep 0.1
-  done
-  echo "still not true: $*"
-  exit 1
-}
-
-# Prints the id of each watcher of this folder.
-watchers() {
-  for process in /proc/[0-9]*; do
-    if [ "$process/cwd" -ef . ] && grep -qsazx watch "$process/cmdline"; then echo "${process#/proc/}"; fi
-  done
-}
-
+watchers() { processes watch; }
 no_watchers() { [ -z "$(watchers)" ]; }
 trap 'kill $(watchers) 2> /dev/null || true' EXIT
 
@@ -77,7 +48,7 @@ cp config whole
 wait_for test -e writing
 expect_exit 0 trial log
 wait
-if grep -q '^change 5 ' out; then exit 1; fi
+if grep -q '^change 5 ' out errors; then exit 1; fi
 
 echo "A writer that's cut off doesn't hold up an expiry, and what it writes later is kept."
 cp config before

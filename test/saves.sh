@@ -2,8 +2,8 @@
 # Saves the configuration and the script in place, while they are being read.
 set -eu
 umask 022
+. "$(dirname "$0")/helpers.sh"
 
-trial() { "$PROGRAM" "$@"; }
 trap 'rm -f config .trial-*' EXIT  # This makes any watcher exit.
 
 echo "The saves log nothing, and a later edit survives the trial."
@@ -53,7 +53,7 @@ try_trial
 rm began
 touch hold
 try_trial &
-for _ in $(seq 600); do [ -e began ] && break; sleep 0.1; done
+wait_for test -e began
 exec 3> apply
 rm hold
 wait $!
