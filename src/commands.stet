@@ -11,7 +11,7 @@ pub data Answer {
   lines: List<Text>,
   outcome: Outcome = :done,
   about_rollback: Size? = none,  // An earlier rollback that should be reported too.
-  complaints: List<Text> = [],   // For standard error.
+  run_reports: List<Text> = [],  // For standard error: why a run failed, and what followed.
   awaited: Awaited? = none,      // The run that the command goes on to wait for.
 }
 
@@ -64,15 +64,25 @@ pub fn start(edit ledger: Ledger, trial: Trial, now: Instant) -> Answer {
     fails
   }
 
-  values = values_to_set(ledger, trial.requests)
-  needs = with_declared(ledger, reliance.find(ledger, values, trial.ignored), trial.needs)
-  deadline = Deadline { start: now, length: trial.length }
-  id = ledger.add(Proposal { author: trial.author, made_at: now.date, values, needs, deadline })
+  id = add_trial(edit ledger, trial, now)
   headline = "Trial {id} has started. Confirm it within {report.length(trial.length)}, or lose it."
   Answer {
     lines: [headline] + report.change(ledger, id, now),
     awaited: if ledger.runs is none { none } else { :trial(id) },
   }
+}
+
+// What `start` would do. The trial is only added to a copy of the ledger.
+pub fn preview(take ledger: Ledger, trial: Trial, now: Instant) -> Answer {
+  id = add_trial(edit ledger, trial, now)
+  Answer { lines: ["Nothing has started. The trial would be:"] + report.change(ledger, id, now) }
+}
+
+fn add_trial(edit ledger: Ledger, trial: Trial, now: Instant) -> Id {
+  values = values_to_set(ledger, trial.requests)
+  needs = with_declared(ledger, reliance.find(ledger, values, trial.ignored), trial.needs)
+  deadline = Deadline { start: now, length: trial.length }
+  ledger.add(Proposal { author: trial.author, made_at: now.date, values, needs, deadline })
 }
 
 spec fn can_rely_on(ledger: Ledger, ids: [Id]) -> Bool {
@@ -104,12 +114,6 @@ fn with_declared(ledger: Ledger, found: Map<Id, Reason>, declared: [Id]) -> Map<
   }
 
   needs
-}
-
-pub fn preview(take ledger: Ledger, trial: Trial, now: Instant) -> Answer {
-  var answer = start(edit ledger, trial, now)
-  answer.lines[0] = "Nothing has started. The trial would be:"
-  Answer { ..answer, awaited: none }
 }
 
 fn values_to_set(ledger: Ledger, requests: [Text]) -> Values {
@@ -346,7 +350,7 @@ pub fn status(ledger: Ledger, now: Instant) -> Answer {
   Answer {
     ..answer,
     outcome: :not_applied,
-    complaints: [report.setback("applying the configuration", setback)],
+    run_reports: [report.setback("applying the configuration", setback)],
   }
 }
 

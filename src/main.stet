@@ -55,13 +55,17 @@ fn trial_of(edits: Edits, options: Start) -> Trial {
   }
 }
 
-type Output { lines: List<Text> = [], warnings: List<Text> = [], complaints: List<Text> = [] }
+type Output {
+  lines: List<Text> = [],        // The answer. The rest is for standard error.
+  warnings: List<Text> = [],     // From every turn. Each is kept to one line, as an error is.
+  run_reports: List<Text> = [],  // From the answer. Each keeps its lines, which a script printed.
+}
 
 // Prints what has been collected, and returns false if it's lost.
 fn Output.flush(edit self) -> Bool {
-  Output { lines, warnings, complaints } = replace(edit self, Output {})
+  Output { lines, warnings, run_reports } = replace(edit self, Output {})
   for warning in warnings { _ = complain(warning) }
-  for complaint in complaints { io.print_error("trial: {complaint}") }
+  for run_report in run_reports { io.print_error("trial: {run_report}") }
   io.write_stdout(lines.map(line => "{line}\n").join("")) catch e {
     _ = complain("the answer was lost, so check `trial log`: {e}")
     return false
@@ -91,7 +95,7 @@ fn in_session(
   answer = command(edit ledger, session.now)
   session.save(ledger)
   output.lines = answer.lines + earlier
-  output.complaints = answer.complaints
+  output.run_reports = answer.run_reports
   output.add_turn(session, answer.about_rollback)
   answer
 }

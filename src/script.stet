@@ -98,7 +98,7 @@ fn private_copy(folder: io.Folder, source: [u8]) -> io.File {
   file
 }
 
-type Untrusted = not_a_plain_file | someone_elses | writable_by_others | being_written
+type Untrusted = not_a_plain_file | someone_elses | writable_by_others
 
 Untrusted is Shown {
   fn text(self) -> LogLine {
@@ -106,9 +106,14 @@ Untrusted is Shown {
       :not_a_plain_file => "it isn't a plain file"
       :someone_elses => "it isn't owned by root or by the user who would run it"
       :writable_by_others => "it's writable by others than its owner"
-      :being_written => "a program is still writing it"
     }
   }
+}
+
+type BeingWritten {}
+
+BeingWritten is Shown {
+  fn text(self) -> LogLine { "a program is still writing it" }
 }
 
 // A script that has just been replaced is read again, so that doesn't cost anyone a trial.
@@ -123,7 +128,7 @@ fn read_if_whole(folder: io.Folder) -> List<u8> {
     if folder.is_open_for_writing(name) == true { break }
   }
 
-  fail Untrusted.being_written
+  fail BeingWritten {}
 }
 
 fn open_if_trusted(folder: io.Folder) -> io.File {

@@ -42,8 +42,8 @@ fn of_trial(ledger: Ledger, id: Id, now: Instant) -> Answer? {
     :not_wanted => "the script has gone, so the system hasn't been restored"
   }
 
-  complaints: List<Text> = [report.fault("change {id} couldn't be applied", fault), restoring]
-  Answer { ..answer, outcome: :not_applied, complaints }
+  run_reports: List<Text> = [report.fault("change {id} couldn't be applied", fault), restoring]
+  Answer { ..answer, outcome: :not_applied, run_reports }
 }
 
 fn of_undo(ledger: Ledger, id: Id, known: Setback?) -> Answer? {
@@ -53,7 +53,7 @@ fn of_undo(ledger: Ledger, id: Id, known: Setback?) -> Answer? {
   Answer {
     lines: [],
     outcome: :not_applied,
-    complaints: [report.setback("applying the undo", setback)],
+    run_reports: [report.setback("applying the undo", setback)],
   }
 }
 
