@@ -31,10 +31,11 @@ There are no open questions about the spec. README.md explains the terms that ar
 - After a restart, a date before the trial's start or its latest extension ends it. Nobody can then tell how long it has had, so rule 1 comes before rule 7.
 - A watcher that can't undo its trial, as on a full disk, tries again every second, and the trial can't be confirmed meanwhile.
 - Nothing expires while `config` is moved aside or is a symbolic link, or while the ledger is damaged. Every command then fails, and touches nothing.
-- Anyone who can read the folder can hold up every expiry, by locking `.trial-lock`.
+- A turn is a lock on `.trial-lock`, and every expiry waits for whoever has that. It can be anyone who can read the folder, or a command that's stopped by SIGSTOP.
 
 ### The files
 - A line that isn't `name = value` is left alone. If a name has several lines, the last counts and the others are *ignored*. New settings go at the end.
+- Within a value, a `#` after a space or a tab begins a comment, even inside quotes. That's still part of the value for everything but reliance, so editing it is a change, and an undo puts it back.
 - `!` doesn't comment a setting out, and a byte-order mark is part of the first name.
 - A stray `# removed on trial:` line, such as one that was copied from another folder, is deleted at the next change.
 - An undo gives each setting the lines that it had before the earliest undone change to it, repeats and removal marks included. They take the places of the lines that it has, from the top.
@@ -48,33 +49,35 @@ There are no open questions about the spec. README.md explains the terms that ar
 - Where a shared word may be a coincidence, it's taken as reliance, because losing a trial is safer than keeping half of a configuration.
 - An edit doesn't rely on a trial that's already undone. So if a hung `cat >> config` later adds `import = NEW`, that's permanent even though `NEW` has gone.
 - Words are compared with their case. An IP address is the same word however it's spelled, and whatever its prefix length. With a zone, or after `root@` with no port or URL, it's a different word.
-- An IPv4 address with a port number is used wherever it is in a word, as in `udp:192.0.2.9:161` or `192.0.2.9:514/udp`. The whole word counts too. `--ignore 192.0.2.9:514` ignores both, and `--ignore 192.0.2.9` only the address.
+- An IPv4 address is used, though not introduced, where it's a URL's host or has a port number, as in `tftp://192.0.2.9/boot`, `udp:192.0.2.9:161` or `192.0.2.9:514/udp`. The whole word counts too. `--ignore 192.0.2.9:514` ignores both, and `--ignore 192.0.2.9` only the address.
 - `192.0.2.9@853`, `192.0.2.9#53`, `192.0.2.9:syslog` and the like aren't uses of the address, so rule 4 doesn't protect them.
-- `dns listen address = X` counts as having X, since its name ends in `address`. So it hides that X is on trial, and rule 4 then doesn't protect a use of X.
+- An IP address is defined by any setting whose name ends in the word `address`. So `dns listen address = X` hides that X is on trial, and rule 4 then doesn't protect a use of X.
+- No line defines any other value, so one only counts as introduced or given up if no other setting has it.
 - A change relies on the trial that defined an address that it uses, or that alone keeps it defined, even if its setting already named that address, as when only the port changes. Any other word only counts if the setting didn't have it before.
 - Lower-case words in a name are taken as keywords and not as uses, except the second of three or more, and a pair such as `vrf red` that a trial introduced.
 - In a name, a number after `seq`, `sequence`, `permit` or `deny` is an entry of that one list. It has nothing to do with the same number in another list.
 
 ### Edits by hand
 - Edits by hand get change numbers too. Those that are found together share a fate only if one uses what another defines, or a name or an address that's in use needs one of them to stay defined, or they rely on the same changes.
+- All the saves between two turns count as one edit. So if a setting is saved twice, and its second value is undone, the first is lost too.
 - If an edit lands during a command, the edit is kept and the command has to be run again.
-- The folder's lock and a writer are each waited for 5 s. Once a turn has waited in vain, the next ones only wait 0.1 s, until that program lets go.
+- The folder's lock and a writer are each waited for 5 s, even if that's the script. Once a turn has waited in vain, the next ones only wait 0.1 s, until that program lets go.
 - The script, and an edited `config`, count as being written until they have stayed the same for 10 ms. With the script in place, so does any `config`.
 - While a program has `config` open for writing, a setting that's missing from it, has fewer lines than before, or is on a last line that hasn't ended, may just not have been written yet. That isn't logged as an edit, and no trial starts, until the writer closes the file or the setting is put right. An undo leaves it as it is, unless it would have relied on a change that's undone.
-- Blank lines and repeats of a comment aren't carried over from a file that was replaced under its writer.
+- A file that's replaced under its writer is kept as `.trial-displaced-N`, unless the disk can't swap two files. Its blank lines and repeats of a comment aren't carried over.
 - If changes are undone while an editor has the folder's lock or the file open, then until it lets go, an edit that puts their values back is logged as an expired trial. It's undone within a second or so, with the edits that rely on it. Such a value on an ignored line is just dropped. Once the file has been replaced under a writer, that only goes for what's carried over, and not for anyone else's edits.
 
 ### Applying
 - Every change and every rollback makes a run due, even one that leaves the values as they were. Reordering lines by hand doesn't, and nor does an edit to just comment lines or ignored lines.
 - `start` also waits for a run that's due and hasn't been tried, such as the one that restores the system, but not for the next retry of one that failed. `--dry-run` waits for no run.
 - A trial's run is made as its author, unless a crash cuts it short. A trial that's undone meanwhile doesn't stop its run, and `start` doesn't wait for that.
-- A run has the configuration as of when it begins. So a trial's run includes an edit by hand that's found before then, as after a crash, and the trial counts as applied even if that edit overwrote it.
+- A run has private copies of the script and the configuration, as of when it begins. So a trial's run includes an edit by hand that's found before then, as after a crash, and the trial counts as applied even if that edit overwrote it.
 - A stalled writer's unended line is left out of the script's copy. The settings that it hasn't reached go at the end, and the comments that it hasn't reached are missing.
 - A repeated `undo` adds `Applied.` if a run has loaded that undo, and otherwise waits for the next try.
 - The 5 s before a retry count from the end of the run that failed. A new change is run at once, and so is a script that has come back.
 - A run fails if it has no room for its copy, if the script is killed by a signal, or if the script has changed each of the 10 times that it looks. One whose end can't be saved within about 3 s counts as cut short.
 - A run that fails or is cut short has its process group killed. A process that can't be killed, as under sudo, or that had left the group when all of this program was killed, only holds up the next run for 30 s. Rule 10 then comes before rule 12. One that's left when the script exits doesn't hold it up.
-- A script's last 20 lines are those of its output and its errors together, and at most 64 KiB of them are kept. What a daemon prints after a successful run is thrown away.
+- With exit code 5, standard error has the reason and the last 20 lines of the script's output and errors together, up to 64 KiB. What a daemon prints after a successful run is thrown away.
 - A waiting command exits with 1 if it can't take its turn for about 3 s, if it can't start the run, or if four runs in a row are cut short. Its change stands, and the run stays due.
 - Once the script is found missing, a run that was under way counts for nothing, and a `start` or an `undo` that was waiting exits with 0 and doesn't add `Applied.`
-- When the script comes back, `status` exits with 5 again if it did before the script went, until a run succeeds. If an older build found the script missing, it counts as newly added.
+- The run for a script that has come back isn't a trial's. Until one succeeds, `status` exits with 5 again if it did before the script went. If an older build found the script missing, it counts as newly added.
